@@ -1,0 +1,3 @@
+# Stitcher
+
+An HTTP service that joins the dumps of trucks' circular recorders into stretches of history.

@@ -1,0 +1,39 @@
+// The routes for trucks.
+import error
+import json { Json }
+import server/http { Anyone, Created, NoLimit, Reply, Request, Response }
+import server/rules
+import server/verbs { Verbs }
+import ./state { database, ByteCount, Truck, TruckName }
+
+const max_trucks = 10_000
+
+pub fn add_routes(edit router: http.Router<()>) { router.write("POST /trucks", register) }
+
+data TruckJson is Json { name: TruckName, recorder_bytes: ByteCount, min_overlap: ByteCount = 64 }
+
+fn register(_: Anyone<NoLimit>, request: Request, new: TruckJson) -> Response {
+  if new.min_overlap > new.recorder_bytes {
+    fail error.with_field(
+      error.bad_request("min_overlap is more than the recorder holds"),
+      "min_overlap",
+    )
+  }
+
+  database.write(request, rules.no_caller(), (state, _) => {
+    if state.trucks.has(new.name) {
+      fail error.conflict("a truck has that name", code: "name_taken")
+    }
+
+    if state.trucks.size() >= max_trucks {
+      fail error.forbidden("there are too many trucks", code: "over_quota")
+    }
+
+    state.trucks.insert(new.name, Truck {
+      recorder_bytes: new.recorder_bytes,
+      min_overlap: new.min_overlap,
+    })
+
+    Created(new).respond()
+  })
+}
