@@ -8,11 +8,14 @@ import server/auth
 import server/config
 import server/http
 import server/saved_state
-import ./trucks
+import server/saved_state_disk
+import ./dumps
 import ./state { database }
+import ./trucks
 
 fn add_routes(edit router: http.Router<()>) {
   trucks.add_routes(edit router)
+  dumps.add_routes(edit router)
   router.health("/healthz", () => true)
 }
 
@@ -25,7 +28,7 @@ fn main() {
 
   // Check the settings first, since opening the data may upgrade it, and that can't be undone.
   http_config.validate(host)
-  with saved_state.Store = database.open() {
+  with saved_state.Store = saved_state_disk.open(database) {
     cores.each(config.core_count(port), _ => {
       http.serve(
         host,

@@ -1,6 +1,6 @@
 // These tests run the real server on a simulated network, disk and clock.
 import json
-import server/scenarios { Reply, anonymous, kill, start }
+import server/scenarios { Reply, anonymous, kill, power_loss, start }
 
 with scenarios
 
@@ -35,5 +35,67 @@ test "a truck needs a plain name, and an overlap that fits in its recorder" {
     }
 
     expect register("x".repeat(64), 32 << 20, 32 << 20).status() == 201
+  })
+}
+
+fn upload(bytes: [u8], query: Str = "write_position=0") -> Reply {
+  anonymous().call_with_bytes("POST", "/trucks/T1/dumps?{query}", bytes)
+}
+
+fn get_range(path: Str, range: Str) -> Reply {
+  anonymous().with_header("range", "bytes={range}").get(path)
+}
+
+test "a dump comes back exactly as it arrived, even after a power failure" {
+  with_server(() => {
+    bytes = List.filled_by(300_000, i => u8(i * 7 % 256) ^ u8(i / 2000))
+    _ = register("T1", bytes.size, 64)
+    added = upload(bytes, "write_position=123")
+    expect added.status() == 201 and added.int_at("dump") == 1
+    power_loss()
+    start([])
+
+    expect anonymous().get("/trucks/T1/dumps").json_at("dumps.0") == added.body
+    expect anonymous().get("/trucks/T1/dumps/1").bytes() == bytes
+    part = get_range("/trucks/T1/dumps/1", "65530-65540")
+    expect part.status() == 206 and part.bytes() == bytes[65_530..65_541]
+    expect get_range("/trucks/T1/dumps/1", "300000-").status() == 416
+  })
+}
+
+test "a dump that's sent again is kept once" {
+  with_server(() => {
+    _ = register("T1", 3, 2)
+    first = upload("abc")
+    expect first.text_at("sha256")
+      == "ba7816bf8f01cfea414140de5dae2223b00361a396177a9cb410ff61f20015ad"
+    again = upload("abc")
+    expect again.status() == 200 and again.body == first.body
+
+    // With another position, or as a recorder that hasn't wrapped, the bytes mean something else.
+    expect upload("abc", "write_position=1").int_at("dump") == 2
+    expect upload("abc", "write_position=1&wrapped=false").int_at("dump") == 3
+  })
+}
+
+test "a dump must be whole, and have a write position inside it" {
+  with_server(() => {
+    expect upload("abcdefgh").status() == 404
+    _ = register("T1", 8, 3)
+    for bytes in ["", "abcdefg", "abcdefghi"] {
+      expect upload(bytes).text_at("error") == "wrong_size"
+    }
+
+    for query in [
+      "", "write_position=", "write_position=x", "write_position=-1", "write_position=8",
+      "write_position=0&wrapped=false", "write_position=1&wrapped=maybe",
+    ] {
+      expect upload("abcdefgh", query).status() == 400
+    }
+
+    expect anonymous().get("/trucks/T1/dumps").int_at("dumps.size") == 0
+    for path in ["/trucks/T2/dumps", "/trucks/T1/dumps/1", "/trucks/T1/dumps/-1"] {
+      expect anonymous().get(path).status() == 404
+    }
   })
 }

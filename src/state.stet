@@ -1,6 +1,9 @@
 // The stored data, and the rules that every change to it follows.
+import error
 import server/saved_state { Tx }
 import server/store
+import ./pages { Pages }
+import ./ring { Ring }
 
 pub const max_recorder_bytes = 32 << 20
 
@@ -16,19 +19,54 @@ pub type ByteCount = Int where 1 <= it <= max_recorder_bytes
 // Every dump of the truck is `recorder_bytes` long, and a join needs `min_overlap` shared bytes.
 pub data Truck { recorder_bytes: ByteCount, min_overlap: ByteCount }
 
-pub type State { pub trucks: store.Table<Text, Truck> = store.Table() }
+// `received_at` is only for people to read. No history depends on it.
+pub data Dump { ring: Ring, sha256: Text, received_at: Moment }
+
+// A truck and a number. Each truck's dumps are numbered from 1, in the order that they arrived.
+pub type DumpKey = (Text, Int)
+
+pub data DumpIndexes { content: store.Index<(Text, Text)> }
+
+DumpIndexes is store.Indexes<DumpKey, Dump> {
+  fn add_keys(edit self, key: DumpKey, dump: Dump) { @content.add_unique((key.0, dump.identity())) }
+}
+
+// Two uploads for a truck are the same dump if this is the same.
+pub fn Dump.identity(self) -> Text { "{@sha256} {@ring.write_position} {@ring.has_wrapped}" }
+
+pub type State {
+  pub trucks: store.Table<Text, Truck> = store.Table(),
+  pub dumps: store.Table<DumpKey, Dump, store.OnDisk, DumpIndexes> = store.Table(),
+  pub pages: Pages = store.Table(),
+}
 
 pub State is store.Tables
 
 pub const database = saved_state.Database<State>.new()
 
+// Fails with 404 if no truck has that name.
+pub fn State.truck(self, name: Str) -> Truck { @trucks.get(name) else fail error.not_found() }
+
+pub fn State.dump_count(self, truck: Str) -> Int { @dumps.count_under(truck) }
+
+// Returns the number and the row of an earlier upload of this dump.
+pub fn State.find_same_dump(self, truck: Str, dump: Dump) -> (Int, Dump)? {
+  ((_, number), same) = try @dumps.find(it => it.content, (truck, dump.identity()))
+  (number, same)
+}
+
 pub State is saved_state.Stored {
   fn rules(before: State, after: State, edit tx: Tx) {
-    State { trucks } = after
+    State { trucks, dumps, pages } = after
 
     // A truck's dumps were accepted and compared under its settings.
     trucks_are_fixed = trucks.all_old_rows(before.trucks, _ => false)
     kept_trucks = tx.keeps_rule("a truck is never changed or removed", trucks_are_fixed)
     proved require kept_trucks
+
+    dumps_are_fixed =
+      dumps.all_old_rows(before.dumps, _ => false) and pages.all_old_rows(before.pages, _ => false)
+    kept_dumps = tx.keeps_rule("a dump is never changed or removed", dumps_are_fixed)
+    proved require kept_dumps
   }
 }

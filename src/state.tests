@@ -2,9 +2,19 @@
 
 const truck = Truck { recorder_bytes: 8, min_overlap: 3 }
 
+fn dump_at(write_position: Size) -> Dump {
+  Dump {
+    ring: Ring { size: 8, write_position, has_wrapped: true },
+    sha256: "",
+    received_at: Moment.epoch(),
+  }
+}
+
 fn is_allowed(change: fn(edit State)) -> Bool {
   var before = State {}
   before.trucks.insert("T1", truck)
+  before.dumps.insert(("T1", 1), dump_at(0))
+  before.pages.insert(("T1", 1, 0), copy "abcdefgh".bytes)
   var after = copy before, tx = saved_state.fake_tx("", Moment.epoch())
   change(edit after)
   saved_state.run_rules(before, after, edit tx)
@@ -15,4 +25,12 @@ test "a truck is never changed or removed" {
   expect is_allowed(state => state.trucks.insert("T2", truck))
   expect not is_allowed(state => state.trucks.put("T1", Truck { ..truck, min_overlap: 4 }))
   expect not is_allowed(state => state.trucks.remove("T1"))
+}
+
+test "a dump is never changed or removed" {
+  expect is_allowed(state => state.dumps.insert(("T1", 2), dump_at(1)))
+  expect not is_allowed(state => state.dumps.put(("T1", 1), dump_at(1)))
+  expect not is_allowed(state => state.dumps.remove(("T1", 1)))
+  expect not is_allowed(state => state.pages.put(("T1", 1, 0), copy "abcdefgX".bytes))
+  expect not is_allowed(state => state.pages.remove(("T1", 1, 0)))
 }

@@ -1,0 +1,122 @@
+// The routes that take dumps, and give them back as they arrived.
+import codec
+import error
+import json { Json }
+import sha256
+import server/http { Anyone, Created, NoLimit, Reply, Request, Response }
+import server/rules
+import server/verbs { Verbs }
+import ./download
+import ./pages
+import ./ring { Ring }
+import ./state { database, max_recorder_bytes, Dump, Truck }
+
+const max_dumps_per_truck = 5_000
+
+pub fn add_routes(edit router: http.Router<()>) {
+  router.with(http.Options { max_body: max_recorder_bytes }, group => {
+    group.write("POST /trucks/:truck/dumps", upload)
+  })
+
+  router.read("GET /trucks/:truck/dumps", list)
+  router.stream("GET /trucks/:truck/dumps/:number", send_original)
+}
+
+data DumpJson is Json {
+  dump: Int,
+  size: Int,
+  write_position: Int,
+  wrapped: Bool,
+  sha256: Text,
+  received_at: Moment,
+}
+
+fn describe(number: Int, dump: Dump) -> DumpJson {
+  DumpJson {
+    dump: number,
+    size: dump.ring.size,
+    write_position: dump.ring.write_position,
+    wrapped: dump.ring.has_wrapped,
+    sha256: dump.sha256,
+    received_at: dump.received_at,
+  }
+}
+
+data Upload is http.Query { write_position: Int, wrapped: Bool = true }
+
+// A dump that was cut short would unroll into bytes that were never next to each other.
+fn check_ring(truck: Truck, upload: Upload, size: Size) -> Ring {
+  if size != truck.recorder_bytes {
+    fail error.bad_request("a dump must be the size of the truck's recorder", code: "wrong_size")
+  }
+
+  if not (0 <= upload.write_position < size) {
+    fail error.bad_request("write_position must be inside the dump", code: "bad_position")
+  }
+
+  if not upload.wrapped and upload.write_position == 0 {
+    fail error.bad_request("the recorder has written nothing", code: "empty_dump")
+  }
+
+  Ring { size, write_position: upload.write_position, has_wrapped: upload.wrapped }
+}
+
+fn upload(
+  _: Anyone<NoLimit>,
+  request: Request,
+  truck: Str,
+  given: Upload,
+  body: http.Body,
+) -> Response {
+  settings = database.read(request, state => state.truck(truck))
+  ring = check_ring(settings, given, body.bytes.size)
+  digest = request.compute(() => codec.hex(sha256.sha256(body.bytes)))
+
+  database.write(request, rules.no_caller(), (state, tx) => {
+    dump = Dump { ring, sha256: digest, received_at: tx.now }
+    if state.find_same_dump(truck, dump) is some((number, same)) {
+      return http.json_of(200, describe(number, same))
+    }
+
+    number = state.dump_count(truck) + 1
+    if number > max_dumps_per_truck {
+      fail error.forbidden("the truck has too many dumps", code: "over_quota")
+    }
+
+    state.dumps.insert((truck, number), dump)
+    pages.save(edit state.pages, truck, number, body.bytes)
+    Created(describe(number, dump)).respond()
+  })
+}
+
+data DumpList is Json { dumps: List<DumpJson> }
+
+fn list(_: Anyone, request: Request, truck: Str) -> DumpList {
+  database.read(request, state => {
+    _ = state.truck(truck)
+    DumpList {
+      dumps: state.dumps.all()
+        .under(truck)
+        .to_list()
+        .map((((_, number), dump)) => describe(number, dump)),
+    }
+  })
+}
+
+fn send_original(_: Anyone, edit out: http.Stream, request: Request, truck: Str, number: Int) {
+  dump = database.read(request, state => {
+    _ = state.truck(truck)
+    error.found(state.dumps.get((truck, number)))
+  })
+
+  download.send(
+    edit out,
+    request,
+    "{truck}-dump-{number}.bin",
+    dump.sha256,
+    dump.ring.size,
+    (start, end) => {
+      database.read(request, state => pages.read(state.pages, truck, number, start, end))
+    },
+  )
+}
