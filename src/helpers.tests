@@ -1,0 +1,31 @@
+// Helpers for several modules' tests.
+import ./fits { Fits }
+import ./overlap { overlap_lengths }
+
+pub fn fits_of(first: [u8], second: [u8], min_overlap: Size) -> Fits {
+  Fits {
+    first_size: first.size,
+    second_size: second.size,
+    forward: overlap_lengths(first, second, min_overlap),
+    backward: overlap_lengths(second, first, min_overlap),
+  }
+}
+
+// A plain model: slides `second` along `first`, and lists each offset at which enough bytes are
+// shared and all of them match. Neither dump may stick out on both sides of the other.
+pub fn plain_offsets(first: [u8], second: [u8], min_overlap: Size) -> List<Int> {
+  var offsets = List<Int>()
+  for offset in -second.size..=first.size {
+    (start, end) = (max(0, offset), min(first.size, offset + second.size))
+    is_inside = offset * (offset + second.size - first.size) < 0
+    if end - start < min_overlap or is_inside { continue }
+    if first[start..end] == second[start - offset..end - offset] { offsets.push(offset) }
+  }
+
+  offsets
+}
+
+// The low `size` bits of `number`, as a's and b's. Such dumps often overlap by chance.
+pub fn spelled(number: Int, size: Size) -> List<u8> {
+  List.filled_by(size, i => if (number >> i) % 2 == 0 { u8('a') } else { u8('b') })
+}
