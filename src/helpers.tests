@@ -1,6 +1,7 @@
 // Helpers for several modules' tests.
 import ./fits { Fits }
 import ./overlap { overlap_lengths }
+import ./stitch { Evidence, Piece }
 
 pub fn fits_of(first: [u8], second: [u8], min_overlap: Size) -> Fits {
   Fits {
@@ -9,6 +10,20 @@ pub fn fits_of(first: [u8], second: [u8], min_overlap: Size) -> Fits {
     forward: overlap_lengths(first, second, min_overlap),
     backward: overlap_lengths(second, first, min_overlap),
   }
+}
+
+// The dumps are already unrolled, and are numbered from 1.
+pub fn evidence_of(dumps: [Text], min_overlap: Size) -> Evidence {
+  var evidence = Evidence {}
+  for index, dump in dumps {
+    evidence.pieces[index + 1] = Piece { size: dump.size, identity: dump }
+    for other in 0..index {
+      fits = fits_of(dumps[other], dump, min_overlap)
+      if not fits.is_empty() { evidence.fits[(other + 1, index + 1)] = fits }
+    }
+  }
+
+  evidence
 }
 
 // A plain model: slides `second` along `first`, and lists each offset at which enough bytes are
@@ -26,6 +41,6 @@ pub fn plain_offsets(first: [u8], second: [u8], min_overlap: Size) -> List<Int> 
 }
 
 // The low `size` bits of `number`, as a's and b's. Such dumps often overlap by chance.
-pub fn spelled(number: Int, size: Size) -> List<u8> {
-  List.filled_by(size, i => if (number >> i) % 2 == 0 { u8('a') } else { u8('b') })
+pub fn spelled(number: Int, size: Size) -> Text {
+  List.filled_by(size, i => if (number >> i) % 2 == 0 { u8('a') } else { u8('b') }).utf8_lossy()
 }

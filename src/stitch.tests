@@ -1,0 +1,115 @@
+import random
+import ./helpers { evidence_of, plain_offsets, spelled }
+
+fn text_of(stretch: Stretch, dumps: [Text]) -> Text {
+  var text = ""
+  for part in stretch.parts(0, stretch.size()) {
+    text.add(dumps[part.place.dump - 1][part.start - part.place.start..part.end - part.place.start])
+  }
+
+  text
+}
+
+// Takes the dumps and gives the stretches as words. A join needs two bytes.
+fn stitched(words: Str) -> Text {
+  dumps = words.words().map(word => "{word}")
+  evidence_of(dumps, 2).stitch().map(stretch => text_of(stretch, dumps)).join(" ")
+}
+
+test stitched {
+  ""                 => ""
+  "efgh abcd cdef"   => "abcdefgh"
+  "abcd defg"        => "abcd defg"
+  "ab abc abcd cdef" => "abcdef"
+}
+
+test "an ambiguous pair stays apart until another dump spans it" {
+  expect stitched("ab000 000cd") == "000cd ab000"
+  expect stitched("ab000 000cd b000c") == "ab000cd"
+}
+
+test "neither branch of a fork is chosen, and the rest stays joined" {
+  expect stitched("abcd cdef efgh efXY ghij") == "abcdef efghij efXY"
+  expect stitched("abcd cdef XYef efgh ghij") == "abcdef efghij XYef"
+}
+
+test "a damaged copy of a dump makes only its own neighbors uncertain" {
+  expect stitched("abcde defgh ghijk ghXjk jklmn mnopq") == "abcdefgh jklmnopq ghXjk ghijk"
+}
+
+test "a loop isn't cut at a guess" {
+  expect stitched("abcd cdef efgh ghab") == "abcd cdef efgh ghab"
+}
+
+// "defgbc" fits "bcdefg" in two ways, so it's joined to "abcdef" alone, and there's no fork.
+test "dumps that clash are left out even if they're joined to different dumps" {
+  expect stitched("abcdef bcdefg fgXYZW defgbc") == "abcdefg defgbc fgXYZW"
+}
+
+// What must hold of any dumps at all, judged by the plain model.
+fn check_rules(dumps: [Text], min_overlap: Size) {
+  stretches = evidence_of(dumps, min_overlap).stitch()
+  placed = stretches.flat_map(stretch => stretch.places.map(place => place.dump))
+  expect placed.sorted() == List.filled_by(dumps.size, i => i + 1)
+
+  for stretch in stretches {
+    text = text_of(stretch, dumps)
+    for place in stretch.places { expect text[place.start..place.end] == dumps[place.dump - 1] }
+
+    // Every dump is reached from the first through pairs that fit there and nowhere else.
+    var reached: List<Place> = [stretch.places[0]]
+    for _ in stretch.places {
+      for b in stretch.places {
+        is_joined = reached.any(a => {
+          plain_offsets(dumps[a.dump - 1], dumps[b.dump - 1], min_overlap) == [b.start - a.start]
+        })
+
+        if is_joined { reached.push_unique(b) }
+      }
+    }
+
+    expect reached.size == stretch.places.size
+  }
+}
+
+// Each stretch's dumps by their bytes, which don't depend on how the dumps are numbered.
+fn layout(dumps: [Text], min_overlap: Size) -> List<List<(Int, Text)>> {
+  evidence_of(dumps, min_overlap).stitch().map(stretch => {
+    stretch.places.map(place => (Int(place.start), copy dumps[place.dump - 1]))
+  })
+}
+
+test "dumps that overlap by chance follow the rules, in any order" (seed: u64) {
+  var rng = random.new(seed)
+  for _ in 0..30 {
+    var dumps = List<Text>()
+    for _ in 0..2 + rng.below(7) {
+      size = if rng.below(5) == 0 { 1 + rng.below(8) } else { 8 }
+      dumps.push_unique(spelled(rng.below(256), size))
+    }
+
+    min_overlap = 2 + rng.below(4)
+    check_rules(dumps, min_overlap)
+    expected = layout(dumps, min_overlap)
+    rng.shuffle(edit dumps)
+    expect layout(dumps, min_overlap) == expected
+  }
+}
+
+test "the dumps of bytes that never repeat give just what was recorded" (seed: u64) {
+  recorded = "abcdefghijklmnopqrstuvwxyzABCDEFGHIJKLMNOPQRSTUVWXYZ0123456789"
+  var rng = random.new(seed), dumps = List<Text>(), expected = List<Text>()
+  var stretch_start = 0, last_end = 0, end = 3 + rng.below(8)
+  while end <= recorded.size {
+    start = max(end - 8, 0)
+    dumps.push(recorded[start..end])
+    if last_end - start < 3 { stretch_start = start } else { _ = expected.pop() }
+    expected.push(recorded[stretch_start..end])
+    last_end = end
+    end += 1 + rng.below(9)
+  }
+
+  rng.shuffle(edit dumps)
+  expect evidence_of(dumps, 3).stitch().map(stretch => text_of(stretch, dumps)).sorted()
+    == expected.sorted()
+}
