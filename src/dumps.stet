@@ -6,10 +6,11 @@ import sha256
 import server/http { Anyone, Created, NoLimit, Reply, Request, Response }
 import server/rules
 import server/verbs { Verbs }
+import ./compare
 import ./download
 import ./pages
 import ./ring { Ring }
-import ./state { database, max_recorder_bytes, Dump, Truck }
+import ./state { database, max_recorder_bytes, Dump, Link, State, Truck }
 
 const max_dumps_per_truck = 5_000
 
@@ -71,22 +72,48 @@ fn upload(
   settings = database.read(request, state => state.truck(truck))
   ring = check_ring(settings, given, body.bytes.size)
   digest = request.compute(() => codec.hex(sha256.sha256(body.bytes)))
+  recorded = ring.unroll(body.bytes)
+  dump = Dump { ring, sha256: digest, received_at: Clock.now() }
 
-  database.write(request, rules.no_caller(), (state, tx) => {
-    dump = Dump { ring, sha256: digest, received_at: tx.now }
-    if state.find_same_dump(truck, dump) is some((number, same)) {
-      return http.json_of(200, describe(number, same))
+  // Comparing is too slow to do in a change. So if other dumps are saved meanwhile, this one is
+  // compared with those too before it's saved.
+  var links = List<Link>(), compared = 0
+  loop {
+    match database.read(request, state => next_step(state, truck, dump, compared, recorded)) {
+      :repeat(same) => return http.json_of(200, same)
+      :compared(count, found) => {
+        compared = count
+        links.append(found)
+      }
     }
 
-    number = state.dump_count(truck) + 1
-    if number > max_dumps_per_truck {
-      fail error.forbidden("the truck has too many dumps", code: "over_quota")
-    }
+    number = compared + 1
+    is_saved = database.change(rules.no_caller(), (state, _) => {
+      if state.dump_count(truck) != compared { return false }
+      state.dumps.insert((truck, number), dump)
+      state.links.insert((truck, number), links)
+      pages.save(edit state.pages, truck, number, body.bytes)
+      true
+    })
 
-    state.dumps.insert((truck, number), dump)
-    pages.save(edit state.pages, truck, number, body.bytes)
-    Created(describe(number, dump)).respond()
-  })
+    if is_saved { return Created(describe(number, dump)).respond() }
+  }
+}
+
+// The dump is one that the truck already has, or else it has now been compared with this many.
+type Progress = repeat(DumpJson) | compared(Int, List<Link>)
+
+fn next_step(state: State, truck: Str, dump: Dump, compared: Int, recorded: [u8]) -> Progress {
+  if state.find_same_dump(truck, dump) is some((number, same)) {
+    return :repeat(describe(number, same))
+  }
+
+  count = state.dump_count(truck)
+  if count >= max_dumps_per_truck {
+    fail error.forbidden("the truck has too many dumps", code: "over_quota")
+  }
+
+  :compared(count, compare.find_links(state, truck, compared, recorded))
 }
 
 data DumpList is Json { dumps: List<DumpJson> }

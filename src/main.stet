@@ -10,12 +10,14 @@ import server/http
 import server/saved_state
 import server/saved_state_disk
 import ./dumps
+import ./history
 import ./state { database }
 import ./trucks
 
 fn add_routes(edit router: http.Router<()>) {
   trucks.add_routes(edit router)
   dumps.add_routes(edit router)
+  history.add_routes(edit router)
   router.health("/healthz", () => true)
 }
 

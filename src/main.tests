@@ -1,5 +1,6 @@
 // These tests run the real server on a simulated network, disk and clock.
 import json
+import tasks
 import server/scenarios { Reply, anonymous, kill, power_loss, start }
 
 with scenarios
@@ -97,5 +98,71 @@ test "a dump must be whole, and have a write position inside it" {
     for path in ["/trucks/T2/dumps", "/trucks/T1/dumps/1", "/trucks/T1/dumps/-1"] {
       expect anonymous().get(path).status() == 404
     }
+  })
+}
+
+const alphabet = "abcdefghijklmnopqrstuvwxyz"
+
+// Uploads what an 8-byte recorder holds once `written` has been written to it.
+fn upload_after(written: Str) -> Reply {
+  var memory = List.filled(8, u8('.'))
+  for at, byte in written.bytes { memory[at % 8] = byte }
+  upload(memory, "write_position={written.size % 8}&wrapped={written.size >= 8}")
+}
+
+fn history() -> Reply { anonymous().get("/trucks/T1/history") }
+
+test "a late dump joins two stretches, and the earlier version stays as it was" {
+  with_server(() => {
+    expect history().status() == 404
+    _ = register("T1", 8, 3)
+    expect history().body == `{"version":0,"stretches":[]}`
+    _ = upload_after(alphabet[..19])
+    _ = upload_after(alphabet[..10])
+    before = history()
+    expect before.int_at("stretches.size") == 2
+
+    _ = upload_after(alphabet[..15])
+    expect history().int_at("version") == 3 and history().int_at("stretches.size") == 1
+    expect history().json_at("stretches.0.dumps")
+      == `[{"dump":2,"start":0,"end":8},{"dump":3,"start":5,"end":13},{"dump":1,"start":9,"end":17}]`
+    expect anonymous().get("/trucks/T1/history/2").body == before.body
+    for version in [-1, 4] {
+      expect anonymous().get("/trucks/T1/history/{version}").status() == 404
+    }
+  })
+}
+
+test "one truck's dumps are never joined to another's" {
+  with_server(() => {
+    for name in ["T", "T1", "T10"] { _ = register(name, 8, 3) }
+    _ = anonymous().call_with_bytes("POST", "/trucks/T/dumps?write_position=0", "ABCDEabc")
+    _ = anonymous().call_with_bytes("POST", "/trucks/T10/dumps?write_position=0", "fghijklm")
+    expect upload("abcdefgh").int_at("dump") == 1
+    expect history().int_at("stretches.size") == 1 and history().int_at("stretches.0.size") == 8
+  })
+}
+
+test "dumps that arrive at the same time are compared with each other" {
+  with_server(() => {
+    _ = register("T1", 8, 3)
+    ends = [8, 13, 18, 13]
+    statuses =
+      simulate(only: [], () => tasks.map_index(4, i => upload_after(alphabet[..ends[i]]).status()))
+    expect statuses.sorted() == [200, 201, 201, 201]
+    expect history().int_at("version") == 3 and history().int_at("stretches.0.size") == 18
+  })
+}
+
+test "whatever fails, an accepted dump is kept, and a retry leaves one whole copy" {
+  with_server(() => {
+    _ = register("T1", 8, 3)
+    _ = upload_after(alphabet[..8])
+    first_try = simulate(() => upload_after(alphabet[..13]))
+    retry = upload_after(alphabet[..13])
+    if first_try.end is :status(201) { expect retry.status() == 200 }
+    expect retry.int_at("dump") == 2
+    expect anonymous().get("/trucks/T1/dumps/2").body == "ijklmfgh"
+    expect history().int_at("version") == 2 and history().int_at("stretches.0.size") == 13
   })
 }

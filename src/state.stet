@@ -2,6 +2,7 @@
 import error
 import server/saved_state { Tx }
 import server/store
+import ./fits { Fits }
 import ./pages { Pages }
 import ./ring { Ring }
 
@@ -34,10 +35,14 @@ DumpIndexes is store.Indexes<DumpKey, Dump> {
 // Two uploads for a truck are the same dump if this is the same.
 pub fn Dump.identity(self) -> Text { "{@sha256} {@ring.write_position} {@ring.has_wrapped}" }
 
+// How a dump fits with `dump`, which arrived before it and is the first in `fits`.
+pub data Link { dump: Int, fits: Fits }
+
 pub type State {
   pub trucks: store.Table<Text, Truck> = store.Table(),
   pub dumps: store.Table<DumpKey, Dump, store.OnDisk, DumpIndexes> = store.Table(),
   pub pages: Pages = store.Table(),
+  pub links: store.Table<DumpKey, List<Link>, store.OnDisk> = store.Table(),
 }
 
 pub State is store.Tables
@@ -55,18 +60,30 @@ pub fn State.find_same_dump(self, truck: Str, dump: Dump) -> (Int, Dump)? {
   (number, same)
 }
 
+// Returns a part of what a dump recorded, with offsets that count from its oldest byte.
+pub fn State.read_recorded(self, truck: Str, number: Int, start: Size, end: Size) -> List<u8> {
+  dump = @dumps.get((truck, number)) else panic("a dump is never removed")
+  (a, b) = dump.ring.locate(start, end)
+  pages.read(@pages, truck, number, a.start, a.end)
+    + pages.read(@pages, truck, number, b.start, b.end)
+}
+
 pub State is saved_state.Stored {
   fn rules(before: State, after: State, edit tx: Tx) {
-    State { trucks, dumps, pages } = after
+    State { trucks, dumps, pages: _, links } = after
 
     // A truck's dumps were accepted and compared under its settings.
     trucks_are_fixed = trucks.all_old_rows(before.trucks, _ => false)
     kept_trucks = tx.keeps_rule("a truck is never changed or removed", trucks_are_fixed)
     proved require kept_trucks
 
-    dumps_are_fixed =
-      dumps.all_old_rows(before.dumps, _ => false) and pages.all_old_rows(before.pages, _ => false)
+    dumps_are_fixed = dumps.all_old_rows(before.dumps, _ => false)
+      and after.pages.all_old_rows(before.pages, _ => false)
     kept_dumps = tx.keeps_rule("a dump is never changed or removed", dumps_are_fixed)
     proved require kept_dumps
+
+    links_are_fixed = links.all_old_rows(before.links, _ => false)
+    kept_links = tx.keeps_rule("a dump's links never change", links_are_fixed)
+    proved require kept_links
   }
 }

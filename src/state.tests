@@ -1,4 +1,5 @@
 // Each test breaks a rule in `State.rules` on purpose, so that it's noticed if one is weakened.
+import ./helpers { fits_of }
 
 const truck = Truck { recorder_bytes: 8, min_overlap: 3 }
 
@@ -15,6 +16,7 @@ fn is_allowed(change: fn(edit State)) -> Bool {
   before.trucks.insert("T1", truck)
   before.dumps.insert(("T1", 1), dump_at(0))
   before.pages.insert(("T1", 1, 0), copy "abcdefgh".bytes)
+  before.links.insert(("T1", 1), [])
   var after = copy before, tx = saved_state.fake_tx("", Moment.epoch())
   change(edit after)
   saved_state.run_rules(before, after, edit tx)
@@ -33,4 +35,11 @@ test "a dump is never changed or removed" {
   expect not is_allowed(state => state.dumps.remove(("T1", 1)))
   expect not is_allowed(state => state.pages.put(("T1", 1, 0), copy "abcdefgX".bytes))
   expect not is_allowed(state => state.pages.remove(("T1", 1, 0)))
+}
+
+test "a dump's links never change" {
+  link = Link { dump: 1, fits: fits_of("abcd", "cdef", 2) }
+  expect is_allowed(state => state.links.insert(("T1", 2), [link]))
+  expect not is_allowed(state => state.links.put(("T1", 1), [link]))
+  expect not is_allowed(state => state.links.remove(("T1", 1)))
 }
