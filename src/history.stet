@@ -2,16 +2,21 @@
 //
 // Version N of a history is what the truck's first N dumps give. Dumps and links never change, so
 // neither does a version.
+import codec
 import error
 import json { Json }
+import sha256
 import server/http { Anyone, Request }
 import server/verbs { Verbs }
+import ./download
 import ./state { database, State }
 import ./stitch { Evidence, Piece }
+import ./stretch { Stretch }
 
 pub fn add_routes(edit router: http.Router<()>) {
   router.read("GET /trucks/:truck/history", show_latest)
   router.read("GET /trucks/:truck/history/:version", show)
+  router.stream("GET /trucks/:truck/history/:version/stretches/:number", send_stretch)
 }
 
 // Fails with 404 if the truck has no such version.
@@ -37,7 +42,7 @@ fn evidence_at(state: State, truck: Str, version: Int) -> Evidence {
 }
 
 data PlaceJson { dump: Int, start: Int, end: Int }
-data StretchJson { stretch: Int, size: Int, dumps: List<PlaceJson> }
+data StretchJson { stretch: Int, size: Int, url: Text, dumps: List<PlaceJson> }
 data HistoryJson is Json { version: Int, stretches: List<StretchJson> }
 
 fn describe(state: State, truck: Str, version: Int) -> HistoryJson {
@@ -46,6 +51,7 @@ fn describe(state: State, truck: Str, version: Int) -> HistoryJson {
     stretches.push(StretchJson {
       stretch: index + 1,
       size: stretch.size(),
+      url: "/trucks/{truck}/history/{version}/stretches/{index + 1}",
       dumps: stretch.places.map(place => PlaceJson {
         dump: place.dump,
         start: place.start,
@@ -63,4 +69,38 @@ fn show_latest(_: Anyone, request: Request, truck: Str) -> HistoryJson {
 
 fn show(_: Anyone, request: Request, truck: Str, version: Int) -> HistoryJson {
   database.read(request, state => describe(state, truck, version))
+}
+
+// Identifies a stretch's bytes by the dumps that it's made of, and where each one is.
+fn tag_of(evidence: Evidence, stretch: Stretch) -> Text {
+  layout = stretch.places.map(place => "{place.start} {evidence.pieces[place.dump].identity}")
+  codec.hex(sha256.sha256(layout.join("\n")))
+}
+
+fn read_stretch(state: State, truck: Str, stretch: Stretch, start: Size, end: Size) -> List<u8> {
+  stretch.parts(start, end).flat_map(part => {
+    origin = part.place.start
+    state.read_recorded(truck, part.place.dump, part.start - origin, part.end - origin)
+  })
+}
+
+fn send_stretch(
+  _: Anyone,
+  edit out: http.Stream,
+  request: Request,
+  truck: Str,
+  version: Int,
+  number: Int,
+) {
+  (stretch, tag) = database.read(request, state => {
+    evidence = evidence_at(state, truck, version)
+    stretches = evidence.stitch()
+    if not (1 <= number <= stretches.size) { fail error.not_found() }
+    (copy stretches[number - 1], tag_of(evidence, stretches[number - 1]))
+  })
+
+  name = "{truck}-version-{version}-stretch-{number}.bin"
+  download.send(edit out, request, name, tag, stretch.size(), (start, end) => {
+    database.read(request, state => read_stretch(state, truck, stretch, start, end))
+  })
 }

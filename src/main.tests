@@ -166,3 +166,40 @@ test "whatever fails, an accepted dump is kept, and a retry leaves one whole cop
     expect history().int_at("version") == 2 and history().int_at("stretches.0.size") == 13
   })
 }
+
+test "any range of a stretch has each byte once, from before the recorder first wrapped" {
+  with_server(() => {
+    _ = register("T1", 8, 3)
+    for end in [14, 5, 10, 13] { _ = upload_after(alphabet[..end]) }
+    url = history().text_at("stretches.0.url")
+    expect anonymous().get(url).body == alphabet[..14]
+    for start in 0..14 {
+      for last in start..14 {
+        part = get_range(url, "{start}-{last}")
+        expect part.status() == 206 and part.body == alphabet[start..last + 1]
+        expect part.header("content-range") == "bytes {start}-{last}/14"
+      }
+    }
+
+    expect get_range(url, "-3").body == "lmn" and get_range(url, "11-99").body == "lmn"
+    expect get_range(url, "14-").status() == 416
+    for path in ["4/stretches/0", "4/stretches/2", "5/stretches/1", "0/stretches/1"] {
+      expect anonymous().get("/trucks/T1/history/{path}").status() == 404
+    }
+  })
+}
+
+test "a download by ranges isn't shifted by a dump that arrives meanwhile" {
+  with_server(() => {
+    _ = register("T1", 8, 3)
+    _ = upload_after(alphabet[..12])
+    url = history().text_at("stretches.0.url")
+    first = get_range(url, "0-3")
+    _ = upload_after(alphabet[..8])
+    expect first.body + get_range(url, "4-").body == "efghijkl"
+
+    cached = anonymous().with_header("if-none-match", first.header("etag"))
+    expect cached.get(url).status() == 304
+    expect cached.get(history().text_at("stretches.0.url")).body == "abcdefghijkl"
+  })
+}
