@@ -8,6 +8,7 @@ import json { Json }
 import sha256
 import server/http { Anyone, Request }
 import server/verbs { Verbs }
+import ./breaks { Beyond, UncertainJoin }
 import ./download
 import ./state { database, State }
 import ./stitch { Evidence, Piece }
@@ -16,6 +17,7 @@ import ./stretch { Stretch }
 pub fn add_routes(edit router: http.Router<()>) {
   router.read("GET /trucks/:truck/history", show_latest)
   router.read("GET /trucks/:truck/history/:version", show)
+  router.read("GET /trucks/:truck/history/:version/uncertain-joins", list_uncertain_joins)
   router.stream("GET /trucks/:truck/history/:version/stretches/:number", send_stretch)
 }
 
@@ -30,6 +32,7 @@ fn evidence_at(state: State, truck: Str, version: Int) -> Evidence {
     evidence.pieces[row.key().1] = Piece {
       size: dump.ring.recorded_size(),
       identity: dump.identity(),
+      is_first: not dump.ring.has_wrapped,
     }
   }
 
@@ -42,16 +45,30 @@ fn evidence_at(state: State, truck: Str, version: Int) -> Evidence {
 }
 
 data PlaceJson { dump: Int, start: Int, end: Int }
-data StretchJson { stretch: Int, size: Int, url: Text, dumps: List<PlaceJson> }
-data HistoryJson is Json { version: Int, stretches: List<StretchJson> }
+
+data StretchJson {
+  stretch: Int,
+  size: Int,
+  url: Text,
+  before: Beyond,
+  after: Beyond,
+  dumps: List<PlaceJson>,
+}
+
+data HistoryJson is Json { version: Int, uncertain_join_count: Int, stretches: List<StretchJson> }
 
 fn describe(state: State, truck: Str, version: Int) -> HistoryJson {
-  var stretches = List<StretchJson>()
-  for index, stretch in evidence_at(state, truck, version).stitch() {
-    stretches.push(StretchJson {
+  evidence = evidence_at(state, truck, version)
+  stretches = evidence.stitch()
+  found = breaks.find(evidence, stretches)
+  var described = List<StretchJson>()
+  for index, stretch in stretches {
+    described.push(StretchJson {
       stretch: index + 1,
       size: stretch.size(),
       url: "/trucks/{truck}/history/{version}/stretches/{index + 1}",
+      before: found.ends[index].before,
+      after: found.ends[index].after,
       dumps: stretch.places.map(place => PlaceJson {
         dump: place.dump,
         start: place.start,
@@ -60,7 +77,7 @@ fn describe(state: State, truck: Str, version: Int) -> HistoryJson {
     })
   }
 
-  HistoryJson { version, stretches }
+  HistoryJson { version, uncertain_join_count: found.uncertain_joins.size, stretches: described }
 }
 
 fn show_latest(_: Anyone, request: Request, truck: Str) -> HistoryJson {
@@ -69,6 +86,26 @@ fn show_latest(_: Anyone, request: Request, truck: Str) -> HistoryJson {
 
 fn show(_: Anyone, request: Request, truck: Str, version: Int) -> HistoryJson {
   database.read(request, state => describe(state, truck, version))
+}
+
+type PageSize = Int where 1 <= it <= 10_000
+data Wanted is http.Query { skip: Size = 0, limit: PageSize = 1000 }
+data JoinList is Json { total: Int, uncertain_joins: List<UncertainJoin> }
+
+// This comes in pages, since every dump that ends in filler may fit every one that starts in it.
+fn list_uncertain_joins(
+  _: Anyone,
+  request: Request,
+  truck: Str,
+  version: Int,
+  wanted: Wanted,
+) -> JoinList {
+  database.read(request, state => {
+    evidence = evidence_at(state, truck, version)
+    joins = breaks.find(evidence, evidence.stitch()).uncertain_joins
+    page = joins[min(wanted.skip, joins.size)..].first_items(wanted.limit)
+    JoinList { total: joins.size, uncertain_joins: copy page }
+  })
 }
 
 // Identifies a stretch's bytes by the dumps that it's made of, and where each one is.

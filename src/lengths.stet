@@ -66,3 +66,14 @@ pub fn Lengths.only(self) -> Size? {
   [run] = @runs else return none
   if run.shortest == run.longest { run.longest } else { none }
 }
+
+// `ways` is how many lengths there are.
+pub data Summary { ways: Int, shortest: Int, longest: Int }
+
+pub fn Lengths.summary(self) -> Summary? {
+  Summary {
+    ways: @runs.sum(run => (run.longest - run.shortest) / run.step + 1),
+    shortest: (try @runs.last()).shortest,
+    longest: (try @runs.first()).longest,
+  }
+}

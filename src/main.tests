@@ -116,7 +116,7 @@ test "a late dump joins two stretches, and the earlier version stays as it was" 
   with_server(() => {
     expect history().status() == 404
     _ = register("T1", 8, 3)
-    expect history().body == `{"version":0,"stretches":[]}`
+    expect history().body == `{"version":0,"uncertain_join_count":0,"stretches":[]}`
     _ = upload_after(alphabet[..19])
     _ = upload_after(alphabet[..10])
     before = history()
@@ -201,5 +201,47 @@ test "a download by ranges isn't shifted by a dump that arrives meanwhile" {
     cached = anonymous().with_header("if-none-match", first.header("etag"))
     expect cached.get(url).status() == 304
     expect cached.get(history().text_at("stretches.0.url")).body == "abcdefghijkl"
+  })
+}
+
+fn ends_of(stretch: Int) -> (Text, Text) {
+  listed = history()
+  (
+    listed.text_at("stretches.{stretch - 1}.before"),
+    listed.text_at("stretches.{stretch - 1}.after"),
+  )
+}
+
+test "bytes that were overwritten before any dump show as a gap" {
+  with_server(() => {
+    _ = register("T1", 8, 3)
+    for end in [20, 5, 10] { _ = upload_after(alphabet[..end]) }
+    expect ends_of(1) == ("recorder_start", "gap") and ends_of(2) == ("gap", "gap")
+    expect history().int_at("uncertain_join_count") == 0
+  })
+}
+
+test "a rival dump makes a join uncertain, and both branches can be downloaded" {
+  with_server(() => {
+    _ = register("T1", 8, 3)
+    for bytes in ["abcdefgh", "fghijklm"] { _ = upload(bytes) }
+    expect history().int_at("stretches.size") == 1
+
+    _ = upload("efghWXYZ")
+    listed = history()
+    bodies = [0, 1, 2].map(i => anonymous().get(listed.text_at("stretches.{i}.url")).body)
+    expect bodies.sorted().join(" ") == "abcdefgh efghWXYZ fghijklm"
+    expect listed.int_at("uncertain_join_count") == 2
+
+    path = "/trucks/T1/history/3/uncertain-joins"
+    page = anonymous().get("{path}?skip=1&limit=1")
+    expect page.int_at("total") == 2 and page.int_at("uncertain_joins.size") == 1
+    expect page.text_at("uncertain_joins.0.reason") == "conflict"
+    expect page.int_at("uncertain_joins.0.later_start.dump") == 3
+    expect page.json_at("uncertain_joins.0.overlaps") == `{"ways":1,"shortest":4,"longest":4}`
+    expect ends_of(page.int_at("uncertain_joins.0.earlier_end.stretch")) == ("gap", "uncertain")
+    expect anonymous().get("{path}?limit=1").int_at("uncertain_joins.size") == 1
+    expect anonymous().get("{path}?skip=9").int_at("uncertain_joins.size") == 0
+    expect anonymous().get("{path}?skip=-1").status() == 400
   })
 }

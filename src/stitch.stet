@@ -7,7 +7,8 @@ import ./fits { Fits }
 import ./stretch { Place, Stretch }
 
 // `size` counts a dump's recorded bytes. `identity` comes from its content, and only breaks ties.
-pub data Piece { size: Size, identity: Text }
+// `is_first` says that it starts with the first byte that its recorder ever wrote.
+pub data Piece { size: Size, identity: Text, is_first: Bool = false }
 
 // A truck's dumps by number, and the fits of each pair that has any, with the lower number first.
 pub data Evidence { pieces: Map<Int, Piece> = Map(), fits: Map<(Int, Int), Fits> = Map() }
