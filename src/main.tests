@@ -22,6 +22,7 @@ test "a truck survives a crash, and its name can't be used again" {
     kill()
     start([])
     expect register("T1", 8, 3).status() == 409
+    expect anonymous().get("/trucks").body == "\{\"trucks\":[{added.body}]}"
   })
 }
 

@@ -8,7 +8,10 @@ import ./state { database, ByteCount, Truck, TruckName }
 
 const max_trucks = 10_000
 
-pub fn add_routes(edit router: http.Router<()>) { router.write("POST /trucks", register) }
+pub fn add_routes(edit router: http.Router<()>) {
+  router.write("POST /trucks", register)
+  router.read("GET /trucks", list)
+}
 
 data TruckJson is Json { name: TruckName, recorder_bytes: ByteCount, min_overlap: ByteCount = 64 }
 
@@ -35,5 +38,15 @@ fn register(_: Anyone<NoLimit>, request: Request, new: TruckJson) -> Response {
     })
 
     Created(new).respond()
+  })
+}
+
+data TruckList is Json { trucks: List<TruckJson> }
+
+fn list(_: Anyone, request: Request) -> TruckList {
+  database.read(request, state => TruckList {
+    trucks: state.trucks.all().to_list().map(((name, truck)) => {
+      TruckJson { name, recorder_bytes: truck.recorder_bytes, min_overlap: truck.min_overlap }
+    }),
   })
 }
