@@ -15,9 +15,15 @@ import ./state { database, max_recorder_bytes, Dump, Link, State, Truck }
 const max_dumps_per_truck = 5_000
 
 pub fn add_routes(edit router: http.Router<()>) {
-  router.with(http.Options { max_body: max_recorder_bytes }, group => {
-    group.write("POST /trucks/:truck/dumps", upload)
-  })
+  // Comparing takes several bytes of memory for each byte of the dump.
+  options = http.Options {
+    max_body: max_recorder_bytes,
+    memory: 1 << 30,
+    cpu: 60s,
+    time_limit: 10m,
+  }
+
+  router.with(options, group => { group.write("POST /trucks/:truck/dumps", upload) })
 
   router.read("GET /trucks/:truck/dumps", list)
   router.stream("GET /trucks/:truck/dumps/:number", send_original)

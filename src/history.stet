@@ -15,10 +15,13 @@ import ./stitch { Evidence, Piece }
 import ./stretch { Stretch }
 
 pub fn add_routes(edit router: http.Router<()>) {
-  router.read("GET /trucks/:truck/history", show_latest)
-  router.read("GET /trucks/:truck/history/:version", show)
-  router.read("GET /trucks/:truck/history/:version/uncertain-joins", list_uncertain_joins)
-  router.stream("GET /trucks/:truck/history/:version/stretches/:number", send_stretch)
+  // Idle filler can link most pairs of a truck's dumps, and stitching reads every link.
+  router.with(http.Options { memory: 4 << 30, cpu: 60s }, group => {
+    group.read("GET /trucks/:truck/history", show_latest)
+    group.read("GET /trucks/:truck/history/:version", show)
+    group.read("GET /trucks/:truck/history/:version/uncertain-joins", list_uncertain_joins)
+    group.stream("GET /trucks/:truck/history/:version/stretches/:number", send_stretch)
+  })
 }
 
 // Fails with 404 if the truck has no such version.
