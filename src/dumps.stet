@@ -8,6 +8,7 @@ import server/rules
 import server/verbs { Verbs }
 import ./compare
 import ./download
+import ./fingerprints { Fingerprints }
 import ./pages
 import ./ring { Ring }
 import ./state { database, max_recorder_bytes, Dump, Link, State, Truck }
@@ -79,6 +80,7 @@ fn upload(
   ring = check_ring(settings, given, body.bytes.size)
   digest = request.compute(() => codec.hex(sha256.sha256(body.bytes)))
   recorded = ring.unroll(body.bytes)
+  fingerprints = request.compute(() => Fingerprints.of(recorded, settings.min_overlap))
   dump = Dump { ring, sha256: digest, received_at: Clock.now() }
 
   // Comparing is too slow to do in a change. So if other dumps are saved meanwhile, this one is
@@ -93,16 +95,13 @@ fn upload(
       }
     }
 
-    number = compared + 1
     is_saved = database.change(rules.no_caller(), (state, _) => {
       if state.dump_count(truck) != compared { return false }
-      state.dumps.insert((truck, number), dump)
-      state.links.insert((truck, number), links)
-      pages.save(edit state.pages, truck, number, body.bytes)
+      state.add_dump(truck, dump, body.bytes, fingerprints, links)
       true
     })
 
-    if is_saved { return Created(describe(number, dump)).respond() }
+    if is_saved { return Created(describe(compared + 1, dump)).respond() }
   }
 }
 

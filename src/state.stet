@@ -2,6 +2,7 @@
 import error
 import server/saved_state { Tx }
 import server/store
+import ./fingerprints { Fingerprints }
 import ./fits { Fits }
 import ./pages { Pages }
 import ./ring { Ring }
@@ -42,6 +43,7 @@ pub type State {
   pub trucks: store.Table<Text, Truck> = store.Table(),
   pub dumps: store.Table<DumpKey, Dump, store.OnDisk, DumpIndexes> = store.Table(),
   pub pages: Pages = store.Table(),
+  pub fingerprints: store.Table<DumpKey, Fingerprints, store.OnDisk> = store.Table(),
   pub links: store.Table<DumpKey, List<Link>, store.OnDisk> = store.Table(),
 }
 
@@ -60,17 +62,36 @@ pub fn State.find_same_dump(self, truck: Str, dump: Dump) -> (Int, Dump)? {
   (number, same)
 }
 
+// Saves the truck's next dump. `links` has to cover all of those before it.
+pub fn State.add_dump(
+  edit self,
+  truck: Str,
+  dump: Dump,
+  bytes: [u8],
+  fingerprints: Fingerprints,
+  links: List<Link>,
+) {
+  number = @dump_count(truck) + 1
+  @dumps.insert((truck, number), dump)
+  pages.save(edit @pages, truck, number, bytes)
+  @fingerprints.insert((truck, number), fingerprints)
+  @links.insert((truck, number), links)
+}
+
+pub fn State.ring(self, truck: Str, number: Int) -> Ring {
+  @dumps.get((truck, number))?.ring else panic("a dump is never removed")
+}
+
 // Returns a part of what a dump recorded, with offsets that count from its oldest byte.
 pub fn State.read_recorded(self, truck: Str, number: Int, start: Size, end: Size) -> List<u8> {
-  dump = @dumps.get((truck, number)) else panic("a dump is never removed")
-  (a, b) = dump.ring.locate(start, end)
+  (a, b) = @ring(truck, number).locate(start, end)
   pages.read(@pages, truck, number, a.start, a.end)
     + pages.read(@pages, truck, number, b.start, b.end)
 }
 
 pub State is saved_state.Stored {
   fn rules(before: State, after: State, edit tx: Tx) {
-    State { trucks, dumps, pages: _, links } = after
+    State { trucks, dumps, pages: _, fingerprints, links } = after
 
     // A truck's dumps were accepted and compared under its settings.
     trucks_are_fixed = trucks.all_old_rows(before.trucks, _ => false)
@@ -83,7 +104,8 @@ pub State is saved_state.Stored {
     proved require kept_dumps
 
     links_are_fixed = links.all_old_rows(before.links, _ => false)
-    kept_links = tx.keeps_rule("a dump's links never change", links_are_fixed)
+      and fingerprints.all_old_rows(before.fingerprints, _ => false)
+    kept_links = tx.keeps_rule("a dump's links and fingerprints never change", links_are_fixed)
     proved require kept_links
   }
 }

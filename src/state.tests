@@ -14,9 +14,7 @@ fn dump_at(write_position: Size) -> Dump {
 fn is_allowed(change: fn(edit State)) -> Bool {
   var before = State {}
   before.trucks.insert("T1", truck)
-  before.dumps.insert(("T1", 1), dump_at(0))
-  before.pages.insert(("T1", 1, 0), copy "abcdefgh".bytes)
-  before.links.insert(("T1", 1), [])
+  before.add_dump("T1", dump_at(0), "abcdefgh", Fingerprints.of("abcdefgh", 3), [])
   var after = copy before, tx = saved_state.fake_tx("", Moment.epoch())
   change(edit after)
   saved_state.run_rules(before, after, edit tx)
@@ -37,9 +35,10 @@ test "a dump is never changed or removed" {
   expect not is_allowed(state => state.pages.remove(("T1", 1, 0)))
 }
 
-test "a dump's links never change" {
+test "a dump's links and fingerprints never change" {
   link = Link { dump: 1, fits: fits_of("abcd", "cdef", 2) }
   expect is_allowed(state => state.links.insert(("T1", 2), [link]))
   expect not is_allowed(state => state.links.put(("T1", 1), [link]))
   expect not is_allowed(state => state.links.remove(("T1", 1)))
+  expect not is_allowed(state => state.fingerprints.remove(("T1", 1)))
 }
