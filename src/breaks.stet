@@ -13,6 +13,12 @@ pub data Spot { dump: Int, stretch: Int, offset: Int }
 // One dump's end overlaps another's start, and yet they're in different stretches.
 pub data UncertainJoin { earlier_end: Spot, later_start: Spot, reason: Reason, overlaps: Summary }
 
+fn UncertainJoin.is_at_start(self) -> Bool { @later_start.offset == 0 }
+
+fn UncertainJoin.is_at_end(self, stretches: [Stretch]) -> Bool {
+  @earlier_end.offset == stretches[@earlier_end.stretch - 1].size()
+}
+
 // What lies beyond one end of a stretch.
 pub type Beyond =
   | uncertain       // Another stretch may go on from here.
@@ -22,7 +28,7 @@ pub type Beyond =
 pub data Ends { before: Beyond, after: Beyond }
 
 // `ends` has an item for each stretch.
-pub data Breaks { ends: List<Ends>, uncertain_joins: List<UncertainJoin> }
+pub data Breaks { ends: List<Ends>, uncertain_join_count: Int }
 
 pub fn find(evidence: Evidence, stretches: [Stretch]) -> Breaks {
   var ends = stretches.map(stretch => {
@@ -31,23 +37,54 @@ pub fn find(evidence: Evidence, stretches: [Stretch]) -> Breaks {
     Ends { before: if is_first { :recorder_start } else { :gap }, after: :gap }
   })
 
-  uncertain_joins = find_uncertain_joins(evidence, stretches)
-  for UncertainJoin { earlier_end, later_start, .. } in uncertain_joins {
-    if later_start.offset == 0 { ends[later_start.stretch - 1].before = :uncertain }
-    if earlier_end.offset == stretches[earlier_end.stretch - 1].size() {
-      ends[earlier_end.stretch - 1].after = :uncertain
-    }
-  }
+  var count = 0
+  each_uncertain_join(evidence, stretches, join => {
+    count += 1
+    if join.is_at_start() { ends[join.later_start.stretch - 1].before = :uncertain }
+    if join.is_at_end(stretches) { ends[join.earlier_end.stretch - 1].after = :uncertain }
+  })
 
-  Breaks { ends, uncertain_joins }
+  Breaks { ends, uncertain_join_count: count }
+}
+
+// `joins` are the first few of `total`.
+pub data Likeliest { total: Int, joins: List<UncertainJoin> }
+
+// Returns up to `count` uncertain joins, of one stretch or of all, with the longest overlaps first.
+pub fn likeliest_joins(
+  evidence: Evidence,
+  stretches: [Stretch],
+  stretch: Int?,
+  count: Size,
+) -> Likeliest {
+  var total = 0, joins = List<UncertainJoin>()
+  each_uncertain_join(evidence, stretches, join => {
+    if stretch is some(n) and n != join.earlier_end.stretch and n != join.later_start.stretch {
+      return
+    }
+
+    total += 1
+    joins.push(join)
+
+    // There may be millions, so they aren't all kept.
+    if joins.size > 2 * count { keep_longest(edit joins, count) }
+  })
+
+  keep_longest(edit joins, count)
+  Likeliest { total, joins }
+}
+
+fn keep_longest(edit joins: List<UncertainJoin>, count: Size) {
+  joins.sort_by(join => -join.overlaps.longest)
+  joins.truncate(count)
 }
 
 data Home { stretch: Int, place: Place }
 
 fn Home.spot(self, offset: Int) -> Spot { Spot { dump: @place.dump, stretch: @stretch, offset } }
 
-fn find_uncertain_joins(evidence: Evidence, stretches: [Stretch]) -> List<UncertainJoin> {
-  var homes = Map<Int, Home>(), joins = List<UncertainJoin>()
+fn each_uncertain_join(evidence: Evidence, stretches: [Stretch], visit: fn(UncertainJoin)) {
+  var homes = Map<Int, Home>()
   for index, stretch in stretches {
     for place in stretch.places { homes[place.dump] = Home { stretch: index + 1, place } }
   }
@@ -62,14 +99,16 @@ fn find_uncertain_joins(evidence: Evidence, stretches: [Stretch]) -> List<Uncert
       (a, b, fits.forward.summary()),
       (b, a, fits.backward.summary()),
     ] {
-      joins.push(UncertainJoin {
+      join = UncertainJoin {
         earlier_end: earlier.spot(earlier.place.end),
         later_start: later.spot(later.place.start),
         reason,
         overlaps: summary else continue,
-      })
+      }
+
+      // A fit between the middles of two stretches adds nothing. If the stretches really overlap,
+      // then the first dump of one fits a dump of the other too.
+      if join.is_at_start() or join.is_at_end(stretches) { visit(join) }
     }
   }
-
-  joins
 }

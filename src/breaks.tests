@@ -7,6 +7,11 @@ fn breaks_of(words: Str) -> Breaks {
   find(evidence, evidence.stitch())
 }
 
+fn joins_of(words: Str, stretch: Int? = none, count: Size = 100) -> List<UncertainJoin> {
+  evidence = evidence_of(words.words().map(word => "{word}"), 2)
+  likeliest_joins(evidence, evidence.stitch(), stretch, count).joins
+}
+
 fn ends_of(words: Str) -> Text {
   breaks_of(words).ends.map(ends => "{ends.before.name}..{ends.after.name}").join(" ")
 }
@@ -23,7 +28,7 @@ test ends_of {
 }
 
 test "an uncertain join says where it is, and why" {
-  expect breaks_of("XYab0 ab000 000cd").uncertain_joins == [
+  expect joins_of("XYab0 ab000 000cd") == [
     UncertainJoin {
       earlier_end: Spot { dump: 2, stretch: 1, offset: 7 },
       later_start: Spot { dump: 3, stretch: 2, offset: 0 },
@@ -32,26 +37,41 @@ test "an uncertain join says where it is, and why" {
     },
   ]
 
-  expect breaks_of("abcd cdef cdXY").uncertain_joins.map(join => join.reason)
-    == [:conflict, :conflict]
+  expect joins_of("abcd cdef cdXY").map(join => join.reason) == [:conflict, :conflict]
 }
 
-test "two dumps that fit are in one stretch, or else are reported" (seed: u64) {
+test "the longest overlaps come first, of all stretches or of one" {
+  words = "ab00000 000cdef 00000gh 0000ijk"
+  for count in 1..=3 {
+    expect joins_of(words, count: count).map(join => join.overlaps.longest) == [5, 4, 3][..count]
+  }
+
+  stretch = joins_of(words)[2].later_start.stretch
+  expect joins_of(words, stretch).map(join => join.later_start.dump) == [2]
+}
+
+test "a fit is reported if it's between two stretches, and at an end of either" (seed: u64) {
   var rng = random.new(seed), dumps = List<Text>()
   for _ in 0..8 { dumps.push_unique(spelled(rng.below(256), 8)) }
   evidence = evidence_of(dumps, 3)
   stretches = evidence.stitch()
-  joins = find(evidence, stretches).uncertain_joins
+  joins = likeliest_joins(evidence, stretches, none, 100).joins
   for a in 1..=dumps.size {
     for b in 1..=dumps.size {
       are_together = stretches.any(
         stretch => [a, b].all(dump => stretch.places.any(place => place.dump == dump))
       )
+      is_at_an_end = stretches.any(stretch => {
+        stretch.places.any(
+          at => (at.dump == a and at.end == stretch.size()) or (at.dump == b and at.start == 0)
+        )
+      })
+
       offsets = plain_offsets(dumps[a - 1], dumps[b - 1], 3).filter(offset => offset >= 0)
       ways = joins
         .filter(join => join.earlier_end.dump == a and join.later_start.dump == b)
         .sum(join => join.overlaps.ways)
-      expect ways == if are_together { 0 } else { offsets.size }
+      expect ways == if are_together or not is_at_an_end { 0 } else { offsets.size }
     }
   }
 }

@@ -80,7 +80,7 @@ fn describe(state: State, truck: Str, version: Int) -> HistoryJson {
     })
   }
 
-  HistoryJson { version, uncertain_join_count: found.uncertain_joins.size, stretches: described }
+  HistoryJson { version, uncertain_join_count: found.uncertain_join_count, stretches: described }
 }
 
 fn show_latest(_: Anyone, request: Request, truck: Str) -> HistoryJson {
@@ -92,7 +92,7 @@ fn show(_: Anyone, request: Request, truck: Str, version: Int) -> HistoryJson {
 }
 
 type PageSize = Int where 1 <= it <= 10_000
-data Wanted is http.Query { skip: Size = 0, limit: PageSize = 1000 }
+data Wanted is http.Query { stretch: Int?, skip: u32 = 0, limit: PageSize = 1000 }
 data JoinList is Json { total: Int, uncertain_joins: List<UncertainJoin> }
 
 // This comes in pages, since every dump that ends in filler may fit every one that starts in it.
@@ -105,9 +105,14 @@ fn list_uncertain_joins(
 ) -> JoinList {
   database.read(request, state => {
     evidence = evidence_at(state, truck, version)
-    joins = breaks.find(evidence, evidence.stitch()).uncertain_joins
-    page = joins[min(wanted.skip, joins.size)..].first_items(wanted.limit)
-    JoinList { total: joins.size, uncertain_joins: copy page }
+    stretches = evidence.stitch()
+    if wanted.stretch is some(number) and not (1 <= number <= stretches.size) {
+      fail error.not_found()
+    }
+
+    found = breaks.likeliest_joins(evidence, stretches, wanted.stretch, wanted.limit + wanted.skip)
+    page = found.joins[min(Int(wanted.skip), found.joins.size)..]
+    JoinList { total: found.total, uncertain_joins: copy page }
   })
 }
 

@@ -238,11 +238,14 @@ test "a rival dump makes a join uncertain, and both branches can be downloaded" 
     page = anonymous().get("{path}?skip=1&limit=1")
     expect page.int_at("total") == 2 and page.int_at("uncertain_joins.size") == 1
     expect page.text_at("uncertain_joins.0.reason") == "conflict"
-    expect page.int_at("uncertain_joins.0.later_start.dump") == 3
-    expect page.json_at("uncertain_joins.0.overlaps") == `{"ways":1,"shortest":4,"longest":4}`
+    expect page.int_at("uncertain_joins.0.later_start.dump") == 2
+    expect page.json_at("uncertain_joins.0.overlaps") == `{"ways":1,"shortest":3,"longest":3}`
     expect ends_of(page.int_at("uncertain_joins.0.earlier_end.stretch")) == ("gap", "uncertain")
     expect anonymous().get("{path}?limit=1").int_at("uncertain_joins.size") == 1
     expect anonymous().get("{path}?skip=9").int_at("uncertain_joins.size") == 0
+    branch = page.int_at("uncertain_joins.0.later_start.stretch")
+    expect anonymous().get("{path}?stretch={branch}").int_at("total") == 1
+    expect anonymous().get("{path}?stretch=4").status() == 404
     expect anonymous().get("{path}?skip=-1").status() == 400
   })
 }
