@@ -1,7 +1,9 @@
 // These tests run the real server on a simulated network, disk and clock.
 import json
+import random
 import tasks
 import server/scenarios { Reply, anonymous, kill, power_loss, start }
+import ./helpers { spelled }
 
 with scenarios
 
@@ -40,8 +42,8 @@ test "a truck needs a plain name, and an overlap that fits in its recorder" {
   })
 }
 
-fn upload(bytes: [u8], query: Str = "write_position=0") -> Reply {
-  anonymous().call_with_bytes("POST", "/trucks/T1/dumps?{query}", bytes)
+fn upload(bytes: [u8], query: Str = "write_position=0", truck: Str = "T1") -> Reply {
+  anonymous().call_with_bytes("POST", "/trucks/{truck}/dumps?{query}", bytes)
 }
 
 fn get_range(path: Str, range: Str) -> Reply {
@@ -105,10 +107,10 @@ test "a dump must be whole, and have a write position inside it" {
 const alphabet = "abcdefghijklmnopqrstuvwxyz"
 
 // Uploads what an 8-byte recorder holds once `written` has been written to it.
-fn upload_after(written: Str) -> Reply {
+fn upload_after(written: Str, truck: Str = "T1") -> Reply {
   var memory = List.filled(8, u8('.'))
   for at, byte in written.bytes { memory[at % 8] = byte }
-  upload(memory, "write_position={written.size % 8}&wrapped={written.size >= 8}")
+  upload(memory, "write_position={written.size % 8}&wrapped={written.size >= 8}", truck)
 }
 
 fn history() -> Reply { anonymous().get("/trucks/T1/history") }
@@ -137,8 +139,8 @@ test "a late dump joins two stretches, and the earlier version stays as it was" 
 test "one truck's dumps are never joined to another's" {
   with_server(() => {
     for name in ["T", "T1", "T10"] { _ = register(name, 8, 3) }
-    _ = anonymous().call_with_bytes("POST", "/trucks/T/dumps?write_position=0", "ABCDEabc")
-    _ = anonymous().call_with_bytes("POST", "/trucks/T10/dumps?write_position=0", "fghijklm")
+    _ = upload("ABCDEabc", truck: "T")
+    _ = upload("fghijklm", truck: "T10")
     expect upload("abcdefgh").int_at("dump") == 1
     expect history().int_at("stretches.size") == 1 and history().int_at("stretches.0.size") == 8
   })
@@ -247,5 +249,39 @@ test "a rival dump makes a join uncertain, and both branches can be downloaded" 
     expect anonymous().get("{path}?stretch={branch}").int_at("total") == 1
     expect anonymous().get("{path}?stretch=4").status() == 404
     expect anonymous().get("{path}?skip=-1").status() == 400
+  })
+}
+
+fn stretches_of(truck: Str) -> List<(Text, Text, Text)> {
+  listed = anonymous().get("/trucks/{truck}/history")
+  List.filled_by(listed.int_at("stretches.size"), i => {
+    body = anonymous().get(listed.text_at("stretches.{i}.url")).body
+    (listed.text_at("stretches.{i}.before"), body, listed.text_at("stretches.{i}.after"))
+  })
+}
+
+// The dumps come from one recorder, whose bytes repeat often enough to cause doubts.
+test "the same dumps give the same history in any order, across a crash" (seed: u64) {
+  var rng = random.new(seed), ends = List<Int>()
+  recorded = spelled(rng.below(1 << 30), 30)
+  for _ in 0..7 { ends.push_unique(1 + rng.below(30)) }
+  with_server(() => {
+    for truck in ["T1", "T2"] {
+      _ = register(truck, 8, 4)
+      rng.shuffle(edit ends)
+      for index, end in ends {
+        expect upload_after(recorded[..end], truck).end is :status(200 | 201)
+        if truck == "T2" and index == 2 {
+          kill()
+          start([])
+        }
+      }
+    }
+
+    stretches = stretches_of("T1")
+    expect stretches == stretches_of("T2")
+    for end in ends {
+      expect stretches.any(((_, body, _)) => body.contains(recorded[max(end - 8, 0)..end]))
+    }
   })
 }
