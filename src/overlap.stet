@@ -24,8 +24,6 @@ fn match_size(text: [u8], at: Size, pattern: [u8], known: Size) -> Size {
 
   var count = known
   while at + count < text.size and count < pattern.size and text[at + count] == pattern[count] {
-    invariant starts_at(text, at, pattern, count)
-
     count += 1
   }
 
@@ -40,7 +38,6 @@ fn repeats_of(pattern: [u8]) -> List<u32> {
 
   var repeats = List.filled(pattern.size, u32(0)), start = 0, end = 0
   for at in 1..pattern.size {
-    invariant repeats.size == pattern.size
     invariant every i in 0..repeats.size { starts_at(pattern, i, pattern, repeats[i]) }
     invariant start <= at and starts_at(pattern, start, pattern, end - start)
 

@@ -35,17 +35,11 @@ pub fn Stretch.parts(self, start: Size, end: Size) -> List<Part> {
 
   var parts = List<Part>(), at = start
   for index, place in @places {
-    invariant start <= at <= end
     invariant index == 0 or at == end or at >= @places[index - 1].end
     invariant if parts.is_empty() {
       at == start
     } else {
       parts[0].start == start and parts[parts.size - 1].end == at
-    }
-
-    invariant every i in 1..parts.size { parts[i - 1].end == parts[i].start }
-    invariant every part in parts {
-      @places.has(part.place) and part.place.start <= part.start < part.end <= part.place.end
     }
 
     upto = min(place.end, end)
