@@ -17,10 +17,7 @@ data TruckJson is Json { name: TruckName, recorder_bytes: ByteCount, min_overlap
 
 fn register(_: Anyone<NoLimit>, request: Request, new: TruckJson) -> Response {
   if new.min_overlap > new.recorder_bytes {
-    fail error.with_field(
-      error.bad_request("min_overlap is more than the recorder holds"),
-      "min_overlap",
-    )
+    fail error.with_field(error.bad_request("it has to fit in the recorder"), "min_overlap")
   }
 
   database.write(request, rules.no_caller(), (state, _) => {
