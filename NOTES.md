@@ -4,7 +4,10 @@
 - **How long is "the required length"?** It's set for each truck when the truck is registered, and
   is 64 bytes if nothing is said. It should be several of the recorder's records long.
 - **Does "just one way" count overlaps that are too short?** It doesn't. Two dumps that fit at 70
-  bytes and also at 20 are joined, if 64 are required.
+  bytes and also at 20 are joined, if 64 are required. So if one dump ends in barely 64 bytes of idle
+  filler and just one other starts in filler, they're joined, even if data was lost between them.
+- **Does a long overlap beat a short one?** It doesn't. Two dumps that share real data stay apart if
+  they also fit by filler at their other ends, until other dumps place them.
 - **May the write positions settle a doubtful join?** Two positions imply how far a recorder has
   moved, but the spec says "using only the bytes they share". So a position only unrolls its dump.
 - **Who may upload, and who may download?** The spec names mechanics and engineers, but no sign-in.
@@ -21,3 +24,20 @@
 5. No break is hidden: every dump is in exactly one stretch, and each end of a stretch says whether
    data is missing there or a join is uncertain.
 6. A download by ranges never mixes two versions of a history.
+
+## Other rules
+- Two dumps fit only where the end of one is the start of the other, or the whole of one is.
+- If two dumps go on from the same end of a third with different bytes, neither is joined to it. One
+  of them can still be in its stretch, through a join to another dump that nothing contradicts.
+- If joins form a loop, none in that group is made. If they would put different bytes at one offset,
+  the dumps that clash are joined to nothing.
+- A later dump can undo a join as well as settle one. Earlier versions still show what they did.
+- An overlap that's shorter than required shows as a gap, and not as an uncertain join.
+- A fit isn't reported as uncertain if both dumps are in one stretch, or if it's at the end of
+  neither stretch.
+- An upload is a repeat if its bytes, write position and `wrapped` are all the same. Its
+  idempotency-key header is ignored.
+- A dump is refused if its size isn't the recorder's, its write position isn't inside it, or the
+  recorder has written nothing.
+- A truck's settings never change, so a recorder of another size needs a new name. A name has 1 to 64
+  letters, digits, `-` or `_`, and its case matters.
