@@ -1,9 +1,37 @@
 // The ways in which two dumps fit together, and the rule that a join needs just one.
 import ./lengths { Lengths }
+import ./overlap { is_overlap }
+
+// With `second` starting `offset` bytes after the start of `first`, the end of one is exactly the
+// start of the other, for at least `min_overlap` bytes.
+pub spec fn fits_at(first: [u8], second: [u8], offset: Int, min_overlap: Int) -> Bool {
+  (forward, backward) = (first.size - offset, second.size + offset)
+  (forward >= min_overlap and is_overlap(first, second, forward))
+    or (backward >= min_overlap and is_overlap(second, first, backward))
+}
+
+// The spec's condition for a join: the dumps fit at this offset, and at no other.
+pub spec fn fits_only_at(first: [u8], second: [u8], offset: Int, min_overlap: Int) -> Bool {
+  fits_at(first, second, offset, min_overlap) and every other: Int {
+    other == offset or not fits_at(first, second, other, min_overlap)
+  }
+}
 
 // `forward` has the overlaps in which the first dump is the earlier one, and `backward` the others.
 // A way to fit is given as an offset: how far after the first dump's start the second one starts.
 pub data Fits { first_size: Size, second_size: Size, forward: Lengths, backward: Lengths }
+
+// These are all the overlaps of the two dumps that are long enough, and no others.
+pub spec fn Fits.describes(self, first: [u8], second: [u8], min_overlap: Int) -> Bool {
+  @first_size == first.size
+    and @second_size == second.size
+    and (every n: Int {
+      @forward.has(n) == (n >= min_overlap and is_overlap(first, second, n))
+    })
+    and (every n: Int {
+      @backward.has(n) == (n >= min_overlap and is_overlap(second, first, n))
+    })
+}
 
 pub fn Fits.is_empty(self) -> Bool { @forward.is_empty() and @backward.is_empty() }
 
@@ -28,4 +56,34 @@ pub fn Fits.only_offset(self) -> Int? {
 
   // Dumps with the same bytes overlap in both orders, but that's one way to fit.
   if @forward.only() == some(@first_size - offset) { offset } else { none }
+}
+
+// `allows` is true of just the offsets at which the dumps' bytes fit.
+pub proof fn allows_each_fit(fits: Fits, first: [u8], second: [u8], min_overlap: Int) {
+  require fits.describes(first, second, min_overlap)
+  claim every offset: Int {
+    fits.allows(offset) == fits_at(first, second, offset, min_overlap)
+  }
+}
+
+// `only_offset` gives an offset if the dumps' bytes fit there and nowhere else, and only then.
+pub proof fn finds_the_only_fit(
+  fits: Fits,
+  first: [u8],
+  second: [u8],
+  min_overlap: Int,
+  offset: Int,
+) {
+  require fits.describes(first, second, min_overlap)
+  claim (fits.only_offset() is some(found) and found == offset)
+    == fits_only_at(first, second, offset, min_overlap)
+
+  allows_each_fit(fits, first, second, min_overlap)
+  prove every n: Int {
+    if fits.forward.has(n) { fits_at(first, second, first.size - n, min_overlap) }
+  }
+
+  prove every n: Int {
+    if fits.backward.has(n) { fits_at(first, second, n - second.size, min_overlap) }
+  }
 }

@@ -26,6 +26,7 @@ fn Run.extended(self, length: Size) -> Run? {
 }
 
 pub type Lengths { runs: List<Run> = [] }
+  claim every i in 1..@runs.size { @runs[i].longest < @runs[i - 1].shortest }
 
 pub Lengths is store.Row
 pub Lengths is Equal
@@ -39,17 +40,18 @@ pub fn Lengths.empty() -> Lengths {
 pub fn Lengths.has(self, length: Int) -> Bool { @runs.any(run => run.has(length)) }
 
 pub fn Lengths.is_empty(self) -> Bool {
-  claim if result {
-    every n: Int { not @has(n) }
-  }
+  claim result == every n: Int { not @has(n) }
 
+  prove @runs.is_empty() or @has(@runs[0].longest)
   @runs.is_empty()
 }
 
-// Add the lengths from longest to shortest, once each, or they won't form runs.
+// The lengths are added from longest to shortest, once each, so that they form runs.
 pub fn Lengths.add(edit self, length: Size) {
+  proved require every n: Int { n > length or not @has(n) }
   claim every n: Int { @has(n) == ((old self).has(n) or n == length) }
 
+  prove @runs.is_empty() or @has(@runs[@runs.size - 1].shortest)
   if @runs.last() is some(last) and last.extended(length) is some(run) {
     @runs[@runs.size - 1] = run
   } else {
@@ -63,6 +65,14 @@ pub fn Lengths.only(self) -> Size? {
     every n: Int { @has(n) == (n == length) }
   }
 
+  claim if result is none and not @is_empty() {
+    any a: Int {
+      any b: Int { a != b and @has(a) and @has(b) }
+    }
+  }
+
+  prove every run in @runs { @has(run.shortest) and @has(run.longest) }
+  prove @runs.size < 2 or (@has(@runs[0].shortest) and @has(@runs[1].longest))
   [run] = @runs else return none
   if run.shortest == run.longest { run.longest } else { none }
 }
@@ -71,6 +81,18 @@ pub fn Lengths.only(self) -> Size? {
 pub data Summary { ways: Int, shortest: Int, longest: Int }
 
 pub fn Lengths.summary(self) -> Summary? {
+  claim (result is none) == @is_empty()
+  claim if result is some(summary) {
+    @has(summary.shortest)
+      and @has(summary.longest)
+      and every n: Int { summary.shortest <= n <= summary.longest or not @has(n) }
+  }
+
+  prove every i in 0..@runs.size { @runs[i].longest <= @runs[0].longest }
+  prove every j in 0..@runs.size {
+    every i in 0..j { @runs[j].shortest <= @runs[i].shortest }
+  }
+
   Summary {
     ways: @runs.sum(run => (run.longest - run.shortest) / run.step + 1),
     shortest: (try @runs.last()).shortest,
