@@ -76,6 +76,15 @@ fn upload(
   given: Upload,
   body: http.Body,
 ) -> Response {
+  // What's saved is the request's whole body, with its write position, for its truck.
+  claim before State.add_dump(_, name, saved, bytes, _, _) {
+    name == truck
+      and bytes == body.bytes
+      and saved.ring.size == bytes.size
+      and saved.ring.write_position == given.write_position
+      and saved.ring.has_wrapped == given.wrapped
+  }
+
   settings = database.read(request, state => state.truck(truck))
   ring = check_ring(settings, given, body.bytes.size)
   digest = request.compute(() => codec.hex(sha256.sha256(body.bytes)))

@@ -6,8 +6,21 @@ const page_bytes = 64 << 10
 // The key is the truck, the dump's number and the page's index.
 pub type Pages = store.Table<(Text, Int, Int), List<u8>, store.OnDisk>
 
+// The byte that's stored for a position in a dump, if there is one.
+pub spec fn byte_at(pages: Pages, truck: Str, dump: Int, position: Int) -> u8? {
+  page = try pages.row((truck, dump, position / page_bytes))
+  page.get(position % page_bytes)
+}
+
 pub fn save(edit pages: Pages, truck: Str, dump: Int, bytes: [u8]) {
+  claim every position, byte in bytes { byte_at(pages, truck, dump, position) == byte }
+
   for index in 0..bytes.size.ceil_div(page_bytes) {
+    invariant every i in 0..index {
+      pages.row((truck, dump, i)) is some(page)
+        and page == bytes[i * page_bytes..min((i + 1) * page_bytes, bytes.size)]
+    }
+
     start = index * page_bytes
     pages.insert((truck, dump, index), copy bytes[start..min(start + page_bytes, bytes.size)])
   }
@@ -15,9 +28,16 @@ pub fn save(edit pages: Pages, truck: Str, dump: Int, bytes: [u8]) {
 
 // Returns the bytes from `start` up to `end`, which have to be inside the dump.
 pub fn read(pages: Pages, truck: Str, dump: Int, start: Int, end: Int) -> List<u8> {
+  require 0 <= start <= end
+  claim result.size == end - start
+  claim every i, byte in result { byte_at(pages, truck, dump, start + i) == byte }
+
   var bytes = List<u8>(), at = start
   bytes.reserve(end - start)
   while at < end {
+    invariant at == start + bytes.size and at <= end
+    invariant every i, byte in bytes { byte_at(pages, truck, dump, start + i) == byte }
+
     page = pages.get((truck, dump, at / page_bytes)) else panic("a dump has all its pages")
     skipped = at % page_bytes
     count = min(end - at, page_bytes - skipped)

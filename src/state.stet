@@ -56,6 +56,9 @@ pub fn State.truck(self, name: Str) -> Truck { @trucks.get(name) else fail error
 
 pub fn State.dump_count(self, truck: Str) -> Int { @dumps.count_under(truck) }
 
+// The same for claims, which can't read the disk.
+pub spec fn State.count_of(self, truck: Str) -> Int { @dumps.count_in(:under(truck)) }
+
 // Returns the number and the row of an earlier upload of this dump.
 pub fn State.find_same_dump(self, truck: Str, dump: Dump) -> (Int, Dump)? {
   ((_, number), same) = try @dumps.find(it => it.content, (truck, dump.identity()))
@@ -71,6 +74,11 @@ pub fn State.add_dump(
   fingerprints: Fingerprints,
   links: List<Link>,
 ) {
+  // The dump is saved under the next number, and its pages have every one of its bytes.
+  spec next = (old self).count_of(truck) + 1
+  claim @dumps.row((truck, next)) == dump
+  claim every position, byte in bytes { pages.byte_at(@pages, truck, next, position) == byte }
+
   number = @dump_count(truck) + 1
   @dumps.insert((truck, number), dump)
   pages.save(edit @pages, truck, number, bytes)
@@ -82,8 +90,17 @@ pub fn State.ring(self, truck: Str, number: Int) -> Ring {
   @dumps.get((truck, number))?.ring else panic("a dump is never removed")
 }
 
+// What a stored dump recorded, oldest byte first.
+pub spec fn State.recorded(self, truck: Str, number: Int) -> [u8] {
+  dump = @dumps.row((truck, number)) else return []
+  range_list(0, dump.ring.recorded_size())
+    .map(offset => pages.byte_at(@pages, truck, number, dump.ring.position_of(offset)) else 0)
+}
+
 // Returns a part of what a dump recorded, with offsets that count from its oldest byte.
 pub fn State.read_recorded(self, truck: Str, number: Int, start: Size, end: Size) -> List<u8> {
+  claim result == @recorded(truck, number)[start..end]
+
   (a, b) = @ring(truck, number).locate(start, end)
   pages.read(@pages, truck, number, a.start, a.end)
     + pages.read(@pages, truck, number, b.start, b.end)
