@@ -12,8 +12,31 @@ pub spec fn byte_at(pages: Pages, truck: Str, dump: Int, position: Int) -> u8? {
   page.get(position % page_bytes)
 }
 
+// Whether the pages of a dump of `size` bytes are all there, and each is the right size.
+pub fn is_whole(pages: Pages, truck: Str, dump: Int, size: Size) -> Bool {
+  claim result == has_all(pages, truck, dump, size)
+
+  for index in 0..size.ceil_div(page_bytes) {
+    found = pages.read((truck, dump, index), page => Int(page.size))
+    if found != some(min(page_bytes, size - index * page_bytes)) { return false }
+  }
+
+  true
+}
+
+pub spec fn has_all(pages: Pages, truck: Str, dump: Int, size: Size) -> Bool {
+  every index in 0..size.ceil_div(page_bytes) {
+    pages.row((truck, dump, index)) is some(page)
+      and index * page_bytes + page.size == min((index + 1) * page_bytes, size)
+  }
+}
+
+// Whether a dump of `size` bytes has a page with this index.
+pub fn is_inside(index: Int, size: Size) -> Bool { 0 <= index < size.ceil_div(page_bytes) }
+
 pub fn save(edit pages: Pages, truck: Str, dump: Int, bytes: [u8]) {
   claim every position, byte in bytes { byte_at(pages, truck, dump, position) == byte }
+  claim has_all(pages, truck, dump, bytes.size)
 
   for index in 0..bytes.size.ceil_div(page_bytes) {
     invariant every i in 0..index {

@@ -74,6 +74,9 @@ pub fn State.add_dump(
   fingerprints: Fingerprints,
   links: List<Link>,
 ) {
+  require dump.ring.size == bytes.size
+  require @trucks.get(truck) is some(settings) and settings.recorder_bytes == bytes.size
+
   // The dump is saved under the next number, and its pages have every one of its bytes.
   spec next = (old self).count_of(truck) + 1
   claim @dumps.row((truck, next)) == dump
@@ -124,5 +127,36 @@ pub State is saved_state.Stored {
       and fingerprints.all_old_rows(before.fingerprints, _ => false)
     kept_links = tx.keeps_rule("a dump's links and fingerprints never change", links_are_fixed)
     proved require kept_links
+
+    // Versions, and the comparison of a new dump, both go by the count of a truck's dumps.
+    are_in_turn = dumps.all_changes(before.dumps, ((truck, number), _, _) => {
+      before.dump_count(truck) < number <= after.dump_count(truck)
+    })
+
+    kept_turns = tx.keeps_rule("new dumps take their truck's next numbers", are_in_turn)
+    proved require kept_turns
+
+    are_whole = dumps.all_changes(before.dumps, (key, _, new) => {
+      new is some(dump) and after.has_all_of(key, dump)
+    })
+
+    kept_whole = tx.keeps_rule("a dump is saved whole, with its links and fingerprints", are_whole)
+    proved require kept_whole
+
+    have_dumps = after.pages.all_changes(before.pages, ((truck, number, index), _, _) => {
+      dumps.get((truck, number)) is some(dump) and pages.is_inside(index, dump.ring.size)
+    })
+      and links.all_changes(before.links, (key, _, _) => dumps.has(key))
+      and fingerprints.all_changes(before.fingerprints, (key, _, _) => dumps.has(key))
+    kept_owners = tx.keeps_rule("pages, links and fingerprints belong to a dump", have_dumps)
+    proved require kept_owners
   }
+}
+
+fn State.has_all_of(self, key: DumpKey, dump: Dump) -> Bool {
+  @trucks.get(key.0) is some(truck)
+    and dump.ring.size == truck.recorder_bytes
+    and pages.is_whole(@pages, key.0, key.1, dump.ring.size)
+    and @fingerprints.has(key)
+    and @links.has(key)
 }

@@ -11,34 +11,93 @@ fn dump_at(write_position: Size) -> Dump {
   }
 }
 
-fn is_allowed(change: fn(edit State)) -> Bool {
+// Returns the name of the first rule that a change breaks, so that one can't stand in for another.
+fn rule_broken_by(change: fn(edit State)) -> Text? {
   var before = State {}
   before.trucks.insert("T1", truck)
   before.add_dump("T1", dump_at(0), "abcdefgh", Fingerprints.of("abcdefgh", 3), [])
   var after = copy before, tx = saved_state.fake_tx("", Moment.epoch())
   change(edit after)
   saved_state.run_rules(before, after, edit tx)
-  tx.broken_rule is none
+  tx.broken_rule.map(e => "{e}")
+}
+
+// Adds all of a dump's rows, under any key.
+fn State.add_rows(edit self, name: Str = "T1", number: Int = 2) {
+  @dumps.insert((name, number), dump_at(1))
+  pages.save(edit @pages, name, number, "ABCDEFGH")
+  @fingerprints.insert((name, number), Fingerprints.of("BCDEFGHA", 3))
+  @links.insert((name, number), [])
+}
+
+// The same for a change that adds a second dump, and then spoils it.
+fn rule_broken_by_adding(spoil: fn(edit State)) -> Text? {
+  rule_broken_by(state => {
+    state.add_rows()
+    spoil(edit state)
+  })
+}
+
+test "a truck and a whole dump can be added" {
+  link = Link { dump: 1, fits: fits_of("abcd", "cdef", 2) }
+  expect rule_broken_by(state => state.trucks.insert("T2", truck)) is none
+  expect rule_broken_by(state => state.add_rows()) is none
+  expect rule_broken_by_adding(state => state.links.put(("T1", 2), [link])) is none
 }
 
 test "a truck is never changed or removed" {
-  expect is_allowed(state => state.trucks.insert("T2", truck))
-  expect not is_allowed(state => state.trucks.put("T1", Truck { ..truck, min_overlap: 4 }))
-  expect not is_allowed(state => state.trucks.remove("T1"))
+  rule = "a truck is never changed or removed"
+  expect rule_broken_by(state => state.trucks.put("T1", Truck { ..truck, min_overlap: 4 })) == rule
+  expect rule_broken_by(state => state.trucks.remove("T1")) == rule
 }
 
 test "a dump is never changed or removed" {
-  expect is_allowed(state => state.dumps.insert(("T1", 2), dump_at(1)))
-  expect not is_allowed(state => state.dumps.put(("T1", 1), dump_at(1)))
-  expect not is_allowed(state => state.dumps.remove(("T1", 1)))
-  expect not is_allowed(state => state.pages.put(("T1", 1, 0), copy "abcdefgX".bytes))
-  expect not is_allowed(state => state.pages.remove(("T1", 1, 0)))
+  rule = "a dump is never changed or removed"
+  expect rule_broken_by(state => state.dumps.put(("T1", 1), dump_at(1))) == rule
+  expect rule_broken_by(state => state.dumps.remove(("T1", 1))) == rule
+  expect rule_broken_by(state => state.pages.put(("T1", 1, 0), copy "abcdefgX".bytes)) == rule
+  expect rule_broken_by(state => state.pages.remove(("T1", 1, 0))) == rule
 }
 
 test "a dump's links and fingerprints never change" {
+  rule = "a dump's links and fingerprints never change"
   link = Link { dump: 1, fits: fits_of("abcd", "cdef", 2) }
-  expect is_allowed(state => state.links.insert(("T1", 2), [link]))
-  expect not is_allowed(state => state.links.put(("T1", 1), [link]))
-  expect not is_allowed(state => state.links.remove(("T1", 1)))
-  expect not is_allowed(state => state.fingerprints.remove(("T1", 1)))
+  expect rule_broken_by(state => state.links.put(("T1", 1), [link])) == rule
+  expect rule_broken_by(state => state.links.remove(("T1", 1))) == rule
+  expect rule_broken_by(state => state.fingerprints.remove(("T1", 1))) == rule
+}
+
+test "new dumps take their truck's next numbers" {
+  expect rule_broken_by(state => state.add_rows("T1", each(-1, 0, 3)))
+    == "new dumps take their truck's next numbers"
+}
+
+test "a dump is saved whole, with its links and fingerprints" {
+  rule = "a dump is saved whole, with its links and fingerprints"
+  expect rule_broken_by_adding(state => state.pages.remove(("T1", 2, 0))) == rule
+  for page in ["", "ABCDEFG", "ABCDEFGHI"] {
+    expect rule_broken_by_adding(state => state.pages.put(("T1", 2, 0), copy page.bytes)) == rule
+  }
+
+  expect rule_broken_by_adding(state => state.links.remove(("T1", 2))) == rule
+  expect rule_broken_by_adding(state => state.fingerprints.remove(("T1", 2))) == rule
+  expect rule_broken_by(state => state.add_rows("unregistered", 1)) == rule
+
+  too_short = rule_broken_by(state => {
+    state.trucks.insert("T2", Truck { ..truck, recorder_bytes: 9 })
+    state.add_rows("T2", 1)
+  })
+
+  expect too_short == rule
+}
+
+test "pages, links and fingerprints belong to a dump" {
+  rule = "pages, links and fingerprints belong to a dump"
+  for (dump, index) in [(1, -1), (1, 1), (2, 0)] {
+    expect rule_broken_by(state => state.pages.insert(("T1", dump, index), [0])) == rule
+  }
+
+  expect rule_broken_by(state => state.links.insert(("T1", 2), [])) == rule
+  stray = Fingerprints.of("abc", 3)
+  expect rule_broken_by(state => state.fingerprints.insert(("T1", 2), stray)) == rule
 }
