@@ -5,7 +5,7 @@ import ./ring { Ring }
 import ./state { Dump, Truck }
 
 test "the links have every fit that sliding the whole dumps finds" (seed: u64) {
-  var rng = random.new(seed), state = State {}, earlier = List<Text>()
+  var rng = random.new(seed), state = State.empty(), earlier = List<Text>()
   min_overlap = 1 + rng.below(4)
   state.trucks.insert("T1", Truck { recorder_bytes: 12, min_overlap })
   for number in 1..=12 {
@@ -27,7 +27,27 @@ test "the links have every fit that sliding the whole dumps finds" (seed: u64) {
     }
 
     dump = Dump { ring, sha256: "{number}", received_at: Moment.epoch() }
-    state.add_dump("T1", dump, memory, Fingerprints.of(recorded, min_overlap), links)
+    comparison = Comparison.empty().caught_up(state, "T1", recorded)
+    state.add_dump("T1", dump, memory, Fingerprints.of(recorded, min_overlap), comparison)
     earlier.push(recorded)
   }
+}
+
+fn add_unrolled(edit state: State, bytes: Str) {
+  ring = Ring { size: bytes.size, write_position: 0, has_wrapped: true }
+  dump = Dump { ring, sha256: bytes, received_at: Moment.epoch() }
+  comparison = Comparison.empty().caught_up(state, "T1", bytes)
+  state.add_dump("T1", dump, bytes, Fingerprints.of(bytes, 2), comparison)
+}
+
+test "a comparison catches up with the dumps that were saved meanwhile" {
+  var state = State.empty(), comparison = Comparison.empty()
+  state.trucks.insert("T1", Truck { recorder_bytes: 4, min_overlap: 2 })
+  for bytes in ["abcd", "WXYZ", "efgh"] {
+    add_unrolled(edit state, bytes)
+    for _ in 0..each(0, 1, 2) { comparison = comparison.caught_up(state, "T1", "cdef") }
+  }
+
+  comparison = comparison.caught_up(state, "T1", "cdef")
+  expect comparison.count == 3 and comparison.links.map(link => link.dump) == [1, 3]
 }

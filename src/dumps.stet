@@ -6,12 +6,12 @@ import sha256
 import server/http { Anyone, Created, NoLimit, Reply, Request, Response }
 import server/rules
 import server/verbs { Verbs }
-import ./compare
+import ./compare { Comparison }
 import ./download
 import ./fingerprints { Fingerprints }
 import ./pages
 import ./ring { Ring }
-import ./state { database, max_recorder_bytes, Dump, Link, State, Truck }
+import ./state { database, max_recorder_bytes, Dump, State, Truck }
 
 const max_dumps_per_truck = 5_000
 
@@ -85,6 +85,11 @@ fn upload(
       and saved.ring.has_wrapped == given.wrapped
   }
 
+  // What's compared is that body unrolled, with that truck's dumps.
+  claim before Comparison.caught_up(_, _, name, bytes) {
+    name == truck and any check_ring(_, _, _) returned found { bytes == found.unroll(body.bytes) }
+  }
+
   settings = database.read(request, state => state.truck(truck))
   ring = check_ring(settings, given, body.bytes.size)
   digest = request.compute(() => codec.hex(sha256.sha256(body.bytes)))
@@ -94,40 +99,44 @@ fn upload(
 
   // Comparing is too slow to do in a change. So if other dumps are saved meanwhile, this one is
   // compared with those too before it's saved.
-  var links = List<Link>(), compared = 0
+  var comparison = Comparison.empty()
   loop {
-    match database.read(request, state => next_step(state, truck, dump, compared, recorded)) {
+    match database.read(request, state => next_step(state, truck, dump, comparison, recorded)) {
       :repeat(same) => return http.json_of(200, same)
-      :compared(count, found) => {
-        compared = count
-        links.append(found)
-      }
+      :compared(so_far) => comparison = so_far
     }
 
     is_saved = database.change(rules.no_caller(), (state, _) => {
-      if state.dump_count(truck) != compared { return false }
-      state.add_dump(truck, dump, body.bytes, fingerprints, links)
+      if state.dump_count(truck) != comparison.count { return false }
+      state.add_dump(truck, dump, body.bytes, fingerprints, comparison)
       true
     })
 
-    if is_saved { return Created(describe(compared + 1, dump)).respond() }
+    if is_saved {
+      return Created(describe(comparison.count + 1, dump)).respond()
+    }
   }
 }
 
-// The dump is one that the truck already has, or else it has now been compared with this many.
-type Progress = repeat(DumpJson) | compared(Int, List<Link>)
+// The dump is one that the truck already has, or else it has now been compared with them all.
+type Progress = repeat(DumpJson) | compared(Comparison)
 
-fn next_step(state: State, truck: Str, dump: Dump, compared: Int, recorded: [u8]) -> Progress {
+fn next_step(
+  state: State,
+  truck: Str,
+  dump: Dump,
+  comparison: Comparison,
+  recorded: [u8],
+) -> Progress {
   if state.find_same_dump(truck, dump) is some((number, same)) {
     return :repeat(describe(number, same))
   }
 
-  count = state.dump_count(truck)
-  if count >= max_dumps_per_truck {
+  if state.dump_count(truck) >= max_dumps_per_truck {
     fail error.forbidden("the truck has too many dumps", code: "over_quota")
   }
 
-  :compared(count, compare.find_links(state, truck, compared, recorded))
+  :compared(comparison.caught_up(state, truck, recorded))
 }
 
 data DumpList is Json { dumps: List<DumpJson> }

@@ -125,8 +125,21 @@ fn find_hashes(bytes: [u8], width: Size, wanted: Set<u64>) -> Set<u64> {
 // No overlap is longer than this: `forward` if the old dump is the earlier, and else `backward`.
 pub data Limits { forward: Size = 0, backward: Size = 0 }
 
-// Whichever dump has the fingerprints `other`, no overlap of it with `recorded` is over the limits.
-// This leaves out any that are longer than `longest`.
+// No overlap of `min_overlap` to `longest` bytes is over the limits.
+pub spec fn Limits.allow(
+  self,
+  stored: [u8],
+  recorded: [u8],
+  min_overlap: Int,
+  longest: Int,
+) -> Bool {
+  every n in min_overlap..longest + 1 {
+    (n <= @forward or not is_overlap(stored, recorded, n))
+      and (n <= @backward or not is_overlap(recorded, stored, n))
+  }
+}
+
+// The same, whichever stored dump has the fingerprints `other`.
 pub spec fn Limits.is_safe(
   self,
   other: Fingerprints,
@@ -135,12 +148,7 @@ pub spec fn Limits.is_safe(
   longest: Int,
 ) -> Bool {
   every stored: List<u8> {
-    if other.describes(stored, min_overlap) {
-      every n in min_overlap..longest + 1 {
-        (n <= @forward or not is_overlap(stored, recorded, n))
-          and (n <= @backward or not is_overlap(recorded, stored, n))
-      }
-    }
+    if other.describes(stored, min_overlap) { @allow(stored, recorded, min_overlap, longest) }
   }
 }
 

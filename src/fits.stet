@@ -17,6 +17,12 @@ pub spec fn fits_only_at(first: [u8], second: [u8], offset: Int, min_overlap: In
   }
 }
 
+pub spec fn never_fit(first: [u8], second: [u8], min_overlap: Int) -> Bool {
+  every n: Int {
+    n < min_overlap or not (is_overlap(first, second, n) or is_overlap(second, first, n))
+  }
+}
+
 // `forward` has the overlaps in which the first dump is the earlier one, and `backward` the others.
 // A way to fit is given as an offset: how far after the first dump's start the second one starts.
 pub data Fits { first_size: Size, second_size: Size, forward: Lengths, backward: Lengths }

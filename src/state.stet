@@ -2,8 +2,9 @@
 import error
 import server/saved_state { Tx }
 import server/store
+import ./compare { Comparison }
 import ./fingerprints { Fingerprints }
-import ./fits { Fits }
+import ./fits { Fits, never_fit }
 import ./pages { Pages }
 import ./ring { Ring }
 
@@ -39,17 +40,20 @@ pub fn Dump.identity(self) -> Text { "{@sha256} {@ring.write_position} {@ring.ha
 // How a dump fits with `dump`, which arrived before it and is the first in `fits`.
 pub data Link { dump: Int, fits: Fits }
 
+// Other modules can only save a dump by `add_dump`.
 pub type State {
   pub trucks: store.Table<Text, Truck> = store.Table(),
-  pub dumps: store.Table<DumpKey, Dump, store.OnDisk, DumpIndexes> = store.Table(),
-  pub pages: Pages = store.Table(),
-  pub fingerprints: store.Table<DumpKey, Fingerprints, store.OnDisk> = store.Table(),
-  pub links: store.Table<DumpKey, List<Link>, store.OnDisk> = store.Table(),
+  pub readonly dumps: store.Table<DumpKey, Dump, store.OnDisk, DumpIndexes> = store.Table(),
+  pub readonly pages: Pages = store.Table(),
+  pub readonly fingerprints: store.Table<DumpKey, Fingerprints, store.OnDisk> = store.Table(),
+  pub readonly links: store.Table<DumpKey, List<Link>, store.OnDisk> = store.Table(),
 }
 
 pub State is store.Tables
 
 pub const database = saved_state.Database<State>.new()
+
+pub fn State.empty() -> State { State {} }
 
 // Fails with 404 if no truck has that name.
 pub fn State.truck(self, name: Str) -> Truck { @trucks.get(name) else fail error.not_found() }
@@ -65,15 +69,17 @@ pub fn State.find_same_dump(self, truck: Str, dump: Dump) -> (Int, Dump)? {
   (number, same)
 }
 
-// Saves the truck's next dump. `links` has to cover all of those before it.
+// Saves the truck's next dump.
 pub fn State.add_dump(
   edit self,
   truck: Str,
   dump: Dump,
   bytes: [u8],
   fingerprints: Fingerprints,
-  links: List<Link>,
+  comparison: Comparison,
 ) {
+  // It has been compared with every dump before it.
+  proved require comparison.count == @count_of(truck)
   require dump.ring.size == bytes.size
   require @trucks.get(truck) is some(settings) and settings.recorder_bytes == bytes.size
 
@@ -86,7 +92,7 @@ pub fn State.add_dump(
   @dumps.insert((truck, number), dump)
   pages.save(edit @pages, truck, number, bytes)
   @fingerprints.insert((truck, number), fingerprints)
-  @links.insert((truck, number), links)
+  @links.insert((truck, number), comparison.links)
 }
 
 pub fn State.ring(self, truck: Str, number: Int) -> Ring {
@@ -95,6 +101,10 @@ pub fn State.ring(self, truck: Str, number: Int) -> Ring {
 
 // What a stored dump recorded, oldest byte first.
 pub spec fn State.recorded(self, truck: Str, number: Int) -> [u8] {
+  opaque
+
+  claim result.size == (@dumps.row((truck, number))?.ring.recorded_size() else 0)
+
   dump = @dumps.row((truck, number)) else return []
   range_list(0, dump.ring.recorded_size())
     .map(offset => pages.byte_at(@pages, truck, number, dump.ring.position_of(offset)) else 0)
@@ -107,6 +117,43 @@ pub fn State.read_recorded(self, truck: Str, number: Int, start: Size, end: Size
   (a, b) = @ring(truck, number).locate(start, end)
   pages.read(@pages, truck, number, a.start, a.end)
     + pages.read(@pages, truck, number, b.start, b.end)
+}
+
+pub spec fn State.min_overlap_of(self, truck: Str) -> Int { @trucks.row(truck)?.min_overlap else 1 }
+
+// Each of the truck's dumps has the fingerprints of what it recorded, and there are no others.
+pub spec fn State.has_true_fingerprints(self, truck: Str) -> Bool {
+  every dump: Int {
+    if 1 <= dump <= @count_of(truck) {
+      @fingerprints.row((truck, dump)) is some(found)
+        and @recorded(truck, dump).size <= max_recorder_bytes
+        and found.describes(@recorded(truck, dump), @min_overlap_of(truck))
+    } else {
+      @fingerprints.row((truck, dump)) is none
+    }
+  }
+}
+
+// `links` has every way in which `recorded` fits any of the truck's first `count` dumps, and no
+// others.
+pub spec fn State.are_all_links(
+  self,
+  truck: Str,
+  count: Int,
+  recorded: [u8],
+  links: [Link],
+) -> Bool {
+  required = @min_overlap_of(truck)
+  are_true = every link in links {
+    1 <= link.dump <= count and link.fits.describes(@recorded(truck, link.dump), recorded, required)
+  }
+
+  are_true and every dump: Int {
+    if 1 <= dump <= count {
+      (any link in links { link.dump == dump })
+        or never_fit(@recorded(truck, dump), recorded, required)
+    }
+  }
 }
 
 pub State is saved_state.Stored {

@@ -15,7 +15,7 @@ fn dump_at(write_position: Size) -> Dump {
 fn rule_broken_by(change: fn(edit State)) -> Text? {
   var before = State {}
   before.trucks.insert("T1", truck)
-  before.add_dump("T1", dump_at(0), "abcdefgh", Fingerprints.of("abcdefgh", 3), [])
+  before.add_dump("T1", dump_at(0), "abcdefgh", Fingerprints.of("abcdefgh", 3), Comparison.empty())
   var after = copy before, tx = saved_state.fake_tx("", Moment.epoch())
   change(edit after)
   saved_state.run_rules(before, after, edit tx)
