@@ -90,6 +90,11 @@ fn upload(
     name == truck and any check_ring(_, _, _) returned found { bytes == found.unroll(body.bytes) }
   }
 
+  // The links that are saved come from that comparison.
+  claim before State.add_dump(_, _, _, _, _, saved) {
+    any Comparison.caught_up(_, _, _, _) returned found { identical(saved, found) }
+  }
+
   settings = database.read(request, state => state.truck(truck))
   ring = check_ring(settings, given, body.bytes.size)
   digest = request.compute(() => codec.hex(sha256.sha256(body.bytes)))

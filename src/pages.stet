@@ -34,11 +34,19 @@ pub spec fn has_all(pages: Pages, truck: Str, dump: Int, size: Size) -> Bool {
 // Whether a dump of `size` bytes has a page with this index.
 pub fn is_inside(index: Int, size: Size) -> Bool { 0 <= index < size.ceil_div(page_bytes) }
 
+pub spec fn differ_only_in(a: Pages, b: Pages, truck: Str, dump: Int) -> Bool {
+  every key: (Text, Int, Int) {
+    (key.0 == truck and key.1 == dump) or identical(a.row(key), b.row(key))
+  }
+}
+
 pub fn save(edit pages: Pages, truck: Str, dump: Int, bytes: [u8]) {
   claim every position, byte in bytes { byte_at(pages, truck, dump, position) == byte }
   claim has_all(pages, truck, dump, bytes.size)
+  claim differ_only_in(pages, old pages, truck, dump)
 
   for index in 0..bytes.size.ceil_div(page_bytes) {
+    invariant differ_only_in(pages, old pages, truck, dump)
     invariant every i in 0..index {
       pages.row((truck, dump, i)) is some(page)
         and page == bytes[i * page_bytes..min((i + 1) * page_bytes, bytes.size)]

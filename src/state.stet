@@ -8,6 +8,8 @@ import ./fits { Fits, never_fit }
 import ./pages { Pages }
 import ./ring { Ring }
 
+part proofs/state
+
 pub const max_recorder_bytes = 32 << 20
 
 const name_bytes = ascii_set_where(c => c is 'a'..='z' | 'A'..='Z' | '0'..='9' | '-' | '_')
@@ -53,7 +55,11 @@ pub State is store.Tables
 
 pub const database = saved_state.Database<State>.new()
 
-pub fn State.empty() -> State { State {} }
+pub fn State.empty() -> State {
+  claim every truck: Text { result.is_accurate(truck) }
+
+  State {}
+}
 
 // Fails with 404 if no truck has that name.
 pub fn State.truck(self, name: Str) -> Truck { @trucks.get(name) else fail error.not_found() }
@@ -88,11 +94,29 @@ pub fn State.add_dump(
   claim @dumps.row((truck, next)) == dump
   claim every position, byte in bytes { pages.byte_at(@pages, truck, next, position) == byte }
 
+  // Given the dump's true fingerprints and links, the truck's rows stay accurate.
+  spec recorded = dump.ring.unroll(bytes)
+  claim if (old self).is_accurate(truck)
+      and fingerprints.describes(recorded, @min_overlap_of(truck))
+      and (old self).are_all_links(truck, comparison.count, recorded, comparison.links) {
+    @is_accurate(truck)
+  }
+
+  // So do the other trucks'.
+  claim every other: Text {
+    if other != truck and (old self).is_accurate(other) { @is_accurate(other) }
+  }
+
   number = @dump_count(truck) + 1
   @dumps.insert((truck, number), dump)
   pages.save(edit @pages, truck, number, bytes)
   @fingerprints.insert((truck, number), fingerprints)
   @links.insert((truck, number), comparison.links)
+
+  prove @adds_to(old self, truck, number)
+  prove @recorded(truck, number) == recorded
+  proof other_trucks_stay_accurate(old self, self, truck, number)
+  proof truck_stays_accurate(old self, self, truck, number)
 }
 
 pub fn State.ring(self, truck: Str, number: Int) -> Ring {
@@ -126,7 +150,7 @@ pub spec fn State.has_true_fingerprints(self, truck: Str) -> Bool {
   every dump: Int {
     if 1 <= dump <= @count_of(truck) {
       @fingerprints.row((truck, dump)) is some(found)
-        and @recorded(truck, dump).size <= max_recorder_bytes
+        and 1 <= @recorded(truck, dump).size <= max_recorder_bytes
         and found.describes(@recorded(truck, dump), @min_overlap_of(truck))
     } else {
       @fingerprints.row((truck, dump)) is none
@@ -154,6 +178,21 @@ pub spec fn State.are_all_links(
         or never_fit(@recorded(truck, dump), recorded, required)
     }
   }
+}
+
+// Each of the truck's dumps has its links to all of those before it.
+pub spec fn State.has_true_links(self, truck: Str) -> Bool {
+  every dump: Int {
+    if 1 <= dump <= @count_of(truck) {
+      @links.row((truck, dump)) is some(links)
+        and @are_all_links(truck, dump - 1, @recorded(truck, dump), links)
+    }
+  }
+}
+
+// All that's stored about the truck's dumps is true of their bytes.
+pub spec fn State.is_accurate(self, truck: Str) -> Bool {
+  @has_true_fingerprints(truck) and @has_true_links(truck)
 }
 
 pub State is saved_state.Stored {
