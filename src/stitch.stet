@@ -6,6 +6,8 @@
 import ./fits { Fits }
 import ./stretch { Place, Stretch }
 
+part proofs/stitch
+
 // `size` counts a dump's recorded bytes. `identity` comes from its content, and only breaks ties.
 // `is_first` says that it starts with the first byte that its recorder ever wrote.
 pub data Piece { size: Size, identity: Text, is_first: Bool = false }
@@ -19,18 +21,84 @@ data Position { dump: Int, offset: Int }
 // The dumps that are joined to each dump, with their offsets from its start.
 type Joins = Map<Int, List<Position>>
 
-// Returns the stretches, longest first. Each dump is in exactly one.
+// The two dumps fit in just one way, in which `b` starts `offset` bytes after `a`.
+pub spec fn Evidence.is_only_fit(self, a: Int, b: Int, offset: Int) -> Bool {
+  opaque
+  (@fits.get((a, b)) is some(ab) and ab.only_offset() is some(ahead) and ahead == offset)
+    or (@fits.get((b, a)) is some(ba) and ba.only_offset() is some(behind) and behind == -offset)
+}
+
+// They fit like that, and perhaps in other ways too.
+pub spec fn Evidence.is_fit(self, a: Int, b: Int, offset: Int) -> Bool {
+  opaque
+  -(1 << 56) <= offset <= 1 << 56
+    and ((@fits.get((a, b)) is some(ab) and ab.allows(offset))
+      or (@fits.get((b, a)) is some(ba) and ba.allows(-offset)))
+}
+
+// However the dumps are split in two, some pair across the split fits just where it's placed.
+pub spec fn Evidence.holds_together(self, places: [Place]) -> Bool {
+  opaque
+  every side: Set<Int> {
+    if (any a in places { side.has(a.dump) }) and (any b in places { not side.has(b.dump) }) {
+      any a in places {
+        any b in places {
+          side.has(a.dump) != side.has(b.dump) and @is_only_fit(a.dump, b.dump, b.start - a.start)
+        }
+      }
+    }
+  }
+}
+
+// Each place is the size of its dump, which fits the one before it there.
+pub spec fn Evidence.is_chain(self, places: [Place]) -> Bool {
+  opaque
+  (every place in places {
+    @pieces.get(place.dump) is some(piece) and piece.size == place.end - place.start
+  })
+    and every i in 1..places.size {
+      @is_fit(places[i - 1].dump, places[i].dump, places[i].start - places[i - 1].start)
+    }
+}
+
+pub spec fn times_placed(stretches: [Stretch], dump: Int) -> Int {
+  stretches.sum(stretch => stretch.places.count(place => place.dump == dump))
+}
+
+// Returns the stretches, longest first.
 pub fn Evidence.stitch(self) -> List<Stretch> {
+  // Each dump is in exactly one stretch, once, and nothing else is in any.
+  claim every dump: Int {
+    times_placed(result, dump) == if @pieces.has(dump) { 1 } else { 0 }
+  }
+
+  claim every stretch in result { @holds_together(stretch.places) }
+  claim every stretch in result { @is_chain(stretch.places) }
+
   var joins = @unique_fits()
   @drop_forks(edit joins)
 
   // Each round that finds a contradiction drops some joins, so this ends.
   loop {
+    invariant @are_only_fits(joins)
+
     var stretches = List<Stretch>(), suspects = Set<Int>()
-    for group in @groups(joins) {
+    groups = @groups(joins)
+    for done, group in groups {
+      invariant every stretch in stretches {
+        @holds_together(stretch.places) and @is_chain(stretch.places)
+      }
+
+      invariant if suspects.is_empty() {
+        every dump: Int {
+          times_placed(stretches, dump) == times_grouped(groups[..done], dump)
+        }
+      }
+
       contradicted = @contradicted(group, joins)
       if contradicted.is_empty() { stretches.push(@stretch_of(group)) }
       suspects.extend(contradicted)
+      prove contradicted.is_empty() or suspects.has(contradicted[0])
     }
 
     if suspects.is_empty() {
@@ -38,15 +106,26 @@ pub fn Evidence.stitch(self) -> List<Stretch> {
       return stretches
     }
 
-    drop_joins(edit joins, (dump, _) => suspects.has(dump))
+    @drop_joins(edit joins, (dump, _) => suspects.has(dump))
   }
 }
 
 fn Evidence.unique_fits(self) -> Joins {
+  claim @are_only_fits(result)
+
   var joins: Joins = Map()
-  for dump, _ in @pieces { joins[dump] = [] }
+  for dump, _ in @pieces {
+    invariant every each, others in joins { @pieces.has(each) and others.is_empty() }
+
+    joins[dump] = []
+  }
+
   for (first, second), fits in @fits {
+    invariant every dump, _ in joins { @pieces.has(dump) }
+    invariant @are_only_fits(joins)
+
     offset = fits.only_offset() else continue
+    prove @is_only_fit(first, second, offset) and @is_only_fit(second, first, -offset)
     joins[first].push(Position { dump: second, offset })
     joins[second].push(Position { dump: first, offset: -offset })
   }
@@ -55,7 +134,9 @@ fn Evidence.unique_fits(self) -> Joins {
 }
 
 // Drops each join that `is_dropped` picks, whichever way round it's given the two dumps.
-fn drop_joins(edit joins: Joins, is_dropped: fn(Int, Int) -> Bool) {
+fn Evidence.drop_joins(self, edit joins: Joins, is_dropped: fn(Int, Int) -> Bool) {
+  claim if @are_only_fits(old joins) { @are_only_fits(joins) }
+
   for dump, edit others in joins {
     others.retain(other => not is_dropped(dump, other.dump) and not is_dropped(other.dump, dump))
   }
@@ -65,19 +146,27 @@ fn Evidence.end_of(self, at: Position) -> Int { at.offset + @pieces[at.dump].siz
 
 // Whether two dumps at these positions overlap exactly, and by the required length.
 fn Evidence.agree(self, a: Position, b: Position) -> Bool {
+  claim if result { @is_fit(a.dump, b.dump, b.offset - a.offset) }
+
   (first, second) = if a.dump < b.dump { (a, b) } else { (b, a) }
   @fits.get((first.dump, second.dump)) is some(fits) and fits.allows(second.offset - first.offset)
 }
 
 fn Evidence.in_order(self, take positions: List<Position>) -> List<Position> {
+  claim is_permutation(result, old positions)
+
   positions.sort_by(at => (at.offset, @end_of(at), @pieces[at.dump].identity[..]))
   positions
 }
 
 // Returns the dumps in an ordered list that don't agree with a neighbor.
 fn Evidence.clashes(self, ordered: [Position]) -> List<Int> {
+  claim if result.is_empty() { @neighbors_fit(ordered, ordered.size) }
+
   var dumps = List<Int>()
   for i in 1..ordered.size {
+    invariant if dumps.is_empty() { @neighbors_fit(ordered, i) }
+
     if not @agree(ordered[i - 1], ordered[i]) {
       dumps.extend([ordered[i - 1].dump, ordered[i].dump])
     }
@@ -89,6 +178,8 @@ fn Evidence.clashes(self, ordered: [Position]) -> List<Int> {
 // If two dumps go on from the same end of a third with different bytes, at least one of those joins
 // is wrong, and nothing says which. So both are dropped.
 fn Evidence.drop_forks(self, edit joins: Joins) {
+  claim if @are_only_fits(old joins) { @are_only_fits(joins) }
+
   var forks = Set<(Int, Int)>()
   for dump, others in joins {
     before = others.filter(other => other.offset < 0)
@@ -96,7 +187,7 @@ fn Evidence.drop_forks(self, edit joins: Joins) {
     for rival in @rivals(before) + @rivals(after) { forks.add((dump, rival.dump)) }
   }
 
-  drop_joins(edit joins, (dump, other) => forks.has((dump, other)))
+  @drop_joins(edit joins, (dump, other) => forks.has((dump, other)))
 }
 
 // Of the dumps that go on from one end of another, returns those that some other one contradicts.
@@ -108,29 +199,69 @@ fn Evidence.rivals(self, side: List<Position>) -> List<Position> {
 
 // Returns each set of dumps that are connected by joins, in the order of their positions.
 fn Evidence.groups(self, joins: Joins) -> List<List<Position>> {
+  proved require @are_only_fits(joins)
+  claim every dump: Int {
+    times_grouped(result, dump) == if @pieces.has(dump) { 1 } else { 0 }
+  }
+
+  claim every group in result { @is_connected(group) }
+
   var groups = List<List<Position>>(), seen = Set<Int>()
   for root, _ in @pieces {
-    if seen.has(root) { continue }
-    seen.add(root)
-    var group: List<Position> = [Position { dump: root, offset: 0 }], next = 0
-    while next < group.size {
-      at = group[next]
-      next += 1
-      for other in joins[at.dump] {
-        if seen.has(other.dump) { continue }
-        seen.add(other.dump)
-        group.push(Position { dump: other.dump, offset: at.offset + other.offset })
-      }
+    invariant every dump: Int {
+      times_grouped(groups, dump) == if seen.has(dump) { 1 } else { 0 }
     }
 
-    groups.push(@in_order(group))
+    invariant every dump: Int {
+      if seen.has(dump) { @pieces.has(dump) } else { _rest.has(dump) or not @pieces.has(dump) }
+    }
+
+    invariant every group in groups { @is_connected(group) }
+
+    if seen.has(root) { continue }
+    group = @group_of(root, joins, edit seen)
+    spec unordered = group
+    ordered = @in_order(group)
+    proof sorting_keeps_group(self, unordered, ordered)
+    groups.push(ordered)
   }
 
   groups
 }
 
+// Returns `root` and the unseen dumps that its joins lead to, and adds them all to `seen`.
+fn Evidence.group_of(self, root: Int, joins: Joins, edit seen: Set<Int>) -> List<Position> {
+  proved require @are_only_fits(joins), @pieces.has(root), not seen.has(root)
+  claim seen.has(root) and @adds_once(result, old seen, seen)
+  claim @is_connected(result)
+
+  seen.add(root)
+  var group: List<Position> = [Position { dump: root, offset: 0 }], next = 0
+  while next < group.size {
+    invariant seen.has(root) and @adds_once(group, old seen, seen)
+    invariant @is_connected(group)
+
+    at = group[next]
+    next += 1
+    for other in joins[at.dump] {
+      invariant seen.has(root) and @adds_once(group, old seen, seen)
+      invariant @is_connected(group) and group.has(at)
+
+      if seen.has(other.dump) { continue }
+      seen.add(other.dump)
+      found = Position { dump: other.dump, offset: at.offset + other.offset }
+      proof joining_keeps_connected(self, group, at, found)
+      group.push(found)
+    }
+  }
+
+  group
+}
+
 // Returns the dumps whose joins can't stand, if the group can't be laid along one line of bytes.
 fn Evidence.contradicted(self, group: [Position], joins: Joins) -> List<Int> {
+  claim if result.is_empty() { @neighbors_fit(group, group.size) }
+
   offsets = Map.of(group, at => (at.dump, at.offset))
   has_loop =
     group.any(at => joins[at.dump].any(other => offsets[other.dump] != at.offset + other.offset))
@@ -140,8 +271,15 @@ fn Evidence.contradicted(self, group: [Position], joins: Joins) -> List<Int> {
 }
 
 fn Evidence.stretch_of(self, group: [Position]) -> Stretch {
+  claim if @is_connected(group) { @holds_together(result.places) }
+  claim if @neighbors_fit(group, group.size) { @is_chain(result.places) }
+  claim every dump: Int {
+    result.places.count(place => place.dump == dump) == times_in(group, dump)
+  }
+
   origin = group[0].offset
   places =
     group.map(at => Place { dump: at.dump, start: at.offset - origin, end: @end_of(at) - origin })
+  proof placing_keeps_connected(self, group, places, origin)
   Stretch.of(places) else panic("dumps that agree with their neighbors leave no hole")
 }

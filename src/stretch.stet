@@ -12,6 +12,8 @@ pub type Stretch { pub readonly places: List<Place> }
 
 // Returns none unless the places begin at 0, and each leads to the next.
 pub fn Stretch.of(take places: List<Place>) -> Stretch? {
+  claim if result is some(stretch) { stretch.places == old places }
+
   if places.is_empty() or places[0].start != 0 { return none }
   if not every i in 1..places.size { places[i - 1].leads_to(places[i]) } { return none }
   Stretch { places }
