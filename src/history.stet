@@ -10,9 +10,12 @@ import server/http { Anyone, Request }
 import server/verbs { Verbs }
 import ./breaks { Beyond, UncertainJoin }
 import ./download
-import ./state { database, State }
+import ./fits { Fits, never_fit }
+import ./state { Link, database, State }
 import ./stitch { Evidence, Piece }
 import ./stretch { Stretch }
+
+part proofs/history
 
 pub fn add_routes(edit router: http.Router<()>) {
   // Idle filler can link most pairs of a truck's dumps, and stitching reads every link.
@@ -24,27 +27,118 @@ pub fn add_routes(edit router: http.Router<()>) {
   })
 }
 
+// There's a piece for each of the truck's first `version` dumps, and for no others.
+spec fn are_pieces_of(pieces: Map<Int, Piece>, state: State, truck: Str, version: Int) -> Bool {
+  (every dump: Int { pieces.has(dump) == (1 <= dump <= version) })
+    and every dump, piece in pieces { is_piece_of(piece, state, truck, dump) }
+}
+
+spec fn is_piece_of(piece: Piece, state: State, truck: Str, number: Int) -> Bool {
+  state.dumps.row((truck, number)) is some(dump)
+    and piece.size == state.recorded(truck, number).size
+    and piece.is_first == not dump.ring.has_wrapped
+}
+
+// The fits are true of the stored bytes, and no pair of those dumps that fits is left out.
+spec fn are_fits_of(pairs: Map<(Int, Int), Fits>, state: State, truck: Str, version: Int) -> Bool {
+  (every pair, fits in pairs { is_fit_of(fits, state, truck, pair.0, pair.1) })
+    and every first: Int {
+      every second: Int {
+        if 1 <= first < second <= version and not pairs.has((first, second)) {
+          never_fit(
+            state.recorded(truck, first),
+            state.recorded(truck, second),
+            state.min_overlap_of(truck),
+          )
+        }
+      }
+    }
+}
+
+spec fn is_fit_of(fits: Fits, state: State, truck: Str, first: Int, second: Int) -> Bool {
+  opaque
+  fits.describes(
+    state.recorded(truck, first),
+    state.recorded(truck, second),
+    state.min_overlap_of(truck),
+  )
+}
+
 // Fails with 404 if the truck has no such version.
 fn evidence_at(state: State, truck: Str, version: Int) -> Evidence {
+  claim succeeds == (state.trucks.row(truck) is not none and 0 <= version <= state.count_of(truck))
+  claim if succeeds and state.is_accurate(truck) {
+    are_pieces_of(result.pieces, state, truck, version)
+      and are_fits_of(result.fits, state, truck, version)
+  }
+
   _ = state.truck(truck)
   if not (0 <= version <= state.dump_count(truck)) { fail error.not_found() }
 
-  var evidence = Evidence {}
+  Evidence { pieces: pieces_at(state, truck, version), fits: pairs_at(state, truck, version) }
+}
+
+fn pieces_at(state: State, truck: Str, version: Int) -> Map<Int, Piece> {
+  claim every dump, piece in result { is_piece_of(piece, state, truck, dump) }
+  claim every dump: Int {
+    result.has(dump) == (dump <= version and state.dumps.row((truck, dump)) is not none)
+  }
+
+  var pieces = Map<Int, Piece>()
   for row in state.dumps.all().under(truck).through((truck, version)) {
+    invariant every number, piece in pieces {
+      number <= version and is_piece_of(piece, state, truck, number)
+    }
+
+    invariant every number: Int {
+      if number <= version and state.dumps.row((truck, number)) is not none {
+        pieces.has(number) or _rest.rows_left().has((truck, number))
+      }
+    }
+
     dump = row.value()
-    evidence.pieces[row.key().1] = Piece {
+    pieces[row.key().1] = Piece {
       size: dump.ring.recorded_size(),
       identity: dump.identity(),
       is_first: not dump.ring.has_wrapped,
     }
   }
 
+  pieces
+}
+
+fn pairs_at(state: State, truck: Str, version: Int) -> Map<(Int, Int), Fits> {
+  claim every pair, fits in result { pair.1 <= version and is_linked(state, truck, pair, fits) }
+  claim every dump: Int { dump > version or has_links_of(result, state, truck, dump) }
+
+  var pairs = Map<(Int, Int), Fits>()
   for row in state.links.all().under(truck).through((truck, version)) {
-    number = row.key().1
-    for link in row.value() { evidence.fits[(link.dump, number)] = link.fits }
+    invariant every pair, fits in pairs {
+      pair.1 <= version and is_linked(state, truck, pair, fits)
+    }
+
+    invariant every dump: Int {
+      dump > version
+        or has_links_of(pairs, state, truck, dump)
+        or _rest.rows_left().has((truck, dump))
+    }
+
+    add_links(edit pairs, row.key().1, row.value())
   }
 
-  evidence
+  pairs
+}
+
+fn add_links(edit pairs: Map<(Int, Int), Fits>, dump: Int, links: [Link]) {
+  claim every link in links { pairs.has((link.dump, dump)) }
+  claim every pair, _ in old pairs { pairs.has(pair) }
+  claim every pair, fits in pairs {
+    identical((old pairs).get(pair), some(fits))
+      or (pair.1 == dump
+        and any link in links { link.dump == pair.0 and identical(link.fits, fits) })
+  }
+
+  for link in links { pairs[(link.dump, dump)] = link.fits }
 }
 
 data PlaceJson { dump: Int, start: Int, end: Int }

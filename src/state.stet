@@ -145,7 +145,7 @@ pub fn State.read_recorded(self, truck: Str, number: Int, start: Size, end: Size
 
 pub spec fn State.min_overlap_of(self, truck: Str) -> Int { @trucks.row(truck)?.min_overlap else 1 }
 
-// Each of the truck's dumps has the fingerprints of what it recorded, and there are no others.
+// The truck's dumps are numbered from 1, and each has the fingerprints of what it recorded.
 pub spec fn State.has_true_fingerprints(self, truck: Str) -> Bool {
   every dump: Int {
     if 1 <= dump <= @count_of(truck) {
@@ -153,7 +153,7 @@ pub spec fn State.has_true_fingerprints(self, truck: Str) -> Bool {
         and 1 <= @recorded(truck, dump).size <= max_recorder_bytes
         and found.describes(@recorded(truck, dump), @min_overlap_of(truck))
     } else {
-      @fingerprints.row((truck, dump)) is none
+      @fingerprints.row((truck, dump)) is none and @dumps.row((truck, dump)) is none
     }
   }
 }
@@ -186,6 +186,8 @@ pub spec fn State.has_true_links(self, truck: Str) -> Bool {
     if 1 <= dump <= @count_of(truck) {
       @links.row((truck, dump)) is some(links)
         and @are_all_links(truck, dump - 1, @recorded(truck, dump), links)
+    } else {
+      @links.row((truck, dump)) is none
     }
   }
 }
