@@ -10,10 +10,10 @@ import server/http { Anyone, Request }
 import server/verbs { Verbs }
 import ./breaks { Beyond, UncertainJoin }
 import ./download
-import ./fits { Fits, never_fit }
+import ./fits { Fits, allows_each_fit, finds_the_only_fit, fits_only_at, never_fit }
 import ./state { Link, database, State }
 import ./stitch { Evidence, Piece }
-import ./stretch { Stretch }
+import ./stretch { Place, Stretch }
 
 part proofs/history
 
@@ -216,11 +216,69 @@ fn tag_of(evidence: Evidence, stretch: Stretch) -> Text {
   codec.hex(sha256.sha256(layout.join("\n")))
 }
 
+// The stored byte that the dump at `place` has for an offset in its stretch.
+spec fn byte_of(state: State, truck: Str, place: Place, offset: Int) -> u8? {
+  opaque
+  state.recorded(truck, place.dump).get(offset - place.start)
+}
+
+spec fn agree(state: State, truck: Str, a: Place, b: Place) -> Bool {
+  every offset in max(a.start, b.start)..min(a.end, b.end) {
+    byte_of(state, truck, a, offset) == byte_of(state, truck, b, offset)
+  }
+}
+
+// Any two of the stretch's dumps have the same bytes wherever both lie.
+spec fn all_agree(state: State, truck: Str, stretch: Stretch) -> Bool {
+  every a in stretch.places {
+    every b in stretch.places { agree(state, truck, a, b) }
+  }
+}
+
+// Returns a stretch and its tag. Fails with 404 if there's no such stretch.
+fn stretch_at(state: State, truck: Str, version: Int, number: Int) -> (Stretch, Text) {
+  claim if succeeds and state.is_accurate(truck) { all_agree(state, truck, result.0) }
+
+  evidence = evidence_at(state, truck, version)
+  stretches = evidence.stitch()
+  if not (1 <= number <= stretches.size) { fail error.not_found() }
+  stretch = stretches[number - 1]
+  proof chained_dumps_agree(state, truck, version, evidence, stretch)
+  (copy stretch, tag_of(evidence, stretch))
+}
+
+// `bytes` is the stretch from `start` on, according to each of its dumps.
+spec fn shows(bytes: [u8], start: Int, state: State, truck: Str, stretch: Stretch) -> Bool {
+  every place in stretch.places {
+    every offset in max(start, place.start)..min(start + bytes.size, place.end) {
+      byte_of(state, truck, place, offset) == bytes[offset - start]
+    }
+  }
+}
+
 fn read_stretch(state: State, truck: Str, stretch: Stretch, start: Size, end: Size) -> List<u8> {
-  stretch.parts(start, end).flat_map(part => {
+  // There's one byte for each offset, and it's what every dump at that offset recorded.
+  claim result.size == end - start
+  claim if all_agree(state, truck, stretch) { shows(result, start, state, truck, stretch) }
+
+  parts = stretch.parts(start, end)
+  var bytes = List<u8>()
+  for index, part in parts {
+    invariant start + bytes.size == if index == 0 { start } else { parts[index - 1].end }
+    invariant if all_agree(state, truck, stretch) { shows(bytes, start, state, truck, stretch) }
+
     origin = part.place.start
-    state.read_recorded(truck, part.place.dump, part.start - origin, part.end - origin)
-  })
+    more = state.read_recorded(truck, part.place.dump, part.start - origin, part.end - origin)
+    prove part.start == start + bytes.size
+    prove every offset in part.start..part.end {
+      byte_of(state, truck, part.place, offset) == more[offset - part.start]
+    }
+
+    prove if all_agree(state, truck, stretch) { shows(more, part.start, state, truck, stretch) }
+    bytes.append(more)
+  }
+
+  bytes
 }
 
 fn send_stretch(
@@ -231,13 +289,7 @@ fn send_stretch(
   version: Int,
   number: Int,
 ) {
-  (stretch, tag) = database.read(request, state => {
-    evidence = evidence_at(state, truck, version)
-    stretches = evidence.stitch()
-    if not (1 <= number <= stretches.size) { fail error.not_found() }
-    (copy stretches[number - 1], tag_of(evidence, stretches[number - 1]))
-  })
-
+  (stretch, tag) = database.read(request, state => stretch_at(state, truck, version, number))
   name = "{truck}-version-{version}-stretch-{number}.bin"
   download.send(edit out, request, name, tag, stretch.size(), (start, end) => {
     database.read(request, state => read_stretch(state, truck, stretch, start, end))

@@ -136,6 +136,7 @@ pub spec fn State.recorded(self, truck: Str, number: Int) -> [u8] {
 
 // Returns a part of what a dump recorded, with offsets that count from its oldest byte.
 pub fn State.read_recorded(self, truck: Str, number: Int, start: Size, end: Size) -> List<u8> {
+  claim start <= end <= @recorded(truck, number).size
   claim result == @recorded(truck, number)[start..end]
 
   (a, b) = @ring(truck, number).locate(start, end)
