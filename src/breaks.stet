@@ -1,7 +1,10 @@
 // Says what's known about the breaks between a truck's stretches.
+import ./fits { Fits }
 import ./lengths { Summary }
-import ./stitch { Evidence }
+import ./stitch { Evidence, times_placed }
 import ./stretch { Place, Stretch }
+
+part proofs/breaks
 
 pub type Reason =
   | ambiguous  // The two dumps fit in several ways.
@@ -12,12 +15,6 @@ pub data Spot { dump: Int, stretch: Int, offset: Int }
 
 // One dump's end overlaps another's start, and yet they're in different stretches.
 pub data UncertainJoin { earlier_end: Spot, later_start: Spot, reason: Reason, overlaps: Summary }
-
-fn UncertainJoin.is_at_start(self) -> Bool { @later_start.offset == 0 }
-
-fn UncertainJoin.is_at_end(self, stretches: [Stretch]) -> Bool {
-  @earlier_end.offset == stretches[@earlier_end.stretch - 1].size()
-}
 
 // What lies beyond one end of a stretch.
 pub type Beyond =
@@ -30,21 +27,101 @@ pub data Ends { before: Beyond, after: Beyond }
 // `ends` has an item for each stretch.
 pub data Breaks { ends: List<Ends>, uncertain_join_count: Int }
 
+// The end of `earlier` overlaps the start of `later`, in one way or several.
+spec fn runs_into(evidence: Evidence, earlier: Int, later: Int) -> Bool {
+  opaque
+  (evidence.fits.get((earlier, later)) is some(ahead) and not ahead.forward.is_empty())
+    or (evidence.fits.get((later, earlier)) is some(behind) and not behind.backward.is_empty())
+}
+
+spec fn is_outside(stretch: Stretch, dump: Int) -> Bool {
+  every place in stretch.places { place.dump != dump }
+}
+
+// A dump outside the stretch runs into one at its start.
+spec fn may_go_back(evidence: Evidence, stretch: Stretch) -> Bool {
+  opaque
+  any place in stretch.places {
+    place.start == 0 and any other: Int {
+      runs_into(evidence, other, place.dump) and is_outside(stretch, other)
+    }
+  }
+}
+
+// A dump at the stretch's end runs into one outside it.
+spec fn may_go_on(evidence: Evidence, stretch: Stretch) -> Bool {
+  opaque
+  any place in stretch.places {
+    place.end == stretch.size() and any other: Int {
+      runs_into(evidence, place.dump, other) and is_outside(stretch, other)
+    }
+  }
+}
+
+spec fn starts_unwrapped(evidence: Evidence, stretch: Stretch) -> Bool {
+  any place in stretch.places {
+    place.start == 0 and evidence.pieces.get(place.dump)?.is_first == true
+  }
+}
+
 pub fn find(evidence: Evidence, stretches: [Stretch]) -> Breaks {
-  var ends = stretches.map(stretch => {
-    is_first =
-      stretch.places.any(place => place.start == 0 and evidence.pieces[place.dump].is_first)
-    Ends { before: if is_first { :recorder_start } else { :gap }, after: :gap }
-  })
+  proved require every dump: Int { times_placed(stretches, dump) <= 1 }
+  claim result.ends.size == stretches.size
+  claim every i, stretch in stretches {
+    result.ends[i].before
+      == if may_go_back(evidence, stretch) {
+        :uncertain
+      } else if starts_unwrapped(evidence, stretch) {
+        :recorder_start
+      } else {
+        :gap
+      }
+  }
 
-  var count = 0
-  each_uncertain_join(evidence, stretches, join => {
-    count += 1
-    if join.is_at_start() { ends[join.later_start.stretch - 1].before = :uncertain }
-    if join.is_at_end(stretches) { ends[join.earlier_end.stretch - 1].after = :uncertain }
-  })
+  claim every i, stretch in stretches {
+    result.ends[i].after == if may_go_on(evidence, stretch) { :uncertain } else { :gap }
+  }
 
+  homes = homes_of(stretches)
+  var ends = stretches.map(stretch => ends_without_joins(evidence, stretch)), count = 0
+  for pair, fits in evidence.fits {
+    invariant ends.size == stretches.size and are_justified(ends, evidence, stretches)
+    invariant every key, each in evidence.fits {
+      _rest.has(key) or is_pair_marked(ends, homes, key, each)
+    }
+
+    spec was = ends
+    count += mark_pair(edit ends, homes[pair.0], homes[pair.1], fits)
+    proof marking_is_justified(evidence, stretches, homes, pair, was, ends)
+    proof marks_stay(homes, pair, fits, was, ends)
+  }
+
+  proof no_end_is_missed(evidence, stretches, homes, ends)
   Breaks { ends, uncertain_join_count: count }
+}
+
+fn ends_without_joins(evidence: Evidence, stretch: Stretch) -> Ends {
+  claim result.before == if starts_unwrapped(evidence, stretch) { :recorder_start } else { :gap }
+  claim result.after == :gap
+
+  is_first = stretch.places.any(place => place.start == 0 and evidence.pieces[place.dump].is_first)
+  Ends { before: if is_first { :recorder_start } else { :gap }, after: :gap }
+}
+
+// Marks the ends that two dumps leave uncertain, and returns how many uncertain joins they have.
+fn mark_pair(edit ends: List<Ends>, first: Home, second: Home, fits: Fits) -> Int {
+  claim marks_just(old ends, ends, first, second, fits)
+
+  forward = if fits.forward.is_empty() { 0 } else { mark(edit ends, first, second) }
+  backward = if fits.backward.is_empty() { 0 } else { mark(edit ends, second, first) }
+  forward + backward
+}
+
+fn mark(edit ends: List<Ends>, earlier: Home, later: Home) -> Int {
+  if not is_reported(earlier, later) { return 0 }
+  if later.place.start == 0 { ends[later.index].before = :uncertain }
+  if earlier.is_at_end { ends[earlier.index].after = :uncertain }
+  1
 }
 
 // `joins` are the first few of `total`.
@@ -79,36 +156,62 @@ fn keep_longest(edit joins: List<UncertainJoin>, count: Size) {
   joins.truncate(count)
 }
 
-data Home { stretch: Int, place: Place }
+// Where a dump is: the index of its stretch, its place there, and whether the stretch ends with it.
+data Home { index: Size, place: Place, is_at_end: Bool }
 
-fn Home.spot(self, offset: Int) -> Spot { Spot { dump: @place.dump, stretch: @stretch, offset } }
+fn Home.spot(self, offset: Int) -> Spot { Spot { dump: @place.dump, stretch: @index + 1, offset } }
 
-fn each_uncertain_join(evidence: Evidence, stretches: [Stretch], visit: fn(UncertainJoin)) {
+fn homes_of(stretches: [Stretch]) -> Map<Int, Home> {
+  claim if every dump: Int { times_placed(stretches, dump) <= 1 } { are_homes(result, stretches) }
+
   var homes = Map<Int, Home>()
   for index, stretch in stretches {
-    for place in stretch.places { homes[place.dump] = Home { stretch: index + 1, place } }
+    invariant are_real(homes, stretches)
+    invariant every i in 0..index {
+      every place in stretches[i].places { homes.has(place.dump) }
+    }
+
+    for done, place in stretch.places {
+      invariant are_real(homes, stretches)
+      invariant every i in 0..index {
+        every each in stretches[i].places { homes.has(each.dump) }
+      }
+
+      invariant every i in 0..done { homes.has(stretch.places[i].dump) }
+
+      homes[place.dump] = Home { index, place, is_at_end: place.end == stretch.size() }
+    }
   }
 
+  proof each_has_one_home(stretches, homes)
+  homes
+}
+
+// Whether an overlap of one dump's end with another's start is an uncertain join.
+//
+// If they're in one stretch, other joins have settled where they are. And a fit between the middles
+// of two stretches adds nothing. If the stretches really overlap, then the first dump of one fits a
+// dump of the other too.
+fn is_reported(earlier: Home, later: Home) -> Bool {
+  earlier.index != later.index and (earlier.is_at_end or later.place.start == 0)
+}
+
+fn each_uncertain_join(evidence: Evidence, stretches: [Stretch], visit: fn(UncertainJoin)) {
+  homes = homes_of(stretches)
   for (first, second), fits in evidence.fits {
     (a, b) = (homes[first], homes[second])
-
-    // Other joins have settled where these two are, however else they might fit.
-    if a.stretch == b.stretch { continue }
     reason: Reason = if fits.only_offset() is none { :ambiguous } else { :conflict }
     for (earlier, later, summary) in [
       (a, b, fits.forward.summary()),
       (b, a, fits.backward.summary()),
     ] {
-      join = UncertainJoin {
+      if not is_reported(earlier, later) { continue }
+      visit(UncertainJoin {
         earlier_end: earlier.spot(earlier.place.end),
         later_start: later.spot(later.place.start),
         reason,
         overlaps: summary else continue,
-      }
-
-      // A fit between the middles of two stretches adds nothing. If the stretches really overlap,
-      // then the first dump of one fits a dump of the other too.
-      if join.is_at_start() or join.is_at_end(stretches) { visit(join) }
+      })
     }
   }
 }

@@ -1,9 +1,13 @@
 import random
 import ./helpers { evidence_of, plain_offsets, spelled }
 
-// Takes the dumps as words. A join needs two bytes.
+// Takes the dumps as words, with ^ before one that hadn't wrapped. A join needs two bytes.
 fn breaks_of(words: Str) -> Breaks {
-  evidence = evidence_of(words.words().map(word => "{word}"), 2)
+  var evidence = evidence_of(words.words().map(word => "{word.trim_prefix("^")}"), 2)
+  for index, word in words.words().list() {
+    evidence.pieces[index + 1].is_first = word.starts_with("^")
+  }
+
   find(evidence, evidence.stitch())
 }
 
@@ -25,6 +29,18 @@ test ends_of {
   "abcd cdab"         => "uncertain..uncertain uncertain..uncertain"
   // Filler in the middle of a stretch leaves no doubt about that stretch's ends.
   "ab000 b000c 000XY" => "gap..gap uncertain..gap"
+}
+
+test "a stretch starts at the recorder's start if a dump there hadn't wrapped" {
+  expect ends_of("^abc") == "recorder_start..gap"
+  expect ends_of("abcd ^abc cdef") == "recorder_start..gap"
+  expect ends_of("^abc WXYZ") == "gap..gap recorder_start..gap"
+  expect ends_of("^a000 000cd") == "uncertain..gap recorder_start..uncertain"
+}
+
+test "the bytes outweigh a dump's word that it hadn't wrapped" {
+  expect ends_of("XYab ^abc") == "gap..gap"
+  expect ends_of("ab000 ^000c") == "gap..uncertain uncertain..gap"
 }
 
 test "an uncertain join says where it is, and why" {
