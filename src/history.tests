@@ -1,0 +1,203 @@
+// Takes drawn dumps of up to 200 bytes from the store to their history, and judges that by plain
+// models which look only at the bytes.
+import random
+import ./compare { Comparison }
+import ./fingerprints { Fingerprints }
+import ./helpers { plain_offsets }
+import ./ring { Ring }
+import ./state { Dump, Truck }
+
+// What a recorder holds, oldest byte first, once it has written `written` bytes.
+data Sample { recorded: List<u8>, written: Size }
+
+// Fresh bytes, with some idle filler and some passages that come again.
+fn draw_recording(edit rng: random.Rng, truck: Truck) -> List<u8> {
+  var bytes = List<u8>()
+  (size, filler) = (truck.recorder_bytes, List.filled_by(1 + rng.below(3), i => u8(i)))
+  while bytes.size < 6 * size {
+    count = 1 + rng.below(size)
+    match rng.below(5) {
+      0 => for i in 0..count { bytes.push(filler[i % filler.size]) }
+      1 if bytes.size > 0 => {
+        start = rng.below(bytes.size)
+        for i in 0..2 * count { bytes.push(bytes[start + i]) }
+      }
+      else => for _ in 0..count { bytes.push(u8(rng.below(256))) }
+    }
+  }
+
+  bytes
+}
+
+// The first few may come before the recorder wraps, and one in ten has a damaged byte. Many overlap
+// the one before by just the required length, or by a byte more or less.
+fn draw_samples(edit rng: random.Rng, truck: Truck) -> List<Sample> {
+  (size, recording) = (truck.recorder_bytes, draw_recording(edit rng, truck))
+  var samples = List<Sample>(), written = 1 + rng.below(size)
+  while written <= recording.size and samples.size < 12 {
+    var recorded = copy recording[max(written - size, 0)..written]
+    if rng.below(10) == 0 { recorded[rng.below(recorded.size)] ^= 1 }
+    samples.push(Sample { recorded, written })
+    written += if rng.below(3) == 0 {
+      max(size - truck.min_overlap - 1 + rng.below(3), 1)
+    } else {
+      1 + rng.below(size * 2 / 3)
+    }
+  }
+
+  samples
+}
+
+fn stored(truck: Truck, samples: [Sample]) -> State {
+  var state = State.empty()
+  state.trucks.insert("T1", truck)
+  size = truck.recorder_bytes
+  for sample in samples {
+    var memory = List.filled(size, u8(0))
+    oldest = sample.written - sample.recorded.size
+    for i, byte in sample.recorded { memory[(oldest + i) % size] = byte }
+    ring = Ring { size, write_position: sample.written % size, has_wrapped: sample.written >= size }
+    dump = Dump { ring, sha256: codec.hex(sha256.sha256(memory)), received_at: Moment.epoch() }
+    fingerprints = Fingerprints.of(sample.recorded, truck.min_overlap)
+    comparison = Comparison.empty().caught_up(state, "T1", sample.recorded)
+    state.add_dump("T1", dump, memory, fingerprints, comparison)
+  }
+
+  state
+}
+
+// `offsets[(a, b)]` is each way that dump b fits dump a, as found by sliding it along.
+type Model { truck: Truck, samples: Map<Int, Sample>, offsets: Map<(Int, Int), List<Int>> }
+
+fn Model.new(truck: Truck, samples: [Sample]) -> Model {
+  var model = Model { truck, samples: Map(), offsets: Map() }
+  for a, first in samples {
+    model.samples[a + 1] = first
+    for b, second in samples {
+      model.offsets[(a + 1, b + 1)] =
+        plain_offsets(first.recorded, second.recorded, truck.min_overlap)
+    }
+  }
+
+  model
+}
+
+fn Model.size(self, dump: Int) -> Int { @samples[dump].recorded.size }
+
+// Follows the pairs that fit in one way from `root`, and returns where each dump starts. It only
+// puts a dump where `may_place` allows.
+fn Model.reach(self, root: Int, may_place: fn(Int, Int) -> Bool) -> Map<Int, Int> {
+  var starts = Map.of_pairs([(root, 0)])
+  for _ in 0..@samples.size {
+    for (a, b), offsets in @offsets {
+      if starts.get(a) is some(start)
+          and offsets is [offset]
+          and not starts.has(b)
+          and may_place(b, start + offset) {
+        starts[b] = start + offset
+      }
+    }
+  }
+
+  starts
+}
+
+// Whether these dumps form a loop, or one lies inside another, or two differ at an offset.
+fn Model.is_in_doubt(self, starts: Map<Int, Int>) -> Bool {
+  var line = Map<Int, u8>()
+  for a, start in starts {
+    for b, other in starts {
+      if @offsets[(a, b)] is [offset] and other != start + offset { return true }
+      if start < other and other + @size(b) < start + @size(a) { return true }
+    }
+
+    for i, byte in @samples[a].recorded {
+      if line.get_or_insert(start + i, byte) != byte { return true }
+    }
+  }
+
+  false
+}
+
+fn Model.runs_into(self, a: Int, b: Int) -> Bool {
+  @offsets[(a, b)].any(offset => offset >= 0 and offset + @size(b) >= @size(a))
+}
+
+fn Model.check_joins(self, stretch: StretchJson) {
+  // Nothing is joined without a pair that fits there and nowhere else.
+  root = stretch.dumps[0].dump
+  held =
+    @reach(root, (dump, start) => stretch.dumps.any(at => at.dump == dump and at.start == start))
+  expect held.size == stretch.dumps.size
+
+  // And no such pair is left apart without cause.
+  linked = @reach(root, (_, _) => true)
+  expect linked.size == stretch.dumps.size or @is_in_doubt(linked)
+}
+
+fn Model.check_ends(self, stretch: StretchJson) {
+  outside = @samples.keys().filter(dump => not stretch.dumps.any(at => at.dump == dump))
+  firsts = stretch.dumps.filter(at => at.start == 0)
+  lasts = stretch.dumps.filter(at => at.end == stretch.size)
+  if firsts.any(at => outside.any(other => @runs_into(other, at.dump))) {
+    expect stretch.before == :uncertain
+  } else if firsts.any(at => @samples[at.dump].written < @truck.recorder_bytes) {
+    expect stretch.before == :recorder_start
+  } else {
+    expect stretch.before == :gap
+  }
+
+  if lasts.any(at => outside.any(other => @runs_into(at.dump, other))) {
+    expect stretch.after == :uncertain
+  } else {
+    expect stretch.after == :gap
+  }
+}
+
+// Checks the history of these dumps, and returns the parts that don't depend on their numbers.
+fn checked_history(truck: Truck, samples: [Sample]) -> (Int, List<(Beyond, List<u8>, Beyond)>) {
+  (state, model, version) = (stored(truck, samples), Model(truck, samples), samples.size)
+  history = describe(state, "T1", version)
+  placed = history.stretches.flat_map(stretch => stretch.dumps.map(at => at.dump))
+  expect placed.sorted() == model.samples.keys()
+  expect history.stretches.map(stretch => -stretch.size).is_sorted()
+
+  evidence = evidence_at(state, "T1", version)
+  listed = breaks.likeliest_joins(evidence, evidence.stitch(), none, 1000).joins
+  expect listed.size == history.uncertain_join_count
+  for join in listed {
+    if model.offsets[(join.earlier_end.dump, join.later_start.dump)].size == 1 {
+      expect join.reason == :conflict
+    } else {
+      expect join.reason == :ambiguous
+    }
+  }
+
+  stretches = history.stretches.map(shown => {
+    (stretch, _) = stretch_at(state, "T1", version, shown.stretch)
+    bytes = read_stretch(state, "T1", stretch, 0, shown.size)
+    for at in shown.dumps {
+      expect bytes[at.start..at.end] == model.samples[at.dump].recorded
+    }
+
+    model.check_joins(shown)
+    model.check_ends(shown)
+    (shown.before, bytes, shown.after)
+  })
+
+  (history.uncertain_join_count, stretches)
+}
+
+test "a history follows the rules, in any order, and its old versions stay" (seed: u64) {
+  var rng = random.new(seed)
+  size = 9 + rng.below(192)
+  truck = Truck { recorder_bytes: size, min_overlap: 1 + rng.below(size / 3) }
+  var samples = draw_samples(edit rng, truck)
+  expected = checked_history(truck, samples)
+  rng.shuffle(edit samples)
+  expect checked_history(truck, samples) == expected
+
+  version = rng.below(samples.size)
+  expect describe(stored(truck, samples), "T1", version)
+    == describe(stored(truck, samples[..version]), "T1", version)
+}
