@@ -2,7 +2,7 @@
 import error
 import server/http { Request }
 
-const chunk_bytes = 256 << 10
+pub const chunk_bytes = 256 << 10
 
 // `tag` identifies the bytes. `read` returns those from one offset up to another, and is called for
 // a chunk at a time, so that a slow client holds little memory and no view of the store.

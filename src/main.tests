@@ -3,7 +3,9 @@ import json
 import random
 import tasks
 import server/scenarios { Reply, anonymous, kill, power_loss, start }
+import ./download { chunk_bytes }
 import ./helpers { spelled }
+import ./pages { page_bytes }
 
 with scenarios
 
@@ -207,6 +209,20 @@ test "a download by ranges isn't shifted by a dump that arrives meanwhile" {
   })
 }
 
+test "a download that resumes on other bytes starts again" {
+  with_server(() => {
+    _ = register("T1", 8, 3)
+    for bytes in ["abcdefgh", "ABCDEFGH", "fghijklm"] { _ = upload(bytes) }
+    first = get_range("/trucks/T1/history/1/stretches/1", "0-3")
+    resumed =
+      anonymous().with_header("if-range", first.header("etag")).with_header("range", "bytes=4-")
+    bodies = [1, 2].map(number => resumed.get("/trucks/T1/history/2/stretches/{number}").body)
+    expect bodies.sorted().join(" ") == "ABCDEFGH efgh"
+    longer = resumed.get("/trucks/T1/history/3/stretches/1")
+    expect longer.status() == 200 and longer.body == "abcdefghijklm"
+  })
+}
+
 fn ends_of(stretch: Int) -> (Text, Text) {
   listed = history()
   (
@@ -283,5 +299,62 @@ test "the same dumps give the same history in any order, across a crash" (seed: 
     for end in ends {
       expect stretches.any(((_, body, _)) => body.contains(recorded[max(end - 8, 0)..end]))
     }
+  })
+}
+
+// Returns `edge`, or the offset on either side of it.
+fn near(edit rng: random.Rng, edge: Int) -> Int { edge - 1 + rng.below(3) }
+
+fn check_range(url: Str, bytes: [u8], start: Int, end: Int) {
+  if not (0 <= start < end <= bytes.size) { return }
+  part = get_range(url, "{start}-{end - 1}")
+  expect part.status() == 206
+  expect part.header("content-range") == "bytes {start}-{end - 1}/{bytes.size}"
+  expect part.bytes() == bytes[start..end]
+}
+
+// Downloads ranges that start at an edge, that end at it, and whose first chunk ends at it.
+fn check_ranges_at(edit rng: random.Rng, url: Str, bytes: [u8], edge: Int) {
+  check_range(url, bytes, near(edit rng, edge), min(near(edit rng, edge + page_bytes), bytes.size))
+  check_range(url, bytes, max(edge - 2 - rng.below(100), 0), near(edit rng, edge))
+  end = min(edge + 2 + rng.below(page_bytes), bytes.size)
+  check_range(url, bytes, near(edit rng, edge - chunk_bytes), end)
+}
+
+// The recorder's size and each dump's end are within a byte of whole pages. So a join, a ring's
+// seam, a page's edge and a chunk's edge fall together, or just beside each other.
+test "ranges of a large stretch are right where pages, chunks, seams and joins meet" (seed: u64) {
+  set_time_limit(120s)
+  var rng = random.new(seed)
+  size = near(edit rng, chunk_bytes + page_bytes)
+
+  // The first dump ends at the second's seam. The last one's seam is between joins.
+  ends = [
+    near(edit rng, size),
+    near(edit rng, size + (3 + rng.below(2)) * page_bytes),
+    near(edit rng, 2 * size + (1 + rng.below(2)) * page_bytes),
+  ]
+  recorded = List.filled_by(ends[2], _ => u8(rng.below(256)))
+  with_server(() => {
+    _ = register("T1", size, 64)
+    var order = copy ends
+    rng.shuffle(edit order)
+    for end in order {
+      var memory = List.filled(size, u8(0))
+      for at in max(end - size, 0)..end { memory[at % size] = recorded[at] }
+      added = upload(memory, "write_position={end % size}&wrapped={end >= size}")
+      check_ranges_at(edit rng, "/trucks/T1/dumps/{added.int_at("dump")}", memory, chunk_bytes + 1)
+    }
+
+    // The first byte may have been overwritten before the first dump.
+    lost = max(ends[0] - size, 0)
+    (url, kept) = (history().text_at("stretches.0.url"), recorded[lost..])
+    expect anonymous().get(url).bytes() == kept
+    for edge in [0, ends[1] - size, ends[2] - size, ends[0], ends[1], 2 * size, ends[2]] {
+      check_ranges_at(edit rng, url, kept, edge - lost)
+    }
+
+    start = rng.below(kept.size)
+    check_range(url, kept, start, start + 1 + rng.below(kept.size - start))
   })
 }

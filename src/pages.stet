@@ -1,7 +1,7 @@
 // Keeps each dump's original bytes in pages, so that a part of it can be read without the rest.
 import server/store
 
-const page_bytes = 64 << 10
+pub const page_bytes = 64 << 10
 
 // The key is the truck, the dump's number and the page's index.
 pub type Pages = store.Table<(Text, Int, Int), List<u8>, store.OnDisk>
