@@ -2,7 +2,7 @@
 import ./fingerprints { Fingerprints, Limits, overlap_limits }
 import ./fits { Fits, never_fit }
 import ./overlap { is_overlap, overlap_lengths }
-import ./state { DumpKey, Link, State }
+import ./state { Link, State }
 
 // How a new dump fits with each of its truck's first `count` dumps. Only comparing raises `count`.
 pub type Comparison { pub readonly count: Size = 0, pub readonly links: List<Link> = [] }
@@ -48,8 +48,7 @@ fn find_links(state: State, truck: Str, after: Size, recorded: [u8]) -> List<Lin
     }
   }
 
-  rows = fingerprints_after(state, truck, after)
-  (dumps, others) = (rows.map(((key, _)) => key.1), rows.map(((_, other)) => other))
+  (dumps, others) = fingerprints_after(state, truck, after)
   var links = List<Link>()
   for index, limits in overlap_limits(others, recorded, state.truck(truck).min_overlap) {
     invariant not state.has_true_fingerprints(truck) or every link in links {
@@ -80,17 +79,35 @@ fn find_links(state: State, truck: Str, after: Size, recorded: [u8]) -> List<Lin
   links
 }
 
-// Returns the fingerprints of each of the truck's dumps after number `after`.
-fn fingerprints_after(state: State, truck: Str, after: Int) -> List<(DumpKey, Fingerprints)> {
-  claim every row in result { row.0.0 == truck and row.0.1 > after }
-  claim every row in result { state.fingerprints.row(row.0) == row.1 }
-  claim every dump: Int {
-    if dump > after and state.fingerprints.row((truck, dump)) is not none {
-      any row in result { row.0.1 == dump }
-    }
+// Returns the numbers of the truck's dumps after number `after`, and the fingerprints of each.
+fn fingerprints_after(state: State, truck: Str, after: Int) -> (List<Int>, List<Fingerprints>) {
+  claim result.0.size == result.1.size
+  claim every i, dump in result.0 {
+    dump > after and state.fingerprints.row((truck, dump)) == result.1[i]
   }
 
-  state.fingerprints.all().under(truck).after((truck, after)).to_list()
+  claim every dump: Int {
+    if dump > after and state.fingerprints.row((truck, dump)) is not none { result.0.has(dump) }
+  }
+
+  var dumps = List<Int>(), all = List<Fingerprints>()
+  for row in state.fingerprints.all().under(truck).after((truck, after)) {
+    invariant dumps.size == all.size
+    invariant every i, dump in dumps {
+      dump > after and state.fingerprints.row((truck, dump)) == all[i]
+    }
+
+    invariant every dump: Int {
+      if dump > after and state.fingerprints.row((truck, dump)) is not none {
+        dumps.has(dump) or _rest.rows_left().has((truck, dump))
+      }
+    }
+
+    dumps.push(row.key().1)
+    all.push(row.value())
+  }
+
+  (dumps, all)
 }
 
 // Reads only as much of each end of the stored dump as could overlap.
