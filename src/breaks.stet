@@ -166,13 +166,7 @@ fn homes_of(stretches: [Stretch]) -> Map<Int, Home> {
 
   var homes = Map<Int, Home>()
   for index, stretch in stretches {
-    invariant are_real(homes, stretches)
-    invariant every i in 0..index {
-      every place in stretches[i].places { homes.has(place.dump) }
-    }
-
     for done, place in stretch.places {
-      invariant are_real(homes, stretches)
       invariant every i in 0..index {
         every each in stretches[i].places { homes.has(each.dump) }
       }

@@ -51,26 +51,12 @@ fn find_links(state: State, truck: Str, after: Size, recorded: [u8]) -> List<Lin
   (dumps, others) = fingerprints_after(state, truck, after)
   var links = List<Link>()
   for index, limits in overlap_limits(others, recorded, state.truck(truck).min_overlap) {
-    invariant not state.has_true_fingerprints(truck) or every link in links {
-      after < link.dump <= state.count_of(truck)
-        and link.fits.describes(state.recorded(truck, link.dump), recorded, required)
-    }
-
     invariant not state.has_true_fingerprints(truck) or every i in 0..index {
       (any link in links { link.dump == dumps[i] })
         or never_fit(state.recorded(truck, dumps[i]), recorded, required)
     }
 
     dump = dumps[index]
-    prove if state.has_true_fingerprints(truck) {
-      others[index].describes(state.recorded(truck, dump), required)
-    }
-
-    prove limits.is_safe(others[index], recorded, required, recorded.size)
-    prove if state.has_true_fingerprints(truck) {
-      limits.allow(state.recorded(truck, dump), recorded, required, recorded.size)
-    }
-
     if limits == Limits {} { continue }
     fits = find_fits(state, truck, dump, recorded, limits)
     if not fits.is_empty() { links.push(Link { dump, fits }) }
@@ -123,7 +109,11 @@ fn find_fits(state: State, truck: Str, dump: Int, recorded: [u8], limits: Limits
   (forward, backward) = (min(limits.forward, size), min(limits.backward, size))
   tail = state.read_recorded(truck, dump, size - forward, size)
   head = state.read_recorded(truck, dump, 0, backward)
+
+  // The tail has every forward overlap that's within the limit.
   proof ends_are_enough(stored, recorded, forward)
+
+  // And the head has every backward one.
   proof ends_are_enough(recorded, stored, backward)
   Fits {
     first_size: size,

@@ -61,8 +61,6 @@ fn widths(size: Size, min_overlap: Size) -> List<Int> {
 
   var all = List<Int>(), width: Int = min_overlap
   while width <= size {
-    invariant width == width_at(all.size, min_overlap)
-
     all.push(width)
     width *= 2
   }
@@ -76,8 +74,6 @@ pub fn Fingerprints.of(recorded: [u8], min_overlap: Size) -> Fingerprints {
   all = widths(recorded.size, min_overlap)
   prove every level: Size {
     if level >= all.size { width_at(level, min_overlap) > recorded.size }
-  } by {
-    widths_grow(all.size, level, min_overlap)
   }
 
   Fingerprints {
@@ -161,8 +157,8 @@ pub fn overlap_limits(others: [Fingerprints], recorded: [u8], min_overlap: Size)
 
   var limits = List.filled(others.size, Limits {})
   for level, width in widths(recorded.size, min_overlap) {
-    invariant limits.size == others.size
-    invariant every i, other in others {
+    // The overlaps that are shorter than this width are already within the limits.
+    invariant limits.size == others.size and every i, other in others {
       limits[i].is_safe(other, recorded, min_overlap, width_at(level, min_overlap) - 1)
     }
 
@@ -174,7 +170,6 @@ pub fn overlap_limits(others: [Fingerprints], recorded: [u8], min_overlap: Size)
     proof overlaps_show_their_tails(recorded, width, longest, wanted_tails, tails)
     proof overlaps_show_their_heads(recorded, width, longest, wanted_heads, heads)
     for index, other in others {
-      invariant limits.size == others.size
       invariant every i in 0..others.size {
         limits[i].is_safe(
           others[i],

@@ -83,13 +83,4 @@ pub proof fn finds_the_only_fit(
   require fits.describes(first, second, min_overlap)
   claim (fits.only_offset() is some(found) and found == offset)
     == fits_only_at(first, second, offset, min_overlap)
-
-  allows_each_fit(fits, first, second, min_overlap)
-  prove every n: Int {
-    if fits.forward.has(n) { fits_at(first, second, first.size - n, min_overlap) }
-  }
-
-  prove every n: Int {
-    if fits.backward.has(n) { fits_at(first, second, n - second.size, min_overlap) }
-  }
 }

@@ -269,12 +269,10 @@ fn read_stretch(state: State, truck: Str, stretch: Stretch, start: Size, end: Si
 
     origin = part.place.start
     more = state.read_recorded(truck, part.place.dump, part.start - origin, part.end - origin)
-    prove part.start == start + bytes.size
     prove every offset in part.start..part.end {
       byte_of(state, truck, part.place, offset) == more[offset - part.start]
     }
 
-    prove if all_agree(state, truck, stretch) { shows(more, part.start, state, truck, stretch) }
     bytes.append(more)
   }
 

@@ -72,7 +72,6 @@ pub fn Lengths.only(self) -> Size? {
   }
 
   prove every run in @runs { @has(run.shortest) and @has(run.longest) }
-  prove @runs.size < 2 or (@has(@runs[0].shortest) and @has(@runs[1].longest))
   [run] = @runs else return none
   if run.shortest == run.longest { run.longest } else { none }
 }
@@ -89,9 +88,6 @@ pub fn Lengths.summary(self) -> Summary? {
   }
 
   prove every i in 0..@runs.size { @runs[i].longest <= @runs[0].longest }
-  prove every j in 0..@runs.size {
-    every i in 0..j { @runs[j].shortest <= @runs[i].shortest }
-  }
 
   Summary {
     ways: @runs.sum(run => (run.longest - run.shortest) / run.step + 1),

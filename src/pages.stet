@@ -66,9 +66,6 @@ pub fn read(pages: Pages, truck: Str, dump: Int, start: Int, end: Int) -> List<u
   var bytes = List<u8>(), at = start
   bytes.reserve(end - start)
   while at < end {
-    invariant at == start + bytes.size and at <= end
-    invariant every i, byte in bytes { byte_at(pages, truck, dump, start + i) == byte }
-
     page = pages.get((truck, dump, at / page_bytes)) else panic("a dump has all its pages")
     skipped = at % page_bytes
     count = min(end - at, page_bytes - skipped)

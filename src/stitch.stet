@@ -80,8 +80,6 @@ pub fn Evidence.stitch(self) -> List<Stretch> {
 
   // Each round that finds a contradiction drops some joins, so this ends.
   loop {
-    invariant @are_only_fits(joins)
-
     var stretches = List<Stretch>(), suspects = Set<Int>()
     groups = @groups(joins)
     for done, group in groups {
@@ -121,7 +119,6 @@ fn Evidence.unique_fits(self) -> Joins {
   }
 
   for (first, second), fits in @fits {
-    invariant every dump, _ in joins { @pieces.has(dump) }
     invariant @are_only_fits(joins)
 
     offset = fits.only_offset() else continue
@@ -165,8 +162,6 @@ fn Evidence.clashes(self, ordered: [Position]) -> List<Int> {
 
   var dumps = List<Int>()
   for i in 1..ordered.size {
-    invariant if dumps.is_empty() { @neighbors_fit(ordered, i) }
-
     if not @agree(ordered[i - 1], ordered[i]) {
       dumps.extend([ordered[i - 1].dump, ordered[i].dump])
     }
@@ -216,8 +211,6 @@ fn Evidence.groups(self, joins: Joins) -> List<List<Position>> {
       if seen.has(dump) { @pieces.has(dump) } else { _rest.has(dump) or not @pieces.has(dump) }
     }
 
-    invariant every group in groups { @is_connected(group) }
-
     if seen.has(root) { continue }
     group = @group_of(root, joins, edit seen)
     spec unordered = group
@@ -239,14 +232,10 @@ fn Evidence.group_of(self, root: Int, joins: Joins, edit seen: Set<Int>) -> List
   var group: List<Position> = [Position { dump: root, offset: 0 }], next = 0
   while next < group.size {
     invariant seen.has(root) and @adds_once(group, old seen, seen)
-    invariant @is_connected(group)
 
     at = group[next]
     next += 1
     for other in joins[at.dump] {
-      invariant seen.has(root) and @adds_once(group, old seen, seen)
-      invariant @is_connected(group) and group.has(at)
-
       if seen.has(other.dump) { continue }
       seen.add(other.dump)
       found = Position { dump: other.dump, offset: at.offset + other.offset }

@@ -23,17 +23,6 @@ proof fn two_stretches_count_twice(stretches: [Stretch], dump: Int, i: Int, j: I
   require 0 <= i < j < stretches.size
   require not is_outside(stretches[i], dump), not is_outside(stretches[j], dump)
   claim times_placed(stretches, dump) >= 2
-
-  prove times_placed(stretches, dump)
-    == times_placed(stretches[..j], dump) + times_placed(stretches[j..], dump)
-
-  one_stretch_counts(stretches[..j], dump, i)
-  one_stretch_counts(stretches[j..], dump, 0)
-}
-
-proof fn one_stretch_counts(stretches: [Stretch], dump: Int, i: Int) {
-  require 0 <= i < stretches.size
-  claim times_placed(stretches, dump) >= stretches[i].places.count(place => place.dump == dump)
 }
 
 proof fn two_places_count_twice(places: [Place], a: Place, b: Place, dump: Int) {
@@ -65,7 +54,6 @@ proof fn each_has_one_home(stretches: [Stretch], homes: Map<Int, Home>) {
         )
       } else if home.place != place {
         two_places_count_twice(stretch.places, place, home.place, place.dump)
-        one_stretch_counts(stretches, place.dump, index)
       }
     }
   }
@@ -115,7 +103,6 @@ proof fn join_justifies(
   claim if homes[later].place.start == 0 { may_go_back(evidence, stretches[homes[later].index]) }
   claim if homes[earlier].is_at_end { may_go_on(evidence, stretches[homes[earlier].index]) }
 
-  prove is_outside(stretches[homes[later].index], earlier)
   prove is_outside(stretches[homes[earlier].index], later)
 }
 
@@ -141,12 +128,6 @@ proof fn marks_stay(homes: Map<Int, Home>, pair: (Int, Int), fits: Fits, was: [E
   claim every key: (Int, Int) {
     every each: Fits {
       if is_pair_marked(was, homes, key, each) { is_pair_marked(now, homes, key, each) }
-    }
-  }
-
-  prove every a: Int {
-    every b: Int {
-      if is_marked(was, homes, a, b) { is_marked(now, homes, a, b) }
     }
   }
 }

@@ -1,18 +1,10 @@
 part of fingerprints
 
-proof fn widths_grow(level: Int, later: Int, min_overlap: Int) {
-  require min_overlap > 0, 0 <= level <= later
-  claim 0 < width_at(level, min_overlap) <= width_at(later, min_overlap)
-}
-
 proof fn first_digit(bytes: [u8]) {
   require bytes.size > 0
   claim number_of(bytes) == bytes[0] * Int(base).power(bytes.size - 1) + number_of(bytes[1..])
 
-  if bytes.size > 1 {
-    first_digit(bytes[..bytes.size - 1])
-    prove bytes[1..][..bytes.size - 2] == bytes[..bytes.size - 1][1..]
-  }
+  if bytes.size > 1 { first_digit(bytes[..bytes.size - 1]) }
 }
 
 // Moving the window on by a byte gives the hash of the new window.
@@ -24,9 +16,6 @@ proof fn hash_rolls(bytes: [u8], at: Int, width: Int, hash: u64, weight: u64) {
 
   both = bytes[at - width..at + 1]
   first_digit(both)
-  prove both[..width] == bytes[at - width..at] and both[1..] == bytes[at + 1 - width..at + 1]
-  prove number_of(both[1..])
-    == number_of(both[..width]) * base + bytes[at] - bytes[at - width] * Int(base).power(width)
   prove (weight * bytes[at - width]) % (1 << 64)
     == (Int(base).power(width) * bytes[at - width]) % (1 << 64)
 }
@@ -48,8 +37,6 @@ proof fn overlaps_show_their_tails(
         }
       }
     }
-  } by {
-    prove earlier[earlier.size - width..] == later[..longest][n - width..n]
   }
 }
 

@@ -38,6 +38,7 @@ pub proof fn joins_fit_in_one_way(
     finds_the_only_fit(ab, first, second, required, offset)
   }
 
+  // The pair may be stored either way round.
   if evidence.fits.get((b, a)) is some(ba) {
     finds_the_only_fit(ba, second, first, required, -offset)
   }

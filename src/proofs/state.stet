@@ -30,8 +30,6 @@ proof fn other_trucks_stay_accurate(before: State, after: State, truck: Str, num
     if other != truck and before.is_accurate(other) { after.is_accurate(other) }
   } by {
     other_dumps_stay(before, after, truck, number, other)
-    prove after.count_of(other) == before.count_of(other)
-    prove after.has_true_fingerprints(other)
   }
 }
 

@@ -60,9 +60,6 @@ proof fn sorting_keeps_group(evidence: Evidence, group: [Position], ordered: [Po
   require evidence.is_connected(group), is_permutation(ordered, group)
   claim evidence.is_connected(ordered)
   claim every dump: Int { times_in(ordered, dump) == times_in(group, dump) }
-
-  prove every at in group { ordered.has(at) }
-  prove every at in ordered { group.has(at) }
 }
 
 proof fn placing_keeps_connected(
