@@ -30,18 +30,20 @@ fn draw_recording(edit rng: random.Rng, truck: Truck) -> List<u8> {
 }
 
 // The first few may come before the recorder wraps, and one in ten has a damaged byte. Many overlap
-// the one before by just the required length, or by a byte more or less.
+// the one before by just the required length, or by a byte more or less. Some trucks are dumped so
+// often that each dump overlaps many.
 fn draw_samples(edit rng: random.Rng, truck: Truck) -> List<Sample> {
   (size, recording) = (truck.recorder_bytes, draw_recording(edit rng, truck))
   var samples = List<Sample>(), written = 1 + rng.below(size)
+  longest_step = if rng.below(3) == 0 { size / 8 } else { size * 2 / 3 }
   while written <= recording.size and samples.size < 12 {
     var recorded = copy recording[max(written - size, 0)..written]
     if rng.below(10) == 0 { recorded[rng.below(recorded.size)] ^= 1 }
     samples.push(Sample { recorded, written })
-    written += if rng.below(3) == 0 {
+    written += if rng.below(4) == 0 {
       max(size - truck.min_overlap - 1 + rng.below(3), 1)
     } else {
-      1 + rng.below(size * 2 / 3)
+      1 + rng.below(longest_step)
     }
   }
 
