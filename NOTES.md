@@ -10,6 +10,9 @@
   they also fit by filler at their other ends, until other dumps place them.
 - **May the write positions settle a doubtful join?** Two positions imply how far a recorder has
   moved, but the spec says "using only the bytes they share". So a position only unrolls its dump.
+- **May anything come before a dump that hadn't wrapped?** It may, since only the bytes decide. If
+  another dump's end fits its start in one way, they're joined, and the stretch doesn't say
+  `recorder_start`. If that join is in doubt, the stretch's start says `uncertain`.
 - **Who may upload, and who may download?** The spec names mechanics and engineers, but no sign-in.
   There is none, so the service belongs on the mine's private network.
 - **Can a bad dump be withdrawn?** It can't. One that is damaged, or has the wrong write position,
@@ -35,6 +38,7 @@
 - An overlap that's shorter than required shows as a gap, and not as an uncertain join.
 - A fit isn't reported as uncertain if both dumps are in one stretch, or if it's at the end of
   neither stretch.
+- Uncertain joins with the same longest overlap are listed in the order that their dumps arrived.
 - An upload is a repeat if its bytes, write position and `wrapped` are all the same. Its
   idempotency-key header is ignored.
 - A dump is refused if its size isn't the recorder's, its write position isn't inside it, or the

@@ -55,22 +55,51 @@ began and ended in the same filler, it would take 10 s and 2 GB. Allow disk for 
 
 ## What's proved, and what's only tested
 
-Proved, taking the store's library on trust:
+The proofs take the store's library on trust. They're about calls that finish, so they don't rule out
+a panic, or a request that runs out of time or memory.
+
+Proved for every route, and also checked on every change:
 
 - No route changes or removes a stored dump, its truck's settings, or what was found when it was
-  compared. That's also checked on every change.
-- Unrolling puts a dump's recorded bytes in order, from the oldest.
-- Given two runs of bytes, the search finds every exact overlap of the required length, and no others.
-- Two dumps count as fitting in just one way only if that way was found and no other was, in either
-  order.
-- A range of a stretch is split among dumps that cover it, with no byte left out or taken twice.
+  compared.
+- A new dump takes its truck's next number and is the size of its recorder. It's saved with all its
+  pages, each of the right size, and with a row of links and one of fingerprints. None of those is
+  saved without its dump.
+
+Proved of an upload:
+
+- Its pages hold the request's whole body, and reading any part of the pages gives those bytes.
+- Unrolling puts a dump's recorded bytes in order, from the oldest, and so does reading a part of one.
+- No route saves a dump until it has been compared with every earlier dump of its truck.
+- The comparison finds every exact overlap of the required length, and no others, if the stored
+  fingerprints are those of the stored bytes. Skipping dumps by their fingerprints misses none, and
+  nor does reading just their ends.
+- Saving a dump with its own fingerprints and links keeps every truck's true of the stored bytes.
+
+Proved of a history, if the stored links and fingerprints are true of the stored bytes:
+
+- Version V is worked out from just the first V dumps, and all their overlaps.
+- Two dumps count as fitting in one way if, and only if, their bytes fit there and nowhere else.
+- Every dump is in exactly one stretch, once.
+- A stretch is held together by pairs that fit in just one way, each placed the way that it fits.
+- A stretch's dumps agree on every byte that they share. Reading a range of it gives one byte for each
+  offset, which is what every dump at that offset recorded.
+- An end is `uncertain` if, and only if, a dump there overlaps one in another stretch on that side.
+  Otherwise a start is `recorder_start` if a dump there hadn't wrapped, and any other end is a `gap`.
+
+No single proof covers that "if". An upload compares in one view of the store and saves in a later
+one, and it's the first rule above that keeps the earlier dumps the same in both. That the upload
+route makes its fingerprints from the right bytes and overlap is only tested.
 
 Only tested:
 
-- That the search is given enough of each stored dump, and that a pair with just one fit is always
-  recognized. Both are compared with a plain model that slides whole dumps along each other.
-- Chaining the pairs into stretches: that each dump's bytes are in its stretch, that forks and loops
-  aren't joined, and that the order of the uploads makes no difference.
-- The reports of gaps and uncertain joins, and that an old version stays as it was.
-- The bytes that the downloads send, uploads at the same time, and crashes, power failures and a full
-  disk. The scripts in test/ run the largest dumps and the full quotas through the built program.
+- That dumps do get joined. The proofs would let every dump be a stretch of its own. Drawn dumps of up
+  to 200 bytes, with filler, repeats and damage, have to be joined wherever a plain model finds nothing
+  against it. Only fixed cases say which joins a fork, a loop or a clash undoes.
+- That the order of the uploads makes no difference, and that an old version stays as it was.
+- The list and the count of uncertain joins, the order of the stretches, and the JSON of a history.
+- That a download sends what was read, for the right stretch, range and etag. Drawn ranges meet page
+  edges, download chunks, a ring's seam and joins, together and a byte apart.
+- That valid uploads are accepted and repeats recognized, uploads at the same time, and crashes, power
+  failures and a full disk. The scripts in test/ run the largest dumps and the full quotas through the
+  built program.
