@@ -74,7 +74,7 @@ Proved of an upload:
 - The comparison finds every exact overlap of the required length, and no others, if the stored
   fingerprints are those of the stored bytes. Skipping dumps by their fingerprints misses none, and
   nor does reading just their ends.
-- Saving a dump with its own fingerprints and links keeps every truck's true of the stored bytes.
+- The stored links and fingerprints stay true of the stored bytes, if each dump is saved with its own.
 
 Proved of a history, if the stored links and fingerprints are true of the stored bytes:
 
