@@ -1,4 +1,5 @@
 import random
+import tasks
 import ./helpers { evidence_of, plain_offsets, spelled }
 
 fn text_of(stretch: Stretch, dumps: [Text]) -> Text {
@@ -112,4 +113,27 @@ test "the dumps of bytes that never repeat give just what was recorded" (seed: u
   rng.shuffle(edit dumps)
   expect evidence_of(dumps, 3).stitch().map(stretch => text_of(stretch, dumps)).sorted()
     == expected.sorted()
+}
+
+// Stitches the dumps, and fails if that takes more than a fixed amount of work for each dump and
+// each pair that fits. A test's CPU time is a count of its steps, so the machine doesn't matter.
+fn stitch_in_time(dumps: [Text]) -> List<Stretch> {
+  evidence = evidence_of(dumps, 8)
+  cpu = 4us * (evidence.fits.size + 20 * dumps.size)
+  tasks.isolated(limits: tasks.Limits { cpu: :total(cpu) }, () => evidence.stitch())
+}
+
+// 400 dumps of 200 letters, each a byte later than the one before.
+fn frequent_dumps(edit rng: random.Rng) -> List<Text> {
+  recording = List.filled_by(600, _ => u8(u8('a') + u8(rng.below(26)))).utf8_lossy()
+  List.filled_by(400, start => copy recording[start..start + 200])
+}
+
+fn damaged(dump: Str, at: Size) -> Text { "{dump[..at]}!{dump[at + 1..]}" }
+
+test "one damaged dump doesn't hold up a history whose dumps each overlap hundreds" {
+  var rng = random.new(1), dumps = frequent_dumps(edit rng)
+  expect stitch_in_time(dumps).size == 1
+  dumps.push(damaged(dumps[200], 100))
+  expect stitch_in_time(dumps).map(stretch => stretch.places.size) == [400, 1]
 }
