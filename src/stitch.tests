@@ -137,3 +137,29 @@ test "one damaged dump doesn't hold up a history whose dumps each overlap hundre
   dumps.push(damaged(dumps[200], 100))
   expect stitch_in_time(dumps).map(stretch => stretch.places.size) == [400, 1]
 }
+
+type Fault =
+  | damaged_dumps    // Some dumps have one wrong byte.
+  | flaky_cell       // One cell of the recorder reads differently from dump to dump.
+  | changed_byte     // A byte changes in the recorder, between two dumps.
+  | wrong_positions  // Some dumps are unrolled from the wrong place.
+  | said_unwrapped   // Some full dumps are said not to have wrapped.
+
+// A dump can't be withdrawn, so a history that one makes too slow can never be read again.
+test "whatever is wrong with the dumps, the work grows only with the pairs that fit" {
+  set_time_limit(120s)
+  var rng = random.new(1), dumps = frequent_dumps(edit rng)
+  (fault, rarity) = (each(Fault.all), each(2, 10, 100))
+  for start, edit dump in dumps {
+    (is_picked, at) = (rng.below(rarity) == 0, 1 + rng.below(199))
+    match fault {
+      :damaged_dumps => if is_picked { dump = damaged(dump, at) }
+      :flaky_cell => if is_picked { dump = damaged(dump, (-start).floor_mod(200)) }
+      :changed_byte => if 200 <= start <= 300 { dump = damaged(dump, 300 - start) }
+      :wrong_positions => if is_picked { dump = dump[at..] + dump[..at] }
+      :said_unwrapped => if is_picked { dump = copy dump[at..] }
+    }
+  }
+
+  expect stitch_in_time(dumps).sum(stretch => stretch.places.size) == dumps.size
+}
