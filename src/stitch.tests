@@ -115,6 +115,31 @@ test "the dumps of bytes that never repeat give just what was recorded" (seed: u
     == expected.sorted()
 }
 
+// The dumps have any size, so that some lie inside others.
+test "a fork's rivals are the branches that comparing every pair finds" (seed: u64) {
+  var rng = random.new(seed), dumps = List<Text>()
+  recorded = spelled(rng.below(1 << 30), 30)
+  for _ in 0..20 {
+    start = rng.below(18)
+    dump = recorded[start..start + 3 + rng.below(10)]
+    dumps.push_unique(if rng.below(8) == 0 { damaged(dump, rng.below(dump.size)) } else { dump })
+  }
+
+  evidence = evidence_of(dumps, 3)
+  for dump, others in evidence.unique_fits() {
+    for side in Side.all {
+      branches = evidence.branches(dump, side, others)
+      expected = branches.filter(a => branches.any(b => {
+        offsets = plain_offsets(dumps[a.at.dump - 1], dumps[b.at.dump - 1], 3)
+        not offsets.has(b.at.offset - a.at.offset)
+      }))
+
+      expect evidence.rivals(branches).sorted_by(rival => rival.at.dump)
+        == expected.sorted_by(rival => rival.at.dump)
+    }
+  }
+}
+
 // Stitches the dumps, and fails if that takes more than a fixed amount of work for each dump and
 // each pair that fits. A test's CPU time is a count of its steps, so the machine doesn't matter.
 fn stitch_in_time(dumps: [Text]) -> List<Stretch> {
