@@ -34,6 +34,11 @@ test "neither branch of a fork is chosen, and the rest stays joined" {
   expect stitched("abcd cdef XYef efgh ghij") == "abcdef efghij XYef"
 }
 
+test "filler doesn't join a dump to a stranger while another dump fits there better" {
+  expect stitched("ab000 000cd 00XYZ") == "000cd 00XYZ ab000"
+  expect stitched("ab000 000cd XYZ00") == "000cd XYZ00 ab000"
+}
+
 test "a damaged copy of a dump makes only its own neighbors uncertain" {
   expect stitched("abcde defgh ghijk ghXjk jklmn mnopq") == "abcdefgh jklmnopq ghXjk ghijk"
 }
