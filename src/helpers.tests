@@ -40,6 +40,32 @@ pub fn plain_offsets(first: [u8], second: [u8], min_overlap: Size) -> List<Int> 
   offsets
 }
 
+// Where `later` starts, if it goes on from the end of `earlier` at their longest overlap.
+fn follows_at(earlier: [u8], later: [u8], min_overlap: Size) -> Int? {
+  offset = try plain_offsets(earlier, later, min_overlap)
+    .first_where(offset => offset >= 0 and offset + later.size >= earlier.size)
+  if offset + later.size > earlier.size { offset } else { none }
+}
+
+fn has_rival_after(earlier: [u8], later: [u8], dumps: [List<u8>], min_overlap: Size) -> Bool {
+  start = follows_at(earlier, later, min_overlap) else return false
+  dumps.any(other => {
+    follows_at(earlier, other, min_overlap) is some(at)
+      and at <= start
+      and not plain_offsets(other, later, min_overlap).has(start - at)
+  })
+}
+
+// A plain model: whether another dump could take the place of `a` or of `b` in their join. It
+// shares at least as many bytes with the one, and doesn't agree with the other.
+pub fn has_rival(a: [u8], b: [u8], dumps: [List<u8>], min_overlap: Size) -> Bool {
+  (back_a, back_b, backs) = (a.reversed(), b.reversed(), dumps.map(dump => dump.reversed()))
+  has_rival_after(a, b, dumps, min_overlap)
+    or has_rival_after(b, a, dumps, min_overlap)
+    or has_rival_after(back_a, back_b, backs, min_overlap)
+    or has_rival_after(back_b, back_a, backs, min_overlap)
+}
+
 // The low `size` bits of `number`, as a's and b's. Such dumps often overlap by chance.
 pub fn spelled(number: Int, size: Size) -> Text {
   List.filled_by(size, i => if (number >> i) % 2 == 0 { u8('a') } else { u8('b') }).utf8_lossy()

@@ -3,7 +3,7 @@
 import random
 import ./compare { Comparison }
 import ./fingerprints { Fingerprints }
-import ./helpers { plain_offsets }
+import ./helpers { has_rival, plain_offsets }
 import ./ring { Ring }
 import ./state { Dump, Truck }
 
@@ -68,16 +68,27 @@ fn stored(truck: Truck, samples: [Sample]) -> State {
   state
 }
 
-// `offsets[(a, b)]` is each way that dump b fits dump a, as found by sliding it along.
-type Model { truck: Truck, samples: Map<Int, Sample>, offsets: Map<(Int, Int), List<Int>> }
+// `offsets[(a, b)]` is each way that dump b fits dump a, as found by sliding it along. `rivaled`
+// has the pairs that fit in one way, but no better than some other dump that contradicts them.
+type Model {
+  truck: Truck,
+  samples: Map<Int, Sample> = Map(),
+  offsets: Map<(Int, Int), List<Int>> = Map(),
+  rivaled: Set<(Int, Int)> = Set(),
+}
 
 fn Model.new(truck: Truck, samples: [Sample]) -> Model {
-  var model = Model { truck, samples: Map(), offsets: Map() }
+  var model = Model { truck }
+  all = samples.map(sample => copy sample.recorded)
   for a, first in samples {
     model.samples[a + 1] = first
     for b, second in samples {
-      model.offsets[(a + 1, b + 1)] =
-        plain_offsets(first.recorded, second.recorded, truck.min_overlap)
+      offsets = plain_offsets(first.recorded, second.recorded, truck.min_overlap)
+      if offsets.size == 1 and has_rival(first.recorded, second.recorded, all, truck.min_overlap) {
+        model.rivaled.add((a + 1, b + 1))
+      }
+
+      model.offsets[(a + 1, b + 1)] = offsets
     }
   }
 
@@ -87,15 +98,15 @@ fn Model.new(truck: Truck, samples: [Sample]) -> Model {
 fn Model.size(self, dump: Int) -> Int { @samples[dump].recorded.size }
 
 // Follows the pairs that fit in one way from `root`, and returns where each dump starts. It only
-// puts a dump where `may_place` allows.
-fn Model.reach(self, root: Int, may_place: fn(Int, Int) -> Bool) -> Map<Int, Int> {
+// goes from one dump to another, and puts that at an offset, where `may_place` allows.
+fn Model.reach(self, root: Int, may_place: fn(Int, Int, Int) -> Bool) -> Map<Int, Int> {
   var starts = Map.of_pairs([(root, 0)])
   for _ in 0..@samples.size {
     for (a, b), offsets in @offsets {
       if starts.get(a) is some(start)
           and offsets is [offset]
           and not starts.has(b)
-          and may_place(b, start + offset) {
+          and may_place(a, b, start + offset) {
         starts[b] = start + offset
       }
     }
@@ -126,14 +137,17 @@ fn Model.runs_into(self, a: Int, b: Int) -> Bool {
 }
 
 fn Model.check_joins(self, stretch: StretchJson) {
-  // Nothing is joined without a pair that fits there and nowhere else.
+  // Nothing is joined without a pair that fits there and nowhere else, and has no rival.
   root = stretch.dumps[0].dump
-  held =
-    @reach(root, (dump, start) => stretch.dumps.any(at => at.dump == dump and at.start == start))
+  held = @reach(root, (from, dump, start) => {
+    not @rivaled.has((from, dump))
+      and stretch.dumps.any(at => at.dump == dump and at.start == start)
+  })
+
   expect held.size == stretch.dumps.size
 
   // And no such pair is left apart without cause.
-  linked = @reach(root, (_, _) => true)
+  linked = @reach(root, (_, _, _) => true)
   expect linked.size == stretch.dumps.size or @is_in_doubt(linked)
 }
 

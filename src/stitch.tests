@@ -1,6 +1,6 @@
 import random
 import tasks
-import ./helpers { evidence_of, plain_offsets, spelled }
+import ./helpers { evidence_of, has_rival, plain_offsets, spelled }
 
 fn text_of(stretch: Stretch, dumps: [Text]) -> Text {
   var text = ""
@@ -54,7 +54,7 @@ test "dumps that clash are left out even if they're joined to different dumps" {
 
 // What must hold of any dumps at all, judged by the plain model.
 fn check_rules(dumps: [Text], min_overlap: Size) {
-  stretches = evidence_of(dumps, min_overlap).stitch()
+  (stretches, all) = (evidence_of(dumps, min_overlap).stitch(), dumps.map(dump => copy dump.bytes))
   placed = stretches.flat_map(stretch => stretch.places.map(place => place.dump))
   expect placed.sorted() == List.filled_by(dumps.size, i => i + 1)
 
@@ -62,12 +62,15 @@ fn check_rules(dumps: [Text], min_overlap: Size) {
     text = text_of(stretch, dumps)
     for place in stretch.places { expect text[place.start..place.end] == dumps[place.dump - 1] }
 
-    // Every dump is reached from the first through pairs that fit there and nowhere else.
+    // Every dump is reached from the first through pairs that fit there and nowhere else, and that
+    // have no rival.
     var reached: List<Place> = [stretch.places[0]]
     for _ in stretch.places {
       for b in stretch.places {
         is_joined = reached.any(a => {
-          plain_offsets(dumps[a.dump - 1], dumps[b.dump - 1], min_overlap) == [b.start - a.start]
+          (first, second) = (all[a.dump - 1], all[b.dump - 1])
+          plain_offsets(first, second, min_overlap) == [b.start - a.start]
+            and not has_rival(first, second, all, min_overlap)
         })
 
         if is_joined { reached.push_unique(b) }
