@@ -32,6 +32,8 @@
 - Two dumps fit only where the end of one is the start of the other, or the whole of one is.
 - If two dumps go on from the same end of a third with different bytes, neither is joined to it. One
   of them can still be in its stretch, through a join to another dump that nothing contradicts.
+- In that rule, a dump that fits in several ways is tried at its longest overlap, and counts only
+  against an overlap that's no longer. So a little filler doesn't undo a long overlap.
 - If joins form a loop, none in that group is made. If they would put different bytes at one offset,
   the dumps that clash are joined to nothing.
 - A later dump can undo a join as well as settle one. Earlier versions still show what they did.

@@ -115,12 +115,14 @@ fn Model.reach(self, root: Int, may_place: fn(Int, Int, Int) -> Bool) -> Map<Int
   starts
 }
 
-// Whether these dumps form a loop, or one lies inside another, or two differ at an offset.
+// Whether these dumps form a loop, or a pair has a rival, or one lies inside another, or two differ
+// at an offset.
 fn Model.is_in_doubt(self, starts: Map<Int, Int>) -> Bool {
   var line = Map<Int, u8>()
   for a, start in starts {
     for b, other in starts {
       if @offsets[(a, b)] is [offset] and other != start + offset { return true }
+      if @rivaled.has((a, b)) { return true }
       if start < other and other + @size(b) < start + @size(a) { return true }
     }
 

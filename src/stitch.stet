@@ -6,7 +6,7 @@
 import ./fits { Fits }
 import ./stretch { Place, Stretch }
 
-part proofs/stitch
+part forks, proofs/stitch
 
 // `size` counts a dump's recorded bytes. `identity` comes from its content, and only breaks ties.
 // `is_first` says that it starts with the first byte that its recorder ever wrote.
@@ -168,62 +168,6 @@ fn Evidence.clashes(self, ordered: [Position]) -> List<Int> {
   }
 
   dumps
-}
-
-// A dump that goes on from one end of another. The two share `shared` bytes, and it adds `added`.
-data Branch { at: Position, shared: Int, added: Int }
-
-type Side = before | after
-
-// Returns those of `others` that go on from one side of `dump`.
-fn Evidence.branches(self, dump: Int, side: Side, others: [Position]) -> List<Branch> {
-  size = @pieces[dump].size
-  others.filter_map(at => {
-    branch = match side {
-      :before => Branch { at, shared: @end_of(at), added: -at.offset }
-      :after => Branch { at, shared: size - at.offset, added: @end_of(at) - size }
-    }
-
-    if branch.added > 0 { branch } else { none }
-  })
-}
-
-// If two dumps go on from the same end of a third with different bytes, at least one of those joins
-// is wrong, and nothing says which. So both are dropped.
-fn Evidence.drop_forks(self, edit joins: Joins) {
-  claim if @are_only_fits(old joins) { @are_only_fits(joins) }
-
-  var forks = Set<(Int, Int)>()
-  for dump, others in joins {
-    for side in Side.all {
-      for rival in @rivals(@branches(dump, side, others)) { forks.add((dump, rival.at.dump)) }
-    }
-  }
-
-  @drop_joins(edit joins, (dump, other) => forks.has((dump, other)))
-}
-
-// Of the branches at one end of a dump, returns those that some other one contradicts. There may be
-// thousands at each end, so it doesn't compare every pair.
-fn Evidence.rivals(self, take branches: List<Branch>) -> List<Branch> {
-  // Two dumps never agree if one sticks out on both sides of the other. Set those aside, and each
-  // branch in `chain` adds at least as much as the one before it.
-  branches.sort_by(branch => (-branch.shared, branch.added))
-  var nested = List<Branch>(), chain = List<Branch>(), most_added = 0
-  for branch in branches {
-    nested.append(chain.split_off(chain.partition_point(other => other.added <= branch.added)))
-    if branch.added < most_added { nested.push(branch) } else { chain.push(branch) }
-    most_added = max(most_added, branch.added)
-  }
-
-  // Once the branches differ at a byte, all that add that byte are contradicted. So those are at
-  // the end of the chain, and usually there are none.
-  if chain.last() is some(last) and not @is_contradicted(last, branches) { return nested }
-  nested + chain[chain.partition_point(branch => not @is_contradicted(branch, branches))..]
-}
-
-fn Evidence.is_contradicted(self, branch: Branch, others: [Branch]) -> Bool {
-  others.any(other => other.at.dump != branch.at.dump and not @agree(branch.at, other.at))
 }
 
 // Returns each set of dumps that are connected by joins, in the order of their positions.

@@ -47,9 +47,20 @@ test "a loop isn't cut at a guess" {
   expect stitched("abcd cdef efgh ghab") == "abcd cdef efgh ghab"
 }
 
-// "defgbc" fits "bcdefg" in two ways, so it's joined to "abcdef" alone, and there's no fork.
+// "defgbc" fits "bcdefg" in two ways, so it's joined to "abcdef" alone.
+test "a dump that fits in several ways is a rival, but only to overlaps that are no longer" {
+  expect stitched("abcdef bcdefg fgXYZW defgbc") == "abcdefgbc fgXYZW"
+  expect stitched("abc000 c000de 000XYZ") == "abc000de 000XYZ"
+}
+
 test "dumps that clash are left out even if they're joined to different dumps" {
-  expect stitched("abcdef bcdefg fgXYZW defgbc") == "abcdefg defgbc fgXYZW"
+  expect stitched("abcdef cdefgh ghijkl cde") == "cdefghijkl abcdef cde"
+
+  // Most dumps with different bytes at one offset are found as a fork first, so this skips that
+  // step.
+  evidence = evidence_of(["abcdef", "bcdefg", "fgXYZW", "defgbc"], 2)
+  joins = evidence.unique_fits()
+  expect evidence.contradicted(evidence.groups(joins)[0], joins).sorted() == [3, 4]
 }
 
 // What must hold of any dumps at all, judged by the plain model.
@@ -134,13 +145,18 @@ test "a fork's rivals are the branches that comparing every pair finds" (seed: u
   }
 
   evidence = evidence_of(dumps, 3)
-  for dump, others in evidence.unique_fits() {
+  joins = evidence.unique_fits()
+  ambiguous = evidence.ambiguous_fits(joins)
+  for dump, others in joins {
     for side in Side.all {
-      branches = evidence.branches(dump, side, others)
-      expected = branches.filter(a => branches.any(b => {
-        offsets = plain_offsets(dumps[a.at.dump - 1], dumps[b.at.dump - 1], 3)
-        not offsets.has(b.at.offset - a.at.offset)
-      }))
+      branches = evidence.branches(dump, side, others, true)
+        + evidence.branches(dump, side, ambiguous[dump], false)
+      expected = branches.filter(
+        a => a.is_join and branches.any(b => {
+          offsets = plain_offsets(dumps[a.at.dump - 1], dumps[b.at.dump - 1], 3)
+          (b.is_join or b.shared >= a.shared) and not offsets.has(b.at.offset - a.at.offset)
+        })
+      )
 
       expect evidence.rivals(branches).sorted_by(rival => rival.at.dump)
         == expected.sorted_by(rival => rival.at.dump)
@@ -177,6 +193,7 @@ type Fault =
   | changed_byte     // A byte changes in the recorder, between two dumps.
   | wrong_positions  // Some dumps are unrolled from the wrong place.
   | said_unwrapped   // Some full dumps are said not to have wrapped.
+  | idle_filler      // The truck stands idle now and then, so some pairs fit in several ways.
 
 // A dump can't be withdrawn, so a history that one makes too slow can never be read again.
 test "whatever is wrong with the dumps, the work grows only with the pairs that fit" {
@@ -191,6 +208,10 @@ test "whatever is wrong with the dumps, the work grows only with the pairs that 
       :changed_byte => if 200 <= start <= 300 { dump = damaged(dump, 300 - start) }
       :wrong_positions => if is_picked { dump = dump[at..] + dump[..at] }
       :said_unwrapped => if is_picked { dump = copy dump[at..] }
+      :idle_filler => {
+        is_idle = List.filled_by(200, i => (start + i) % (20 + rarity) < 15)
+        dump = List.filled_by(200, i => if is_idle[i] { u8('0') } else { dump[i] }).utf8_lossy()
+      }
     }
   }
 
