@@ -5,9 +5,15 @@
   is 64 bytes if nothing is said. It should be several of the recorder's records long.
 - **Does "just one way" count overlaps that are too short?** It doesn't. Two dumps that fit at 70
   bytes and also at 20 are joined, if 64 are required. So if one dump ends in barely 64 bytes of idle
-  filler and just one other starts in filler, they're joined, even if data was lost between them.
+  filler and just one other starts in filler, or the other way round, they're joined. Data that was
+  lost between them is then hidden, against rule 5. The alternative is never to join on an overlap
+  that's only a repeating pattern. A longer required length doesn't help if the filler is as long.
 - **Does a long overlap beat a short one?** It doesn't. Two dumps that share real data stay apart if
-  they also fit by filler at their other ends, until other dumps place them.
+  they also fit by filler at their other ends, until other dumps place them. And one sound dump can
+  undo most of a truck's joins for good: if every dump ends in filler or in a start-up banner, one
+  that starts with 64 bytes of that filler, or with the banner, is a rival at all their ends. If such
+  a fit runs from a stretch's last dump to its first, the loop undoes every join in the stretch. The
+  alternative is to drop only the shorter overlap.
 - **May the write positions settle a doubtful join?** Two positions imply how far a recorder has
   moved, but the spec says "using only the bytes they share". So a position only unrolls its dump.
 - **May anything come before a dump that hadn't wrapped?** It may, since only the bytes decide. If
@@ -16,7 +22,13 @@
 - **Who may upload, and who may download?** The spec names mechanics and engineers, but no sign-in.
   There is none, so the service belongs on the mine's private network.
 - **Can a bad dump be withdrawn?** It can't. One that is damaged, or has the wrong write position,
-  stays, and may leave the joins next to it uncertain for good.
+  stays, and may leave the joins next to it uncertain for good. If no other dump contradicts it, its
+  wrong bytes go into the stretch with no warning, even after a corrected upload. That includes the
+  bytes that were never written, if `wrapped=false` is left out or its name is misspelled. The
+  alternative is a route that sets a dump aside from the next version on, and to require `wrapped`.
+- **May a release change an old version?** It may, since a history is worked out when it's asked for,
+  by that release's rules for joins. A stretch whose bytes change gets a new etag, so rule 6 holds
+  across a release only for a download that sends `If-Range`.
 
 ## Rules that must always hold
 1. Every dump that was accepted can be downloaded exactly as it arrived, whatever happens later.

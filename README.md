@@ -50,8 +50,13 @@ and an `after`:
 
 A recorder may hold 32 MiB, a truck may have 5,000 dumps, and there may be 10,000 trucks. An upload
 takes time for each dump that it overlaps: 55 ms for 1 MiB that overlaps four, and about 4 s for
-32 MiB that overlaps ten. A history of 5,000 dumps takes 25 ms to work out. If every one of those
-began and ended in the same filler, it would take 10 s and 2 GB. Allow disk for three times the dumps.
+32 MiB that overlaps ten, or 2 minutes if it overlaps 260. It's given 10 minutes.
+
+A history is worked out for each request, including each download of a stretch, and is given 30 s. It
+takes time for each pair of dumps that fit: 25 ms for 5,000 dumps in a row, and 3 s for 2,000 that each
+overlap the next 1,000, even if some are damaged. If 5,000 all began and ended in the same filler, it
+would take 10 s and 2 GB, and the last pages of its 25 million uncertain joins could only be listed by
+`stretch`. Allow disk for three times the dumps.
 
 ## What's proved, and what's only tested
 
@@ -71,9 +76,9 @@ Proved of an upload:
 - Its pages hold the request's whole body, and reading any part of the pages gives those bytes.
 - Unrolling puts a dump's recorded bytes in order, from the oldest, and so does reading a part of one.
 - No route saves a dump until it has been compared with every earlier dump of its truck.
-- The comparison finds every exact overlap of the required length, and no others, if the stored
-  fingerprints are those of the stored bytes. Skipping dumps by their fingerprints misses none, and
-  nor does reading just their ends.
+- The comparison finds every exact overlap of the required length between one dump's end and
+  another's start, and no others, if the stored fingerprints are those of the stored bytes. Skipping
+  dumps by their fingerprints misses none, and nor does reading just their ends.
 - The stored links and fingerprints stay true of the stored bytes, if each dump is saved with its own.
 
 Proved of a history, if the stored links and fingerprints are true of the stored bytes:
@@ -91,13 +96,20 @@ No single proof covers that "if". An upload compares in one view of the store an
 one, and it's the first rule above that keeps the earlier dumps the same in both. That the upload
 route makes its fingerprints from the right bytes and overlap is only tested.
 
+The proofs say that joined dumps fit, and not that the truck recorded them one after the other. Filler
+or a bad dump can still make a wrong join, as the questions in NOTES.md explain.
+
 Only tested:
 
 - That dumps do get joined. The proofs would let every dump be a stretch of its own. Drawn dumps of up
   to 200 bytes, with filler, repeats and damage, have to be joined wherever a plain model finds nothing
-  against it. Only fixed cases say which joins a fork, a loop or a clash undoes.
+  against it. Only fixed cases say which joins a loop or a clash undoes.
+- That a join isn't made if another dump shares as many bytes there, and goes on differently. The drawn
+  dumps are checked for that too.
+- That bad dumps don't make a history much slower, for 400 dumps that each overlap hundreds.
 - That the order of the uploads makes no difference, and that an old version stays as it was.
-- The list and the count of uncertain joins, the order of the stretches, and the JSON of a history.
+- The list and the count of uncertain joins, the order of the stretches, and the JSON of a history,
+  including which version it's for.
 - That a download sends what was read, for the right stretch, range and etag. Drawn ranges meet page
   edges, download chunks, a ring's seam and joins, together and a byte apart.
 - That valid uploads are accepted and repeats recognized, uploads at the same time, and crashes, power
