@@ -276,6 +276,60 @@ fn stretches_of(truck: Str) -> List<(Text, Text, Text)> {
   })
 }
 
+// A version's stretches, each as its bytes and its two ends, in the order of their bytes.
+fn shown(version: Int, truck: Str = "T1") -> List<Text> {
+  listed = anonymous().get("/trucks/{truck}/history/{version}")
+  stretches = List.filled_by(listed.int_at("stretches.size"), i => {
+    at = "stretches.{i}"
+    body = anonymous().get(listed.text_at("{at}.url")).body
+    "{body} {listed.text_at("{at}.before")}/{listed.text_at("{at}.after")}"
+  })
+
+  stretches.sorted()
+}
+
+// A version's uncertain joins, each as its two dumps and its reason, in the order of their dumps.
+fn doubts(version: Int, truck: Str = "T1") -> List<Text> {
+  path = "/trucks/{truck}/history/{version}"
+  listed = anonymous().get("{path}/uncertain-joins")
+  joins = List.filled_by(anonymous().get(path).int_at("uncertain_join_count"), i => {
+    at = "uncertain_joins.{i}"
+    pair = "{listed.int_at("{at}.earlier_end.dump")}>{listed.int_at("{at}.later_start.dump")}"
+    "{pair} {listed.text_at("{at}.reason")}"
+  })
+
+  expect listed.int_at("total") == joins.size
+  joins.sorted()
+}
+
+test "a dump that's uploaded with two write positions is joined to nothing" {
+  with_server(() => {
+    _ = register("T1", 8, 3)
+    for (bytes, position) in [("abcdefgh", 0), ("ijklefgh", 4), ("ijklmnop", 0), ("ijklefgh", 5)] {
+      _ = upload(bytes, "write_position={position}")
+    }
+
+    expect shown(4) == [
+      "abcdefgh gap/uncertain",
+      "efghijkl uncertain/uncertain",
+      "fghijkle uncertain/gap",
+      "ijklmnop uncertain/gap",
+    ]
+    expect doubts(4) == ["1>2 conflict", "1>4 conflict", "2>3 conflict", "2>4 conflict"]
+    expect shown(3) == ["abcdefghijklmnop gap/gap"]
+  })
+}
+
+test "a dump that's uploaded both as wrapped and as not is joined to nothing" {
+  with_server(() => {
+    _ = register("T1", 8, 3)
+    _ = upload("abcde...", "write_position=5")
+    _ = upload("abcde...", "write_position=5&wrapped=false")
+    _ = upload("cdefghij")
+    expect shown(3).map(stretch => stretch.cut(' ').0) == ["...abcde", "abcde", "cdefghij"]
+  })
+}
+
 // The dumps come from one recorder, whose bytes repeat often enough to cause doubts.
 test "the same dumps give the same history in any order, across a crash" (seed: u64) {
   var rng = random.new(seed), ends = List<Int>()
