@@ -7,8 +7,23 @@ import ./helpers { has_rival, plain_offsets }
 import ./ring { Ring }
 import ./state { Dump, Truck }
 
-// What a recorder holds, oldest byte first, once it has written `written` bytes.
-data Sample { recorded: List<u8>, written: Size }
+// An upload, and what it says was recorded, oldest byte first.
+data Sample { memory: List<u8>, ring: Ring, recorded: List<u8> }
+
+fn sample_of(memory: [u8], write_position: Size, has_wrapped: Bool) -> Sample {
+  (newest, oldest) = (memory[..write_position], memory[write_position..])
+  Sample {
+    memory: copy memory,
+    ring: Ring { size: memory.size, write_position, has_wrapped },
+    recorded: if has_wrapped { concat([oldest, newest]) } else { copy newest },
+  }
+}
+
+// The same memory, with a write position that's a little off, or with the wrong `wrapped`.
+fn Sample.mistyped(self, edit rng: random.Rng) -> Sample {
+  position = (@ring.write_position + rng.below(5) - 2).floor_mod(@ring.size)
+  sample_of(@memory, position, position == 0 or @ring.has_wrapped != (rng.below(3) == 0))
+}
 
 // Fresh bytes, with some idle filler and some passages that come again.
 fn draw_recording(edit rng: random.Rng, truck: Truck) -> List<u8> {
@@ -31,15 +46,18 @@ fn draw_recording(edit rng: random.Rng, truck: Truck) -> List<u8> {
 
 // The first few may come before the recorder wraps, and one in ten has a damaged byte. Many overlap
 // the one before by just the required length, or by a byte more or less. Some trucks are dumped so
-// often that each dump overlaps many.
+// often that each dump overlaps many. One in ten is uploaded again, mistyped.
 fn draw_samples(edit rng: random.Rng, truck: Truck) -> List<Sample> {
   (size, recording) = (truck.recorder_bytes, draw_recording(edit rng, truck))
   var samples = List<Sample>(), written = 1 + rng.below(size)
   longest_step = if rng.below(3) == 0 { size / 8 } else { size * 2 / 3 }
   while written <= recording.size and samples.size < 12 {
-    var recorded = copy recording[max(written - size, 0)..written]
-    if rng.below(10) == 0 { recorded[rng.below(recorded.size)] ^= 1 }
-    samples.push(Sample { recorded, written })
+    var memory = List.filled(size, u8(0))
+    for at in max(written - size, 0)..written { memory[at % size] = recording[at] }
+    if rng.below(10) == 0 { memory[rng.below(min(written, size))] ^= 1 }
+    sample = sample_of(memory, written % size, written >= size)
+    samples.push_unique(sample)
+    if rng.below(10) == 0 { samples.push_unique(sample.mistyped(edit rng)) }
     written += if rng.below(4) == 0 {
       max(size - truck.min_overlap - 1 + rng.below(3), 1)
     } else {
@@ -53,42 +71,46 @@ fn draw_samples(edit rng: random.Rng, truck: Truck) -> List<Sample> {
 fn stored(truck: Truck, samples: [Sample]) -> State {
   var state = State.empty()
   state.trucks.insert("T1", truck)
-  size = truck.recorder_bytes
   for sample in samples {
-    var memory = List.filled(size, u8(0))
-    oldest = sample.written - sample.recorded.size
-    for i, byte in sample.recorded { memory[(oldest + i) % size] = byte }
-    ring = Ring { size, write_position: sample.written % size, has_wrapped: sample.written >= size }
-    dump = Dump { ring, sha256: codec.hex(sha256.sha256(memory)), received_at: Moment.epoch() }
+    digest = codec.hex(sha256.sha256(sample.memory))
+    dump = Dump { ring: sample.ring, sha256: digest, received_at: Moment.epoch() }
     fingerprints = Fingerprints.of(sample.recorded, truck.min_overlap)
     comparison = Comparison.empty().caught_up(state, "T1", sample.recorded)
-    state.add_dump("T1", dump, memory, fingerprints, comparison)
+    state.add_dump("T1", dump, sample.memory, fingerprints, comparison)
   }
 
   state
 }
 
-// `offsets[(a, b)]` is each way that dump b fits dump a, as found by sliding it along. `rivaled`
-// has the pairs that fit in one way, but no better than some other dump that contradicts them.
+// `offsets[(a, b)]` is each way that dump b fits dump a, as found by sliding it along. `joins` has
+// the pairs that may be joined if nothing contradicts them, and `rivaled` has those of them that
+// fit no better than some other dump that does.
 type Model {
-  truck: Truck,
   samples: Map<Int, Sample> = Map(),
   offsets: Map<(Int, Int), List<Int>> = Map(),
+  joins: Map<(Int, Int), Int> = Map(),
   rivaled: Set<(Int, Int)> = Set(),
 }
 
+// Whether the same memory was also uploaded with another write position or `wrapped`.
+fn Sample.is_disputed(self, samples: [Sample]) -> Bool {
+  samples.any(other => other.memory == @memory and other.ring != @ring)
+}
+
 fn Model.new(truck: Truck, samples: [Sample]) -> Model {
-  var model = Model { truck }
+  var model = Model {}
   all = samples.map(sample => copy sample.recorded)
   for a, first in samples {
     model.samples[a + 1] = first
     for b, second in samples {
       offsets = plain_offsets(first.recorded, second.recorded, truck.min_overlap)
-      if offsets.size == 1 and has_rival(first.recorded, second.recorded, all, truck.min_overlap) {
+      model.offsets[(a + 1, b + 1)] = offsets
+      [offset] = offsets else continue
+      if first.is_disputed(samples) or second.is_disputed(samples) { continue }
+      model.joins[(a + 1, b + 1)] = offset
+      if has_rival(first.recorded, second.recorded, all, truck.min_overlap) {
         model.rivaled.add((a + 1, b + 1))
       }
-
-      model.offsets[(a + 1, b + 1)] = offsets
     }
   }
 
@@ -97,16 +119,13 @@ fn Model.new(truck: Truck, samples: [Sample]) -> Model {
 
 fn Model.size(self, dump: Int) -> Int { @samples[dump].recorded.size }
 
-// Follows the pairs that fit in one way from `root`, and returns where each dump starts. It only
+// Follows the pairs that may be joined from `root`, and returns where each dump starts. It only
 // goes from one dump to another, and puts that at an offset, where `may_place` allows.
 fn Model.reach(self, root: Int, may_place: fn(Int, Int, Int) -> Bool) -> Map<Int, Int> {
   var starts = Map.of_pairs([(root, 0)])
   for _ in 0..@samples.size {
-    for (a, b), offsets in @offsets {
-      if starts.get(a) is some(start)
-          and offsets is [offset]
-          and not starts.has(b)
-          and may_place(a, b, start + offset) {
+    for (a, b), offset in @joins {
+      if starts.get(a) is some(start) and not starts.has(b) and may_place(a, b, start + offset) {
         starts[b] = start + offset
       }
     }
@@ -121,7 +140,7 @@ fn Model.is_in_doubt(self, starts: Map<Int, Int>) -> Bool {
   var line = Map<Int, u8>()
   for a, start in starts {
     for b, other in starts {
-      if @offsets[(a, b)] is [offset] and other != start + offset { return true }
+      if @joins.get((a, b)) is some(offset) and other != start + offset { return true }
       if @rivaled.has((a, b)) { return true }
       if start < other and other + @size(b) < start + @size(a) { return true }
     }
@@ -139,7 +158,7 @@ fn Model.runs_into(self, a: Int, b: Int) -> Bool {
 }
 
 fn Model.check_joins(self, stretch: StretchJson) {
-  // Nothing is joined without a pair that fits there and nowhere else, and has no rival.
+  // Nothing is joined without a pair that may be joined there, and has no rival.
   root = stretch.dumps[0].dump
   held = @reach(root, (from, dump, start) => {
     not @rivaled.has((from, dump))
@@ -159,7 +178,7 @@ fn Model.check_ends(self, stretch: StretchJson) {
   lasts = stretch.dumps.filter(at => at.end == stretch.size)
   if firsts.any(at => outside.any(other => @runs_into(other, at.dump))) {
     expect stretch.before == :uncertain
-  } else if firsts.any(at => @samples[at.dump].written < @truck.recorder_bytes) {
+  } else if firsts.any(at => not @samples[at.dump].ring.has_wrapped) {
     expect stretch.before == :recorder_start
   } else {
     expect stretch.before == :gap
