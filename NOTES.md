@@ -21,11 +21,6 @@
   `recorder_start`. If that join is in doubt, the stretch's start says `uncertain`.
 - **Who may upload, and who may download?** The spec names mechanics and engineers, but no sign-in.
   There is none, so the service belongs on the mine's private network.
-- **Can a bad dump be withdrawn?** It can't. One that is damaged, or has the wrong write position,
-  stays, and may leave the joins next to it uncertain for good. If no other dump contradicts it, its
-  wrong bytes go into the stretch with no warning, even after a corrected upload. That includes the
-  bytes that were never written, if `wrapped=false` is left out or its name is misspelled. The
-  alternative is a route that sets a dump aside from the next version on, and to require `wrapped`.
 - **May a release change an old version?** It may, since a history is worked out when it's asked for,
   by that release's rules for joins. A stretch whose bytes change gets a new etag, so rule 6 holds
   across a release only for a download that sends `If-Range`.
@@ -39,13 +34,15 @@
 5. No break is hidden: every dump is in exactly one stretch, and each end of a stretch says whether
    data is missing there or a join is uncertain.
 6. A download by ranges never mixes two versions of a history.
+7. No stretch is held together by a dump that was also uploaded with another write position or
+   `wrapped`. In each version that has more than one of them, each is joined to nothing.
 
 ## Other rules
 - Two dumps fit only where the end of one is the start of the other, or the whole of one is.
 - If two dumps go on from the same end of a third with different bytes, neither is joined to it. One
   of them can still be in its stretch, through a join to another dump that nothing contradicts.
 - In that rule, a dump that fits in several ways is tried at its longest overlap, and counts only
-  against an overlap that's no longer. So a little filler doesn't undo a long overlap.
+  against an overlap that's no longer. So does a fit that rule 7 refuses.
 - If joins form a loop, none in that group is made. If they would put different bytes at one offset,
   the dumps that clash are joined to nothing.
 - A later dump can undo a join as well as settle one. Earlier versions still show what they did.
@@ -55,6 +52,7 @@
 - Uncertain joins with the same longest overlap are listed in the order that their dumps arrived.
 - An upload is a repeat if its bytes, write position and `wrapped` are all the same. Its
   idempotency-key header is ignored.
+- A dump can't be withdrawn, so a bad one may leave the joins next to it uncertain for good.
 - A dump is refused if its size isn't the recorder's, its write position isn't inside it, or the
   recorder has written nothing.
 - A truck's settings never change, so a recorder of another size needs a new name. A name has 1 to 64

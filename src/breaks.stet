@@ -8,7 +8,7 @@ part proofs/breaks
 
 pub type Reason =
   | ambiguous  // The two dumps fit in several ways.
-  | conflict   // They fit in one way, but other dumps contradict it.
+  | conflict   // They fit in one way, but other dumps contradict it or dispute one of them.
 
 // An offset in a stretch, where one of its dumps starts or ends. Stretches are numbered from 1.
 pub data Spot { dump: Int, stretch: Int, offset: Int }

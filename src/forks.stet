@@ -2,7 +2,7 @@
 part of stitch
 
 // A dump that goes on from one end of another. The two share `shared` bytes, and it adds `added`.
-// If they fit in several ways then it isn't a join, and this is their longest overlap at that end.
+// If it isn't a join, then this is their longest overlap at that end.
 data Branch { at: Position, shared: Int, added: Int, is_join: Bool }
 
 type Side = before | after
@@ -12,11 +12,11 @@ type Side = before | after
 fn Evidence.drop_forks(self, edit joins: Joins) {
   claim if @are_only_fits(old joins) { @are_only_fits(joins) }
 
-  ambiguous = @ambiguous_fits(joins)
+  refused = @refused_fits(joins)
   var forks = Set<(Int, Int)>()
   for dump, others in joins {
     for side in Side.all {
-      branches = @branches(dump, side, others, true) + @branches(dump, side, ambiguous[dump], false)
+      branches = @branches(dump, side, others, true) + @branches(dump, side, refused[dump], false)
       for rival in @rivals(branches) { forks.add((dump, rival.at.dump)) }
     }
   }
@@ -28,9 +28,10 @@ fn Evidence.shared(self, dump: Int, other: Position) -> Int {
   min(@pieces[dump].size, @end_of(other)) - max(0, other.offset)
 }
 
-// Returns the dumps that fit each dump in several ways, at their longest overlap with each end.
-// Filler makes millions of those, so it leaves out any that are too short to contradict a join.
-fn Evidence.ambiguous_fits(self, joins: Joins) -> Map<Int, List<Position>> {
+// Returns the dumps that fit each dump but can't be joined to it, at their longest overlap with
+// each end. Filler makes millions of those, so it leaves out any that are too short to contradict a
+// join.
+fn Evidence.refused_fits(self, joins: Joins) -> Map<Int, List<Position>> {
   var found = Map<Int, List<Position>>(), shortest_join = Map<Int, Int>()
   for dump, others in joins {
     found[dump] = []
@@ -38,7 +39,7 @@ fn Evidence.ambiguous_fits(self, joins: Joins) -> Map<Int, List<Position>> {
   }
 
   for (first, second), fits in @fits {
-    if fits.only_offset() is not none { continue }
+    if @join_offset(first, second, fits) is not none { continue }
     for (earlier, later, summary) in [
       (first, second, fits.forward.summary()),
       (second, first, fits.backward.summary()),

@@ -16,7 +16,7 @@ pub fn fits_of(first: [u8], second: [u8], min_overlap: Size) -> Fits {
 pub fn evidence_of(dumps: [Text], min_overlap: Size) -> Evidence {
   var evidence = Evidence {}
   for index, dump in dumps {
-    evidence.pieces[index + 1] = Piece { size: dump.size, identity: dump }
+    evidence.pieces[index + 1] = Piece { size: dump.size, sha256: dump, identity: dump }
     for other in 0..index {
       fits = fits_of(dumps[other], dump, min_overlap)
       if not fits.is_empty() { evidence.fits[(other + 1, index + 1)] = fits }

@@ -75,7 +75,9 @@ fn evidence_at(state: State, truck: Str, version: Int) -> Evidence {
   _ = state.truck(truck)
   if not (0 <= version <= state.dump_count(truck)) { fail error.not_found() }
 
-  Evidence { pieces: pieces_at(state, truck, version), fits: pairs_at(state, truck, version) }
+  pieces = pieces_at(state, truck, version)
+  disputed = disputed_among(pieces)
+  Evidence { pieces, fits: pairs_at(state, truck, version), disputed }
 }
 
 fn pieces_at(state: State, truck: Str, version: Int) -> Map<Int, Piece> {
@@ -99,12 +101,29 @@ fn pieces_at(state: State, truck: Str, version: Int) -> Map<Int, Piece> {
     dump = row.value()
     pieces[row.key().1] = Piece {
       size: dump.ring.recorded_size(),
+      sha256: dump.sha256,
       identity: dump.identity(),
       is_first: not dump.ring.has_wrapped,
     }
   }
 
   pieces
+}
+
+// Returns the dumps that arrived with the same bytes as another. A repeat isn't stored, so those
+// two differ in their write positions or in `wrapped`, and nothing says which is right.
+fn disputed_among(pieces: Map<Int, Piece>) -> Set<Int> {
+  var firsts = Map<Text, Int>(), disputed = Set<Int>()
+  for dump, piece in pieces {
+    if firsts.get(piece.sha256) is some(first) {
+      disputed.add(first)
+      disputed.add(dump)
+    } else {
+      firsts[piece.sha256] = dump
+    }
+  }
+
+  disputed
 }
 
 fn pairs_at(state: State, truck: Str, version: Int) -> Map<(Int, Int), Fits> {

@@ -1,19 +1,24 @@
 // Chains a truck's dumps into stretches.
 //
-// Two dumps that fit in just one way are joined, unless other dumps contradict that. The evidence
-// is weighed all at once, and no tie is settled by a dump's number, so the order in which the dumps
-// arrived makes no difference.
+// Two dumps that fit in just one way are joined, unless that fit is refused or other dumps
+// contradict it. The evidence is weighed all at once, and no tie is settled by a dump's number, so
+// the order in which the dumps arrived makes no difference.
 import ./fits { Fits }
 import ./stretch { Place, Stretch }
 
 part forks, proofs/stitch
 
-// `size` counts a dump's recorded bytes. `identity` comes from its content, and only breaks ties.
-// `is_first` says that it starts with the first byte that its recorder ever wrote.
-pub data Piece { size: Size, identity: Text, is_first: Bool = false }
+// `size` counts a dump's recorded bytes, and `sha256` is of its bytes as they arrived. `identity`
+// comes from its content, and only breaks ties. `is_first` says that it starts with the first byte
+// that its recorder ever wrote.
+pub data Piece { size: Size, sha256: Text, identity: Text, is_first: Bool = false }
 
 // A truck's dumps by number, and the fits of each pair that has any, with the lower number first.
-pub data Evidence { pieces: Map<Int, Piece> = Map(), fits: Map<(Int, Int), Fits> = Map() }
+pub data Evidence {
+  pieces: Map<Int, Piece> = Map(),
+  fits: Map<(Int, Int), Fits> = Map(),
+  disputed: Set<Int> = Set(),  // These were also uploaded with another position or `wrapped`.
+}
 
 // A dump, and how far it starts after some other point.
 data Position { dump: Int, offset: Int }
@@ -75,7 +80,7 @@ pub fn Evidence.stitch(self) -> List<Stretch> {
   claim every stretch in result { @holds_together(stretch.places) }
   claim every stretch in result { @is_chain(stretch.places) }
 
-  var joins = @unique_fits()
+  var joins = @possible_joins()
   @drop_forks(edit joins)
 
   // Each round that finds a contradiction drops some joins, so this ends.
@@ -108,7 +113,15 @@ pub fn Evidence.stitch(self) -> List<Stretch> {
   }
 }
 
-fn Evidence.unique_fits(self) -> Joins {
+// Returns how far `second` starts after `first`, if they're to be joined unless other dumps
+// contradict that.
+fn Evidence.join_offset(self, first: Int, second: Int, fits: Fits) -> Int? {
+  offset = try fits.only_offset()
+  if @disputed.has(first) or @disputed.has(second) { return none }
+  offset
+}
+
+fn Evidence.possible_joins(self) -> Joins {
   claim @are_only_fits(result)
 
   var joins: Joins = Map()
@@ -121,7 +134,7 @@ fn Evidence.unique_fits(self) -> Joins {
   for (first, second), fits in @fits {
     invariant @are_only_fits(joins)
 
-    offset = fits.only_offset() else continue
+    offset = @join_offset(first, second, fits) else continue
     prove @is_only_fit(first, second, offset) and @is_only_fit(second, first, -offset)
     joins[first].push(Position { dump: second, offset })
     joins[second].push(Position { dump: first, offset: -offset })

@@ -53,13 +53,21 @@ test "a dump that fits in several ways is a rival, but only to overlaps that are
   expect stitched("abc000 c000de 000XYZ") == "abc000de 000XYZ"
 }
 
+test "a disputed dump is a rival too, but only to overlaps that are no longer" {
+  for (disputed, stretches) in [("efXYZW", 2), ("defXYZ", 3), ("cdefXY", 3), ("cdefgh", 2)] {
+    var evidence = evidence_of(["abcdef", "defghi", disputed], 2)
+    evidence.disputed.add(3)
+    expect evidence.stitch().size == stretches
+  }
+}
+
 test "dumps that clash are left out even if they're joined to different dumps" {
   expect stitched("abcdef cdefgh ghijkl cde") == "cdefghijkl abcdef cde"
 
   // Most dumps with different bytes at one offset are found as a fork first, so this skips that
   // step.
   evidence = evidence_of(["abcdef", "bcdefg", "fgXYZW", "defgbc"], 2)
-  joins = evidence.unique_fits()
+  joins = evidence.possible_joins()
   expect evidence.contradicted(evidence.groups(joins)[0], joins).sorted() == [3, 4]
 }
 
@@ -145,12 +153,12 @@ test "a fork's rivals are the branches that comparing every pair finds" (seed: u
   }
 
   evidence = evidence_of(dumps, 3)
-  joins = evidence.unique_fits()
-  ambiguous = evidence.ambiguous_fits(joins)
+  joins = evidence.possible_joins()
+  refused = evidence.refused_fits(joins)
   for dump, others in joins {
     for side in Side.all {
       branches = evidence.branches(dump, side, others, true)
-        + evidence.branches(dump, side, ambiguous[dump], false)
+        + evidence.branches(dump, side, refused[dump], false)
       expected = branches.filter(
         a => a.is_join and branches.any(b => {
           offsets = plain_offsets(dumps[a.at.dump - 1], dumps[b.at.dump - 1], 3)
