@@ -330,6 +330,39 @@ test "a dump that's uploaded both as wrapped and as not is joined to nothing" {
   })
 }
 
+test "an overlap that's only filler joins nothing" {
+  (min_overlap, first, second, length) =
+    each((3, "abcde000", "000vwxyz", 3), (4, "abcxyxyx", "xyxyxfgh", 5))
+  with_server(() => {
+    _ = register("T1", 8, min_overlap)
+    for bytes in [first, second] { _ = upload(bytes) }
+    expect shown(2) == ["{first} gap/uncertain", "{second} uncertain/gap"].sorted()
+    expect doubts(2) == ["1>2 filler"]
+    listed = anonymous().get("/trucks/T1/history/2/uncertain-joins")
+    expect listed.json_at("uncertain_joins.0.overlaps")
+      == json.object().put("ways", 1).put("shortest", length).put("longest", length).finish()
+  })
+}
+
+test "an overlap isn't filler unless all of it is a pattern that comes twice" {
+  (first, second, joined) =
+    each(("abcdexyx", "xyxfghij", "abcdexyxfghij"), ("abcde001", "001vwxyz", "abcde001vwxyz"))
+  with_server(() => {
+    _ = register("T1", 8, 3)
+    for bytes in [first, second] { _ = upload(bytes) }
+    expect shown(2) == ["{joined} gap/gap"]
+  })
+}
+
+test "filler doesn't undo a longer overlap" {
+  with_server(() => {
+    _ = register("T1", 8, 3)
+    for bytes in ["abcde000", "cde000fg", "000vwxyz"] { _ = upload(bytes) }
+    expect shown(3) == ["000vwxyz uncertain/gap", "abcde000fg gap/gap"]
+    expect doubts(3) == ["1>3 filler"]
+  })
+}
+
 // The dumps come from one recorder, whose bytes repeat often enough to cause doubts.
 test "the same dumps give the same history in any order, across a crash" (seed: u64) {
   var rng = random.new(seed), ends = List<Int>()
