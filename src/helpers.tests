@@ -40,6 +40,17 @@ pub fn plain_offsets(first: [u8], second: [u8], min_overlap: Size) -> List<Int> 
   offsets
 }
 
+// A plain model: whether what two dumps share at this offset is a pattern that comes at least
+// twice.
+pub fn shares_filler(first: [u8], second: [u8], offset: Int) -> Bool {
+  shared = first[max(0, offset)..min(first.size, offset + second.size)]
+  for period in 1..=shared.size / 2 {
+    if shared[period..] == shared[..shared.size - period] { return true }
+  }
+
+  false
+}
+
 // Where `later` starts, if it goes on from the end of `earlier` at their longest overlap.
 fn follows_at(earlier: [u8], later: [u8], min_overlap: Size) -> Int? {
   offset = try plain_offsets(earlier, later, min_overlap)

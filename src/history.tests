@@ -3,7 +3,7 @@
 import random
 import ./compare { Comparison }
 import ./fingerprints { Fingerprints }
-import ./helpers { has_rival, plain_offsets }
+import ./helpers { has_rival, plain_offsets, shares_filler }
 import ./ring { Ring }
 import ./state { Dump, Truck }
 
@@ -107,6 +107,7 @@ fn Model.new(truck: Truck, samples: [Sample]) -> Model {
       model.offsets[(a + 1, b + 1)] = offsets
       [offset] = offsets else continue
       if first.is_disputed(samples) or second.is_disputed(samples) { continue }
+      if shares_filler(first.recorded, second.recorded, offset) { continue }
       model.joins[(a + 1, b + 1)] = offset
       if has_rival(first.recorded, second.recorded, all, truck.min_overlap) {
         model.rivaled.add((a + 1, b + 1))
@@ -157,6 +158,15 @@ fn Model.runs_into(self, a: Int, b: Int) -> Bool {
   @offsets[(a, b)].any(offset => offset >= 0 and offset + @size(b) >= @size(a))
 }
 
+fn Model.reason(self, a: Int, b: Int) -> Str {
+  [offset] = @offsets[(a, b)] else return "ambiguous"
+  if shares_filler(@samples[a].recorded, @samples[b].recorded, offset) {
+    "filler"
+  } else {
+    "conflict"
+  }
+}
+
 fn Model.check_joins(self, stretch: StretchJson) {
   // Nothing is joined without a pair that may be joined there, and has no rival.
   root = stretch.dumps[0].dump
@@ -203,11 +213,7 @@ fn checked_history(truck: Truck, samples: [Sample]) -> (Int, List<(Beyond, List<
   listed = breaks.likeliest_joins(evidence, evidence.stitch(), none, 1000).joins
   expect listed.size == history.uncertain_join_count
   for join in listed {
-    if model.offsets[(join.earlier_end.dump, join.later_start.dump)].size == 1 {
-      expect join.reason == :conflict
-    } else {
-      expect join.reason == :ambiguous
-    }
+    expect join.reason.name == model.reason(join.earlier_end.dump, join.later_start.dump)
   }
 
   stretches = history.stretches.map(shown => {

@@ -1,6 +1,6 @@
 import random
 import tasks
-import ./helpers { evidence_of, has_rival, plain_offsets, spelled }
+import ./helpers { evidence_of, has_rival, plain_offsets, shares_filler, spelled }
 
 fn text_of(stretch: Stretch, dumps: [Text]) -> Text {
   var text = ""
@@ -81,14 +81,15 @@ fn check_rules(dumps: [Text], min_overlap: Size) {
     text = text_of(stretch, dumps)
     for place in stretch.places { expect text[place.start..place.end] == dumps[place.dump - 1] }
 
-    // Every dump is reached from the first through pairs that fit there and nowhere else, and that
-    // have no rival.
+    // Every dump is reached from the first through pairs that fit there and nowhere else, by more
+    // than filler, and that have no rival.
     var reached: List<Place> = [stretch.places[0]]
     for _ in stretch.places {
       for b in stretch.places {
         is_joined = reached.any(a => {
           (first, second) = (all[a.dump - 1], all[b.dump - 1])
           plain_offsets(first, second, min_overlap) == [b.start - a.start]
+            and not shares_filler(first, second, b.start - a.start)
             and not has_rival(first, second, all, min_overlap)
         })
 
