@@ -3,11 +3,6 @@
 ## Open questions about the spec
 - **How long is "the required length"?** It's set for each truck when the truck is registered, and
   is 64 bytes if nothing is said. It should be several of the recorder's records long.
-- **Does "just one way" count overlaps that are too short?** It doesn't. Two dumps that fit at 70
-  bytes and also at 20 are joined, if 64 are required. So if one dump ends in barely 64 bytes of idle
-  filler and just one other starts in filler, or the other way round, they're joined. Data that was
-  lost between them is then hidden, against rule 5. The alternative is never to join on an overlap
-  that's only a repeating pattern. A longer required length doesn't help if the filler is as long.
 - **Does a long overlap beat a short one?** It doesn't. Two dumps that share real data stay apart if
   they also fit by filler at their other ends, until other dumps place them. And one sound dump can
   undo most of a truck's joins for good: if every dump ends in filler or in a start-up banner, one
@@ -36,17 +31,21 @@
 6. A download by ranges never mixes two versions of a history.
 7. No stretch is held together by a dump that was also uploaded with another write position or
    `wrapped`. In each version that has more than one of them, each is joined to nothing.
+8. No stretch is held together by filler alone. An overlap is filler if it's one pattern repeated at
+   least twice: for some p from 1 to half its length, every byte after the first p equals the byte p
+   before it. Other joins may still place both dumps in one stretch.
 
 ## Other rules
 - Two dumps fit only where the end of one is the start of the other, or the whole of one is.
 - If two dumps go on from the same end of a third with different bytes, neither is joined to it. One
   of them can still be in its stretch, through a join to another dump that nothing contradicts.
 - In that rule, a dump that fits in several ways is tried at its longest overlap, and counts only
-  against an overlap that's no longer. So does a fit that rule 7 refuses.
+  against an overlap that's no longer. So does a fit that rule 7 or 8 refuses.
 - If joins form a loop, none in that group is made. If they would put different bytes at one offset,
   the dumps that clash are joined to nothing.
 - A later dump can undo a join as well as settle one. Earlier versions still show what they did.
-- An overlap that's shorter than required shows as a gap, and not as an uncertain join.
+- An overlap that's shorter than required doesn't count as a way. It shows as a gap, and not as an
+  uncertain join.
 - A fit isn't reported as uncertain if both dumps are in one stretch, or if it's at the end of
   neither stretch.
 - Uncertain joins with the same longest overlap are listed in the order that their dumps arrived.

@@ -43,8 +43,9 @@ and an `after`:
 
 - `gap`: no other stretch goes on from here. The data was lost, or hasn't been uploaded yet.
 - `uncertain`: another stretch may go on from here. The join's `reason` is `ambiguous` if the two
-  dumps fit in several ways, or `conflict` if they fit in one way, but other dumps contradict it or
-  one of the two was also uploaded with another write position or `wrapped`.
+  dumps fit in several ways, and `filler` if their one overlap is only a pattern that comes at least
+  twice. Otherwise it's `conflict`: they fit in one way, but other dumps contradict it, or one of the
+  two was also uploaded with another write position or `wrapped`.
 - `recorder_start`: this is the first byte that the recorder wrote.
 
 ## Limits

@@ -8,6 +8,7 @@ part proofs/breaks
 
 pub type Reason =
   | ambiguous  // The two dumps fit in several ways.
+  | filler     // They fit in one way, and all that they share is a repeated pattern.
   | conflict   // They fit in one way, but other dumps contradict it or dispute one of them.
 
 // An offset in a stretch, where one of its dumps starts or ends. Stretches are numbered from 1.
@@ -190,11 +191,16 @@ fn is_reported(earlier: Home, later: Home) -> Bool {
   earlier.index != later.index and (earlier.is_at_end or later.place.start == 0)
 }
 
+fn reason_for(evidence: Evidence, first: Int, second: Int, fits: Fits) -> Reason {
+  offset = fits.only_offset() else return :ambiguous
+  if evidence.is_filler(first, second, fits, offset) { :filler } else { :conflict }
+}
+
 fn each_uncertain_join(evidence: Evidence, stretches: [Stretch], visit: fn(UncertainJoin)) {
   homes = homes_of(stretches)
   for (first, second), fits in evidence.fits {
     (a, b) = (homes[first], homes[second])
-    reason: Reason = if fits.only_offset() is none { :ambiguous } else { :conflict }
+    reason = reason_for(evidence, first, second, fits)
     for (earlier, later, summary) in [
       (a, b, fits.forward.summary()),
       (b, a, fits.backward.summary()),

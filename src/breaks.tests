@@ -54,6 +54,7 @@ test "an uncertain join says where it is, and why" {
   ]
 
   expect joins_of("abcd cdef cdXY").map(join => join.reason) == [:conflict, :conflict]
+  expect joins_of("ab00 00cd 00XY").map(join => join.reason) == [:filler, :filler]
 }
 
 test "the longest overlaps come first, of all stretches or of one" {

@@ -46,6 +46,11 @@ pub fn Fits.allows(self, offset: Int) -> Bool {
   @forward.has(@first_size - offset) or @backward.has(@second_size + offset)
 }
 
+// How many bytes the dumps share at an offset. They're the first of the dump that starts later.
+pub fn Fits.shared_at(self, offset: Int) -> Int {
+  min(@first_size, offset + @second_size) - max(0, offset)
+}
+
 // Returns the offset at which the dumps fit, unless they also fit at another, in either order.
 pub fn Fits.only_offset(self) -> Int? {
   claim if result is some(offset) {

@@ -1,4 +1,5 @@
 // Helpers for several modules' tests.
+import ./filler { filler_lengths }
 import ./fits { Fits }
 import ./overlap { overlap_lengths }
 import ./stitch { Evidence, Piece }
@@ -17,6 +18,7 @@ pub fn evidence_of(dumps: [Text], min_overlap: Size) -> Evidence {
   var evidence = Evidence {}
   for index, dump in dumps {
     evidence.pieces[index + 1] = Piece { size: dump.size, sha256: dump, identity: dump }
+    evidence.filler[index + 1] = filler_lengths(dump)
     for other in 0..index {
       fits = fits_of(dumps[other], dump, min_overlap)
       if not fits.is_empty() { evidence.fits[(other + 1, index + 1)] = fits }

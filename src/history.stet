@@ -10,7 +10,9 @@ import server/http { Anyone, Request }
 import server/verbs { Verbs }
 import ./breaks { Beyond, UncertainJoin }
 import ./download
+import ./filler { filler_lengths }
 import ./fits { Fits, allows_each_fit, finds_the_only_fit, fits_only_at, never_fit }
+import ./lengths { Lengths }
 import ./state { Link, database, State }
 import ./stitch { Evidence, Piece }
 import ./stretch { Place, Stretch }
@@ -75,9 +77,9 @@ fn evidence_at(state: State, truck: Str, version: Int) -> Evidence {
   _ = state.truck(truck)
   if not (0 <= version <= state.dump_count(truck)) { fail error.not_found() }
 
-  pieces = pieces_at(state, truck, version)
-  disputed = disputed_among(pieces)
-  Evidence { pieces, fits: pairs_at(state, truck, version), disputed }
+  (pieces, fits) = (pieces_at(state, truck, version), pairs_at(state, truck, version))
+  (disputed, filler) = (disputed_among(pieces), filler_among(state, truck, fits))
+  Evidence { pieces, fits, disputed, filler }
 }
 
 fn pieces_at(state: State, truck: Str, version: Int) -> Map<Int, Piece> {
@@ -158,6 +160,22 @@ fn add_links(edit pairs: Map<(Int, Int), Fits>, dump: Int, links: [Link]) {
   }
 
   for link in links { pairs[(link.dump, dump)] = link.fits }
+}
+
+// Two dumps that share filler also fit with one pattern less of it. So it can only be their one way
+// if it's under twice the required length, and most dumps needn't be looked at.
+fn filler_among(state: State, truck: Str, pairs: Map<(Int, Int), Fits>) -> Map<Int, Lengths> {
+  limit = 2 * state.truck(truck).min_overlap
+  var found = Map<Int, Lengths>()
+  for (first, second), fits in pairs {
+    offset = fits.only_offset() else continue
+    later = if offset < 0 { first } else { second }
+    if fits.shared_at(offset) >= limit or found.has(later) { continue }
+    size = min(limit, state.ring(truck, later).recorded_size())
+    found[later] = filler_lengths(state.read_recorded(truck, later, 0, size))
+  }
+
+  found
 }
 
 data PlaceJson { dump: Int, start: Int, end: Int }

@@ -31,7 +31,7 @@ fn match_size(text: [u8], at: Size, pattern: [u8], known: Size) -> Size {
 }
 
 // For each position in `pattern`, how many of its own first bytes are repeated there.
-fn repeats_of(pattern: [u8]) -> List<u32> {
+pub fn repeats_of(pattern: [u8]) -> List<u32> {
   require pattern.size <= u32.max_value()
   claim result.size == pattern.size
   claim every at in 0..result.size { starts_at(pattern, at, pattern, result[at]) }

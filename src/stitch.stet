@@ -4,6 +4,7 @@
 // contradict it. The evidence is weighed all at once, and no tie is settled by a dump's number, so
 // the order in which the dumps arrived makes no difference.
 import ./fits { Fits }
+import ./lengths { Lengths }
 import ./stretch { Place, Stretch }
 
 part forks, proofs/stitch
@@ -18,6 +19,9 @@ pub data Evidence {
   pieces: Map<Int, Piece> = Map(),
   fits: Map<(Int, Int), Fits> = Map(),
   disputed: Set<Int> = Set(),  // These were also uploaded with another position or `wrapped`.
+
+  // The lengths at which each dump's start is filler, as far as a pair's only fit could need them.
+  filler: Map<Int, Lengths> = Map(),
 }
 
 // A dump, and how far it starts after some other point.
@@ -113,11 +117,18 @@ pub fn Evidence.stitch(self) -> List<Stretch> {
   }
 }
 
+// Whether all that two dumps share is filler, if `offset` is their only fit.
+pub fn Evidence.is_filler(self, first: Int, second: Int, fits: Fits, offset: Int) -> Bool {
+  later = if offset < 0 { first } else { second }
+  @filler.get(later) is some(lengths) and lengths.has(fits.shared_at(offset))
+}
+
 // Returns how far `second` starts after `first`, if they're to be joined unless other dumps
 // contradict that.
 fn Evidence.join_offset(self, first: Int, second: Int, fits: Fits) -> Int? {
   offset = try fits.only_offset()
   if @disputed.has(first) or @disputed.has(second) { return none }
+  if @is_filler(first, second, fits, offset) { return none }
   offset
 }
 

@@ -39,6 +39,16 @@ test "filler doesn't join a dump to a stranger while another dump fits there bet
   expect stitched("ab000 000cd XYZ00") == "000cd XYZ00 ab000"
 }
 
+test "filler joins nothing, but other joins can place both dumps" {
+  expect stitched("abc00 00xyz") == "00xyz abc00"
+  expect stitched("abc00 00xyz bc00x") == "abc00xyz"
+}
+
+test "a fit by filler is a rival, but only to overlaps that are no longer" {
+  expect stitched("abc00 c00de 00xyz") == "abc00de 00xyz"
+  expect evidence_of(["abcxyxy", "xyxydef", "yxyGHIJ"], 3).stitch().size == 3
+}
+
 test "a damaged copy of a dump makes only its own neighbors uncertain" {
   expect stitched("abcde defgh ghijk ghXjk jklmn mnopq") == "abcdefgh jklmnopq ghXjk ghijk"
 }

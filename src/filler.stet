@@ -1,0 +1,20 @@
+// Recognizes idle filler, which dumps from any two times can have in common.
+import ./lengths { Lengths }
+import ./overlap { repeats_of }
+
+// Returns each length at which the start of `bytes` is one pattern that comes at least twice.
+pub fn filler_lengths(bytes: [u8]) -> Lengths {
+  // `reach[n]` is the longest start that repeats a pattern of at most n bytes.
+  repeats = repeats_of(bytes)
+  var reach = List.filled(bytes.size / 2 + 1, u32(0))
+  for period in 1..reach.size {
+    reach[period] = max(reach[period - 1], u32(period + repeats[period]))
+  }
+
+  var lengths = Lengths.empty()
+  for length in reverse 2..bytes.size + 1 {
+    if reach[length / 2] >= length { lengths.add(length) }
+  }
+
+  lengths
+}
