@@ -326,7 +326,9 @@ test "a dump that's uploaded both as wrapped and as not is joined to nothing" {
     _ = upload("abcde...", "write_position=5")
     _ = upload("abcde...", "write_position=5&wrapped=false")
     _ = upload("cdefghij")
-    expect shown(3).map(stretch => stretch.cut(' ').0) == ["...abcde", "abcde", "cdefghij"]
+    expect shown(3)
+      == ["...abcde gap/uncertain", "abcde recorder_start/uncertain", "cdefghij uncertain/gap"]
+    expect doubts(3) == ["1>3 conflict", "2>3 conflict"]
   })
 }
 
@@ -360,6 +362,36 @@ test "filler doesn't undo a longer overlap" {
     for bytes in ["abcde000", "cde000fg", "000vwxyz"] { _ = upload(bytes) }
     expect shown(3) == ["000vwxyz uncertain/gap", "abcde000fg gap/gap"]
     expect doubts(3) == ["1>3 filler"]
+  })
+}
+
+test "no dump is joined before one that hadn't wrapped" {
+  with_server(() => {
+    _ = register("T1", 8, 3)
+    _ = upload("abcdefgh")
+    _ = upload_after("fghXY")
+    expect shown(2) == ["abcdefgh gap/gap", "fghXY recorder_start/gap"]
+    expect doubts(2).is_empty()
+  })
+}
+
+test "a banner that comes again doesn't make a loop through the recorder's start" {
+  with_server(() => {
+    _ = register("T1", 8, 3)
+    _ = upload_after("BOOTa")
+    for bytes in ["OTabcdef", "defgBOOT"] { _ = upload(bytes) }
+    expect shown(3) == ["BOOTabcdefgBOOT recorder_start/gap"]
+    expect doubts(3).is_empty()
+  })
+}
+
+test "a dump that hadn't wrapped is left out if other joins would put bytes before it" {
+  with_server(() => {
+    _ = register("T1", 8, 3)
+    for bytes in ["abcdefgh", "fghijklm"] { _ = upload(bytes) }
+    _ = upload_after("efghi")
+    expect shown(3) == ["abcdefghijklm gap/gap", "efghi recorder_start/uncertain"]
+    expect doubts(3) == ["3>2 conflict"]
   })
 }
 
