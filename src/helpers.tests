@@ -53,26 +53,42 @@ pub fn shares_filler(first: [u8], second: [u8], offset: Int) -> Bool {
   false
 }
 
-// Where `later` starts, if it goes on from the end of `earlier` at their longest overlap.
-fn follows_at(earlier: [u8], later: [u8], min_overlap: Size) -> Int? {
-  offset = try plain_offsets(earlier, later, min_overlap)
-    .first_where(offset => offset >= 0 and offset + later.size >= earlier.size)
-  if offset + later.size > earlier.size { offset } else { none }
+// A dump's recorded bytes, and whether nothing can have come before them.
+pub data Unrolled { bytes: List<u8>, is_first: Bool = false }
+
+fn Unrolled.backward(self) -> Unrolled { Unrolled { bytes: @bytes.reversed() } }
+
+// Whether it puts bytes before a dump that hadn't wrapped, to start `b` this far after `a`.
+pub fn is_before_first(a: Unrolled, b: Unrolled, offset: Int) -> Bool {
+  (offset > 0 and b.is_first) or (offset < 0 and a.is_first)
 }
 
-fn has_rival_after(earlier: [u8], later: [u8], dumps: [List<u8>], min_overlap: Size) -> Bool {
+// Where `later` starts, if it can go on from the end of `earlier` at their longest overlap.
+fn follows_at(earlier: Unrolled, later: Unrolled, min_overlap: Size) -> Int? {
+  offset = try plain_offsets(earlier.bytes, later.bytes, min_overlap)
+    .first_where(offset => offset >= 0 and offset + later.bytes.size >= earlier.bytes.size)
+  if is_before_first(earlier, later, offset) { return none }
+  if offset + later.bytes.size > earlier.bytes.size { offset } else { none }
+}
+
+fn has_rival_after(
+  earlier: Unrolled,
+  later: Unrolled,
+  dumps: [Unrolled],
+  min_overlap: Size,
+) -> Bool {
   start = follows_at(earlier, later, min_overlap) else return false
   dumps.any(other => {
     follows_at(earlier, other, min_overlap) is some(at)
       and at <= start
-      and not plain_offsets(other, later, min_overlap).has(start - at)
+      and not plain_offsets(other.bytes, later.bytes, min_overlap).has(start - at)
   })
 }
 
 // A plain model: whether another dump could take the place of `a` or of `b` in their join. It
 // shares at least as many bytes with the one, and doesn't agree with the other.
-pub fn has_rival(a: [u8], b: [u8], dumps: [List<u8>], min_overlap: Size) -> Bool {
-  (back_a, back_b, backs) = (a.reversed(), b.reversed(), dumps.map(dump => dump.reversed()))
+pub fn has_rival(a: Unrolled, b: Unrolled, dumps: [Unrolled], min_overlap: Size) -> Bool {
+  (back_a, back_b, backs) = (a.backward(), b.backward(), dumps.map(dump => dump.backward()))
   has_rival_after(a, b, dumps, min_overlap)
     or has_rival_after(b, a, dumps, min_overlap)
     or has_rival_after(back_a, back_b, backs, min_overlap)

@@ -3,7 +3,7 @@
 import random
 import ./compare { Comparison }
 import ./fingerprints { Fingerprints }
-import ./helpers { has_rival, plain_offsets, shares_filler }
+import ./helpers { Unrolled, has_rival, is_before_first, plain_offsets, shares_filler }
 import ./ring { Ring }
 import ./state { Dump, Truck }
 
@@ -17,6 +17,10 @@ fn sample_of(memory: [u8], write_position: Size, has_wrapped: Bool) -> Sample {
     ring: Ring { size: memory.size, write_position, has_wrapped },
     recorded: if has_wrapped { concat([oldest, newest]) } else { copy newest },
   }
+}
+
+fn Sample.unrolled(self) -> Unrolled {
+  Unrolled { bytes: @recorded, is_first: not @ring.has_wrapped }
 }
 
 // The same memory, with a write position that's a little off, or with the wrong `wrapped`.
@@ -46,7 +50,8 @@ fn draw_recording(edit rng: random.Rng, truck: Truck) -> List<u8> {
 
 // The first few may come before the recorder wraps, and one in ten has a damaged byte. Many overlap
 // the one before by just the required length, or by a byte more or less. Some trucks are dumped so
-// often that each dump overlaps many. One in ten is uploaded again, mistyped.
+// often that each dump overlaps many. One in ten is uploaded again, mistyped. And one in ten is
+// followed by a dump that hadn't wrapped, which starts with some passage of the same recording.
 fn draw_samples(edit rng: random.Rng, truck: Truck) -> List<Sample> {
   (size, recording) = (truck.recorder_bytes, draw_recording(edit rng, truck))
   var samples = List<Sample>(), written = 1 + rng.below(size)
@@ -58,6 +63,11 @@ fn draw_samples(edit rng: random.Rng, truck: Truck) -> List<Sample> {
     sample = sample_of(memory, written % size, written >= size)
     samples.push_unique(sample)
     if rng.below(10) == 0 { samples.push_unique(sample.mistyped(edit rng)) }
+    if rng.below(10) == 0 {
+      start = rng.below(min(written, recording.size - size + 1))
+      samples.push_unique(sample_of(recording[start..start + size], 1 + rng.below(size - 1), false))
+    }
+
     written += if rng.below(4) == 0 {
       max(size - truck.min_overlap - 1 + rng.below(3), 1)
     } else {
@@ -99,7 +109,7 @@ fn Sample.is_disputed(self, samples: [Sample]) -> Bool {
 
 fn Model.new(truck: Truck, samples: [Sample]) -> Model {
   var model = Model {}
-  all = samples.map(sample => copy sample.recorded)
+  all = samples.map(sample => sample.unrolled())
   for a, first in samples {
     model.samples[a + 1] = first
     for b, second in samples {
@@ -108,10 +118,9 @@ fn Model.new(truck: Truck, samples: [Sample]) -> Model {
       [offset] = offsets else continue
       if first.is_disputed(samples) or second.is_disputed(samples) { continue }
       if shares_filler(first.recorded, second.recorded, offset) { continue }
+      if is_before_first(all[a], all[b], offset) { continue }
       model.joins[(a + 1, b + 1)] = offset
-      if has_rival(first.recorded, second.recorded, all, truck.min_overlap) {
-        model.rivaled.add((a + 1, b + 1))
-      }
+      if has_rival(all[a], all[b], all, truck.min_overlap) { model.rivaled.add((a + 1, b + 1)) }
     }
   }
 
@@ -136,13 +145,14 @@ fn Model.reach(self, root: Int, may_place: fn(Int, Int, Int) -> Bool) -> Map<Int
 }
 
 // Whether these dumps form a loop, or a pair has a rival, or one lies inside another, or two differ
-// at an offset.
+// at an offset, or one comes before a dump that hadn't wrapped.
 fn Model.is_in_doubt(self, starts: Map<Int, Int>) -> Bool {
   var line = Map<Int, u8>()
   for a, start in starts {
     for b, other in starts {
       if @joins.get((a, b)) is some(offset) and other != start + offset { return true }
       if @rivaled.has((a, b)) { return true }
+      if other < start and not @samples[a].ring.has_wrapped { return true }
       if start < other and other + @size(b) < start + @size(a) { return true }
     }
 
@@ -154,9 +164,15 @@ fn Model.is_in_doubt(self, starts: Map<Int, Int>) -> Bool {
   false
 }
 
-fn Model.runs_into(self, a: Int, b: Int) -> Bool {
-  @offsets[(a, b)].any(offset => offset >= 0 and offset + @size(b) >= @size(a))
+// The lengths by which a's end overlaps b's start, if that puts nothing before a first byte.
+fn Model.overlaps(self, a: Int, b: Int) -> List<Int> {
+  @offsets[(a, b)]
+    .filter(offset => offset == 0 or (offset > 0 and @samples[b].ring.has_wrapped))
+    .filter(offset => offset + @size(b) >= @size(a))
+    .map(offset => @size(a) - offset)
 }
+
+fn Model.runs_into(self, a: Int, b: Int) -> Bool { not @overlaps(a, b).is_empty() }
 
 fn Model.reason(self, a: Int, b: Int) -> Str {
   [offset] = @offsets[(a, b)] else return "ambiguous"
@@ -168,6 +184,8 @@ fn Model.reason(self, a: Int, b: Int) -> Str {
 }
 
 fn Model.check_joins(self, stretch: StretchJson) {
+  for at in stretch.dumps { expect at.start == 0 or @samples[at.dump].ring.has_wrapped }
+
   // Nothing is joined without a pair that may be joined there, and has no rival.
   root = stretch.dumps[0].dump
   held = @reach(root, (from, dump, start) => {
@@ -201,6 +219,29 @@ fn Model.check_ends(self, stretch: StretchJson) {
   }
 }
 
+// Each overlap is listed once if it's between two stretches and at an end of either, and else not.
+fn Model.check_list(self, stretches: [StretchJson], listed: [UncertainJoin]) {
+  var expected = List<(Int, Int, Text, List<Int>)>()
+  for earlier in stretches {
+    for later in stretches.filter(other => other.stretch != earlier.stretch) {
+      for a in earlier.dumps {
+        for b in later.dumps.filter(b => a.end == earlier.size or b.start == 0) {
+          lengths = @overlaps(a.dump, b.dump)
+          summary = [lengths.size, lengths.min() else continue, lengths[0]]
+          expected.push((a.dump, b.dump, @reason(a.dump, b.dump), summary))
+        }
+      }
+    }
+  }
+
+  found = listed.map(join => {
+    summary: List<Int> = [join.overlaps.ways, join.overlaps.shortest, join.overlaps.longest]
+    (join.earlier_end.dump, join.later_start.dump, "{join.reason.name}", summary)
+  })
+
+  expect found.sorted() == expected.sorted()
+}
+
 // Checks the history of these dumps, and returns the parts that don't depend on their numbers.
 fn checked_history(truck: Truck, samples: [Sample]) -> (Int, List<(Beyond, List<u8>, Beyond)>) {
   (state, model, version) = (stored(truck, samples), Model(truck, samples), samples.size)
@@ -212,9 +253,7 @@ fn checked_history(truck: Truck, samples: [Sample]) -> (Int, List<(Beyond, List<
   evidence = evidence_at(state, "T1", version)
   listed = breaks.likeliest_joins(evidence, evidence.stitch(), none, 1000).joins
   expect listed.size == history.uncertain_join_count
-  for join in listed {
-    expect join.reason.name == model.reason(join.earlier_end.dump, join.later_start.dump)
-  }
+  model.check_list(history.stretches, listed)
 
   stretches = history.stretches.map(shown => {
     (stretch, _) = stretch_at(state, "T1", version, shown.stretch)

@@ -1,6 +1,6 @@
 import random
 import tasks
-import ./helpers { evidence_of, has_rival, plain_offsets, shares_filler, spelled }
+import ./helpers { Unrolled, evidence_of, has_rival, plain_offsets, shares_filler, spelled }
 
 fn text_of(stretch: Stretch, dumps: [Text]) -> Text {
   var text = ""
@@ -81,15 +81,26 @@ test "dumps that clash are left out even if they're joined to different dumps" {
   expect evidence.contradicted(evidence.groups(joins)[0], joins).sorted() == [3, 4]
 }
 
+// Stitches dumps of an 8-byte recorder, so those that are shorter hadn't wrapped.
+fn stitch_eights(dumps: [Text], min_overlap: Size) -> List<Stretch> {
+  var evidence = evidence_of(dumps, min_overlap)
+  for _, edit piece in evidence.pieces { piece.is_first = piece.size < 8 }
+  evidence.stitch()
+}
+
 // What must hold of any dumps at all, judged by the plain model.
 fn check_rules(dumps: [Text], min_overlap: Size) {
-  (stretches, all) = (evidence_of(dumps, min_overlap).stitch(), dumps.map(dump => copy dump.bytes))
+  stretches = stitch_eights(dumps, min_overlap)
+  all = dumps.map(dump => Unrolled { bytes: copy dump.bytes, is_first: dump.size < 8 })
   placed = stretches.flat_map(stretch => stretch.places.map(place => place.dump))
   expect placed.sorted() == List.filled_by(dumps.size, i => i + 1)
 
   for stretch in stretches {
     text = text_of(stretch, dumps)
-    for place in stretch.places { expect text[place.start..place.end] == dumps[place.dump - 1] }
+    for place in stretch.places {
+      expect text[place.start..place.end] == dumps[place.dump - 1]
+      expect place.start == 0 or not all[place.dump - 1].is_first
+    }
 
     // Every dump is reached from the first through pairs that fit there and nowhere else, by more
     // than filler, and that have no rival.
@@ -98,8 +109,8 @@ fn check_rules(dumps: [Text], min_overlap: Size) {
       for b in stretch.places {
         is_joined = reached.any(a => {
           (first, second) = (all[a.dump - 1], all[b.dump - 1])
-          plain_offsets(first, second, min_overlap) == [b.start - a.start]
-            and not shares_filler(first, second, b.start - a.start)
+          plain_offsets(first.bytes, second.bytes, min_overlap) == [b.start - a.start]
+            and not shares_filler(first.bytes, second.bytes, b.start - a.start)
             and not has_rival(first, second, all, min_overlap)
         })
 
@@ -113,7 +124,7 @@ fn check_rules(dumps: [Text], min_overlap: Size) {
 
 // Each stretch's dumps by their bytes, which don't depend on how the dumps are numbered.
 fn layout(dumps: [Text], min_overlap: Size) -> List<List<(Int, Text)>> {
-  evidence_of(dumps, min_overlap).stitch().map(stretch => {
+  stitch_eights(dumps, min_overlap).map(stretch => {
     stretch.places.map(place => (Int(place.start), copy dumps[place.dump - 1]))
   })
 }
