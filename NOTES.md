@@ -11,9 +11,6 @@
   alternative is to drop only the shorter overlap.
 - **May the write positions settle a doubtful join?** Two positions imply how far a recorder has
   moved, but the spec says "using only the bytes they share". So a position only unrolls its dump.
-- **May anything come before a dump that hadn't wrapped?** It may, since only the bytes decide. If
-  another dump's end fits its start in one way, they're joined, and the stretch doesn't say
-  `recorder_start`. If that join is in doubt, the stretch's start says `uncertain`.
 - **Who may upload, and who may download?** The spec names mechanics and engineers, but no sign-in.
   There is none, so the service belongs on the mine's private network.
 - **May a release change an old version?** It may, since a history is worked out when it's asked for,
@@ -34,6 +31,7 @@
 8. No stretch is held together by filler alone. An overlap is filler if it's one pattern repeated at
    least twice: for some p from 1 to half its length, every byte after the first p equals the byte p
    before it. Other joins may still place both dumps in one stretch.
+9. A dump that hadn't wrapped is always at offset 0 of its stretch.
 
 ## Other rules
 - Two dumps fit only where the end of one is the start of the other, or the whole of one is.
@@ -43,6 +41,12 @@
   against an overlap that's no longer. So does a fit that rule 7 or 8 refuses.
 - If joins form a loop, none in that group is made. If they would put different bytes at one offset,
   the dumps that clash are joined to nothing.
+- An overlap that would put bytes before a dump that hadn't wrapped isn't a join, contradicts nothing,
+  isn't listed or counted as an uncertain join, and makes no end `uncertain`. That's judged from its
+  two dumps alone. It still counts as a way, so a pair that also fits otherwise is `ambiguous`, but
+  that join's `overlaps` leave it out.
+- If the joins that survive every other rule would still put bytes before such a dump, it's joined to
+  nothing.
 - A later dump can undo a join as well as settle one. Earlier versions still show what they did.
 - An overlap that's shorter than required doesn't count as a way. It shows as a gap, and not as an
   uncertain join.

@@ -1,6 +1,6 @@
 // Says what's known about the breaks between a truck's stretches.
 import ./fits { Fits }
-import ./lengths { Summary }
+import ./lengths { Lengths, Summary }
 import ./stitch { Evidence, times_placed }
 import ./stretch { Place, Stretch }
 
@@ -28,11 +28,22 @@ pub data Ends { before: Beyond, after: Beyond }
 // `ends` has an item for each stretch.
 pub data Breaks { ends: List<Ends>, uncertain_join_count: Int }
 
-// The end of `earlier` overlaps the start of `later`, in one way or several.
+// One of these overlaps of `earlier` with `later` puts no bytes before a dump that hadn't wrapped.
+spec fn may_precede(evidence: Evidence, earlier: Int, later: Int, lengths: Lengths) -> Bool {
+  if evidence.pieces.get(later)?.is_first == true {
+    evidence.pieces.get(earlier) is some(piece) and lengths.has(piece.size)
+  } else {
+    not lengths.is_empty()
+  }
+}
+
+// The end of `earlier` overlaps the start of `later` like that, in one way or several.
 spec fn runs_into(evidence: Evidence, earlier: Int, later: Int) -> Bool {
   opaque
-  (evidence.fits.get((earlier, later)) is some(ahead) and not ahead.forward.is_empty())
-    or (evidence.fits.get((later, earlier)) is some(behind) and not behind.backward.is_empty())
+  (evidence.fits.get((earlier, later)) is some(ahead)
+      and may_precede(evidence, earlier, later, ahead.forward))
+    or (evidence.fits.get((later, earlier)) is some(behind)
+      and may_precede(evidence, earlier, later, behind.backward))
 }
 
 spec fn is_outside(stretch: Stretch, dump: Int) -> Bool {
@@ -88,13 +99,13 @@ pub fn find(evidence: Evidence, stretches: [Stretch]) -> Breaks {
   for pair, fits in evidence.fits {
     invariant ends.size == stretches.size and are_justified(ends, evidence, stretches)
     invariant every key, each in evidence.fits {
-      _rest.has(key) or is_pair_marked(ends, homes, key, each)
+      _rest.has(key) or is_pair_marked(ends, evidence, homes, key, each)
     }
 
     spec was = ends
-    count += mark_pair(edit ends, homes[pair.0], homes[pair.1], fits)
+    count += mark_pair(edit ends, evidence, homes[pair.0], homes[pair.1], fits)
     proof marking_is_justified(evidence, stretches, homes, pair, was, ends)
-    proof marks_stay(homes, pair, fits, was, ends)
+    proof marks_stay(evidence, homes, pair, fits, was, ends)
   }
 
   proof no_end_is_missed(evidence, stretches, homes, ends)
@@ -110,16 +121,29 @@ fn ends_without_joins(evidence: Evidence, stretch: Stretch) -> Ends {
 }
 
 // Marks the ends that two dumps leave uncertain, and returns how many uncertain joins they have.
-fn mark_pair(edit ends: List<Ends>, first: Home, second: Home, fits: Fits) -> Int {
-  claim marks_just(old ends, ends, first, second, fits)
+fn mark_pair(
+  edit ends: List<Ends>,
+  evidence: Evidence,
+  first: Home,
+  second: Home,
+  fits: Fits,
+) -> Int {
+  claim marks_just(old ends, ends, evidence, first, second, fits)
 
-  forward = if fits.forward.is_empty() { 0 } else { mark(edit ends, first, second) }
-  backward = if fits.backward.is_empty() { 0 } else { mark(edit ends, second, first) }
+  forward = mark(edit ends, evidence, first, second, fits.forward)
+  backward = mark(edit ends, evidence, second, first, fits.backward)
   forward + backward
 }
 
-fn mark(edit ends: List<Ends>, earlier: Home, later: Home) -> Int {
+fn mark(
+  edit ends: List<Ends>,
+  evidence: Evidence,
+  earlier: Home,
+  later: Home,
+  lengths: Lengths,
+) -> Int {
   if not is_reported(earlier, later) { return 0 }
+  if evidence.possible_overlaps(earlier.place.dump, later.place.dump, lengths) is none { return 0 }
   if later.place.start == 0 { ends[later.index].before = :uncertain }
   if earlier.is_at_end { ends[earlier.index].after = :uncertain }
   1
@@ -202,8 +226,8 @@ fn each_uncertain_join(evidence: Evidence, stretches: [Stretch], visit: fn(Uncer
     (a, b) = (homes[first], homes[second])
     reason = reason_for(evidence, first, second, fits)
     for (earlier, later, summary) in [
-      (a, b, fits.forward.summary()),
-      (b, a, fits.backward.summary()),
+      (a, b, evidence.possible_overlaps(first, second, fits.forward)),
+      (b, a, evidence.possible_overlaps(second, first, fits.backward)),
     ] {
       if not is_reported(earlier, later) { continue }
       visit(UncertainJoin {

@@ -2,17 +2,22 @@ import random
 import ./helpers { evidence_of, plain_offsets, spelled }
 
 // Takes the dumps as words, with ^ before one that hadn't wrapped. A join needs two bytes.
-fn breaks_of(words: Str) -> Breaks {
+fn evidence_from(words: Str) -> Evidence {
   var evidence = evidence_of(words.words().map(word => "{word.trim_prefix("^")}"), 2)
   for index, word in words.words().list() {
     evidence.pieces[index + 1].is_first = word.starts_with("^")
   }
 
+  evidence
+}
+
+fn breaks_of(words: Str) -> Breaks {
+  evidence = evidence_from(words)
   find(evidence, evidence.stitch())
 }
 
 fn joins_of(words: Str, stretch: Int? = none, count: Size = 100) -> List<UncertainJoin> {
-  evidence = evidence_of(words.words().map(word => "{word}"), 2)
+  evidence = evidence_from(words)
   likeliest_joins(evidence, evidence.stitch(), stretch, count).joins
 }
 
@@ -38,9 +43,21 @@ test "a stretch starts at the recorder's start if a dump there hadn't wrapped" {
   expect ends_of("^a000 000cd") == "uncertain..gap recorder_start..uncertain"
 }
 
-test "the bytes outweigh a dump's word that it hadn't wrapped" {
-  expect ends_of("XYab ^abc") == "gap..gap"
-  expect ends_of("ab000 ^000c") == "gap..uncertain uncertain..gap"
+test "an overlap that would put bytes before a dump that hadn't wrapped leaves no doubt" {
+  expect ends_of("XYab ^abc") == "gap..gap recorder_start..gap"
+  expect ends_of("ab000 ^000c") == "gap..gap recorder_start..gap"
+
+  // Nor does it contradict the dump that does go on from there.
+  expect ends_of("WXYab abcde ^YabZ") == "gap..gap recorder_start..gap"
+}
+
+test "such an overlap still makes a pair ambiguous, but only the others are listed" {
+  [join] = joins_of("^abcd cdXab") else panic("there's one uncertain join")
+  expect join.earlier_end.dump == 1 and join.reason == :ambiguous
+
+  [inner] = joins_of("^abab ^ababc") else panic("there's one uncertain join")
+  expect inner.reason == :ambiguous
+  expect inner.overlaps == Summary { ways: 1, shortest: 4, longest: 4 }
 }
 
 test "an uncertain join says where it is, and why" {

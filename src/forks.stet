@@ -41,8 +41,8 @@ fn Evidence.refused_fits(self, joins: Joins) -> Map<Int, List<Position>> {
   for (first, second), fits in @fits {
     if @join_offset(first, second, fits) is not none { continue }
     for (earlier, later, summary) in [
-      (first, second, fits.forward.summary()),
-      (second, first, fits.backward.summary()),
+      (first, second, @possible_overlaps(first, second, fits.forward)),
+      (second, first, @possible_overlaps(second, first, fits.backward)),
     ] {
       shared = summary?.longest else continue
       if shortest_join.get(earlier) is some(shortest) and shared >= shortest {

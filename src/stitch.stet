@@ -4,7 +4,7 @@
 // contradict it. The evidence is weighed all at once, and no tie is settled by a dump's number, so
 // the order in which the dumps arrived makes no difference.
 import ./fits { Fits }
-import ./lengths { Lengths }
+import ./lengths { Lengths, Summary }
 import ./stretch { Place, Stretch }
 
 part forks, proofs/stitch
@@ -129,7 +129,19 @@ fn Evidence.join_offset(self, first: Int, second: Int, fits: Fits) -> Int? {
   offset = try fits.only_offset()
   if @disputed.has(first) or @disputed.has(second) { return none }
   if @is_filler(first, second, fits, offset) { return none }
+  if offset != 0 and @pieces[if offset < 0 { first } else { second }].is_first { return none }
   offset
+}
+
+// Sums up the overlaps of one dump's end with another's start, which have these `lengths`. It
+// leaves out any that would put bytes before the recorder's first.
+pub fn Evidence.possible_overlaps(self, earlier: Int, later: Int, lengths: Lengths) -> Summary? {
+  all = try lengths.summary()
+  if not @pieces[later].is_first { return all }
+
+  // Only a dump that starts at the same byte can run into this one.
+  whole = @pieces[earlier].size
+  if lengths.has(whole) { Summary { ways: 1, shortest: whole, longest: whole } } else { none }
 }
 
 fn Evidence.possible_joins(self) -> Joins {
@@ -249,7 +261,8 @@ fn Evidence.group_of(self, root: Int, joins: Joins, edit seen: Set<Int>) -> List
   group
 }
 
-// Returns the dumps whose joins can't stand, if the group can't be laid along one line of bytes.
+// Returns the dumps whose joins can't stand, if the group can't be laid along one line of bytes
+// that has nothing before the recorder's first.
 fn Evidence.contradicted(self, group: [Position], joins: Joins) -> List<Int> {
   claim if result.is_empty() { @neighbors_fit(group, group.size) }
 
@@ -258,7 +271,12 @@ fn Evidence.contradicted(self, group: [Position], joins: Joins) -> List<Int> {
     group.any(at => joins[at.dump].any(other => offsets[other.dump] != at.offset + other.offset))
 
   // A loop puts a dump in two places, and any of the joins could be the wrong one.
-  if has_loop { group.map(at => at.dump) } else { @clashes(group) }
+  if has_loop { return group.map(at => at.dump) }
+  clashes = @clashes(group)
+  if not clashes.is_empty() { return clashes }
+
+  // This comes last, since only the joins that survive every other rule count against such a dump.
+  group.filter(at => at.offset != group[0].offset and @pieces[at.dump].is_first).map(at => at.dump)
 }
 
 fn Evidence.stretch_of(self, group: [Position]) -> Stretch {

@@ -85,10 +85,18 @@ spec fn is_marked(ends: [Ends], homes: Map<Int, Home>, earlier: Int, later: Int)
     and (not a.is_at_end or ends[a.index].after == :uncertain)
 }
 
-spec fn is_pair_marked(ends: [Ends], homes: Map<Int, Home>, pair: (Int, Int), fits: Fits) -> Bool {
+spec fn is_pair_marked(
+  ends: [Ends],
+  evidence: Evidence,
+  homes: Map<Int, Home>,
+  pair: (Int, Int),
+  fits: Fits,
+) -> Bool {
   opaque
-  (fits.forward.is_empty() or is_marked(ends, homes, pair.0, pair.1))
-    and (fits.backward.is_empty() or is_marked(ends, homes, pair.1, pair.0))
+  (not may_precede(evidence, pair.0, pair.1, fits.forward)
+      or is_marked(ends, homes, pair.0, pair.1))
+    and (not may_precede(evidence, pair.1, pair.0, fits.backward)
+      or is_marked(ends, homes, pair.1, pair.0))
 }
 
 proof fn join_justifies(
@@ -107,10 +115,17 @@ proof fn join_justifies(
 }
 
 // `now` is `was`, except that any end at an overlap of these two dumps is uncertain.
-spec fn marks_just(was: [Ends], now: [Ends], a: Home, b: Home, fits: Fits) -> Bool {
+spec fn marks_just(
+  was: [Ends],
+  now: [Ends],
+  evidence: Evidence,
+  a: Home,
+  b: Home,
+  fits: Fits,
+) -> Bool {
   opaque
-  forward = a.index != b.index and not fits.forward.is_empty()
-  backward = a.index != b.index and not fits.backward.is_empty()
+  forward = a.index != b.index and may_precede(evidence, a.place.dump, b.place.dump, fits.forward)
+  backward = a.index != b.index and may_precede(evidence, b.place.dump, a.place.dump, fits.backward)
   now.size == was.size and every i, ends in was {
     at_start = (forward and i == b.index and b.place.start == 0)
       or (backward and i == a.index and a.place.start == 0)
@@ -121,13 +136,24 @@ spec fn marks_just(was: [Ends], now: [Ends], a: Home, b: Home, fits: Fits) -> Bo
   }
 }
 
-proof fn marks_stay(homes: Map<Int, Home>, pair: (Int, Int), fits: Fits, was: [Ends], now: [Ends]) {
-  require homes.has(pair.0), homes.has(pair.1), every _, home in homes { home.index < was.size }
-  require marks_just(was, now, homes[pair.0], homes[pair.1], fits)
-  claim now.size == was.size and is_pair_marked(now, homes, pair, fits)
+proof fn marks_stay(
+  evidence: Evidence,
+  homes: Map<Int, Home>,
+  pair: (Int, Int),
+  fits: Fits,
+  was: [Ends],
+  now: [Ends],
+) {
+  require homes.has(pair.0),
+    homes.has(pair.1),
+    every dump, home in homes { home.place.dump == dump and home.index < was.size }
+  require marks_just(was, now, evidence, homes[pair.0], homes[pair.1], fits)
+  claim now.size == was.size and is_pair_marked(now, evidence, homes, pair, fits)
   claim every key: (Int, Int) {
     every each: Fits {
-      if is_pair_marked(was, homes, key, each) { is_pair_marked(now, homes, key, each) }
+      if is_pair_marked(was, evidence, homes, key, each) {
+        is_pair_marked(now, evidence, homes, key, each)
+      }
     }
   }
 }
@@ -141,14 +167,19 @@ proof fn marking_is_justified(
   now: [Ends],
 ) {
   require are_homes(homes, stretches), homes.has(pair.0), homes.has(pair.1), evidence.fits.has(pair)
-  require marks_just(was, now, homes[pair.0], homes[pair.1], evidence.fits[pair])
+  require marks_just(was, now, evidence, homes[pair.0], homes[pair.1], evidence.fits[pair])
   require are_justified(was, evidence, stretches)
   claim are_justified(now, evidence, stretches)
 
   if homes[pair.0].index != homes[pair.1].index {
     fits = evidence.fits[pair]
-    if not fits.forward.is_empty() { join_justifies(evidence, stretches, homes, pair.0, pair.1) }
-    if not fits.backward.is_empty() { join_justifies(evidence, stretches, homes, pair.1, pair.0) }
+    if may_precede(evidence, pair.0, pair.1, fits.forward) {
+      join_justifies(evidence, stretches, homes, pair.0, pair.1)
+    }
+
+    if may_precede(evidence, pair.1, pair.0, fits.backward) {
+      join_justifies(evidence, stretches, homes, pair.1, pair.0)
+    }
   }
 }
 
@@ -159,7 +190,7 @@ proof fn no_end_is_missed(
   ends: [Ends],
 ) {
   require are_homes(homes, stretches), ends.size == stretches.size
-  require every pair, fits in evidence.fits { is_pair_marked(ends, homes, pair, fits) }
+  require every pair, fits in evidence.fits { is_pair_marked(ends, evidence, homes, pair, fits) }
   claim every i, stretch in stretches {
     if may_go_back(evidence, stretch) { ends[i].before == :uncertain }
   }
