@@ -106,6 +106,21 @@ test "a dump must be whole, and have a write position inside it" {
   })
 }
 
+test "an upload with a misspelled name is refused, and stores nothing" {
+  with_server(() => {
+    _ = register("T1", 8, 3)
+    for name in ["wraped", "Wrapped"] {
+      refused = upload("abcde...", "write_position=5&{name}=false")
+      expect refused.status() == 400
+      expect refused.text_at("error") == "unknown_name" and refused.text_at("field") == name
+    }
+
+    expect anonymous().get("/trucks/T1/dumps").int_at("dumps.size") == 0
+    added = upload("abcde...", "write_position=5&wrapped=false")
+    expect added.status() == 201 and added.int_at("dump") == 1
+  })
+}
+
 const alphabet = "abcdefghijklmnopqrstuvwxyz"
 
 // Uploads what an 8-byte recorder holds once `written` has been written to it.
