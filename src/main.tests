@@ -121,6 +121,37 @@ test "an upload with a misspelled name is refused, and stores nothing" {
   })
 }
 
+// One of an upload's two names, with a byte left out, changed or added.
+fn misspelled(edit rng: random.Rng) -> Text {
+  name = ["write_position", "wrapped"][rng.below(2)]
+  (at, stray) = (rng.below(name.size), ["X", "-", " ", "é", "&", "=", "%", "[]"][rng.below(8)])
+  name[..at] + [copy name[at + 1..], stray + name[at + 1..], stray + name[at..]][rng.below(3)]
+}
+
+test "an upload is stored only if every name in its query was understood" (seed: u64) {
+  var rng = random.new(seed)
+  with_server(() => {
+    _ = register("T1", 8, 3)
+    for _ in 0..20 {
+      // The known names may be missing, or have bad values.
+      var parts = ["write_position=5", "wrapped=false", "wrapped=maybe"].map(part => "{part}")
+      parts.retain(_ => rng.below(2) == 0)
+      name = misspelled(edit rng)
+      parts.push(name.percent_encode() + ["=false", "=5", "=", ""][rng.below(4)])
+      rng.shuffle(edit parts)
+      refused = upload("abcde...", parts.join("&"))
+      expect refused.status() == 400
+      expect refused.text_at("error") == "unknown_name" and refused.text_at("field") == name
+    }
+
+    expect anonymous().get("/trucks/T1/dumps").int_at("dumps.size") == 0
+
+    // A name that's only written another way is accepted, and isn't ignored.
+    added = upload("abcde...", "&wr%61pped=false&&write%5Fposition=5&")
+    expect added.status() == 201 and added.json_at("wrapped") == "false"
+  })
+}
+
 const alphabet = "abcdefghijklmnopqrstuvwxyz"
 
 // Uploads what an 8-byte recorder holds once `written` has been written to it.
