@@ -57,6 +57,7 @@
   idempotency-key header is ignored.
 - A dump can't be withdrawn, so a bad one may leave the joins next to it uncertain for good.
 - A dump is refused if its size isn't the recorder's, its write position isn't inside it, or the
-  recorder has written nothing.
+  recorder has written nothing. An unknown name in its query is reported before any of those, and
+  before a missing `write_position` or an unknown truck.
 - A truck's settings never change, so a recorder of another size needs a new name. A name has 1 to 64
   letters, digits, `-` or `_`, and its case matters.

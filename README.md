@@ -26,7 +26,7 @@ Register a truck, upload two dumps of its 8-byte recorder in any order, and read
 |-|-|
 | `POST /trucks` | Registers a truck by `name`, `recorder_bytes` and `min_overlap` (64 by default) |
 | `GET /trucks` | Lists the trucks |
-| `POST /trucks/T/dumps?write_position=P` | Takes a whole dump as the body. P is where the next byte would go. Add `&wrapped=false` if the recorder has never filled, and the bytes from P on stay out of the history. A repeat gets 200 and the first upload's number |
+| `POST /trucks/T/dumps?write_position=P` | Takes a whole dump as the body. P is where the next byte would go. Add `&wrapped=false` if the recorder has never filled, and the bytes from P on stay out of the history. Any other name in the query gets 400, with the error `unknown_name` and that name as its `field`. A repeat gets 200 and the first upload's number |
 | `GET /trucks/T/dumps` | Lists the dumps, which are numbered as they arrive |
 | `GET /trucks/T/dumps/N` | Sends a dump as it arrived |
 | `GET /trucks/T/history` | Lists the stretches, with each one's `url` and where its dumps lie |

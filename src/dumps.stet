@@ -3,6 +3,7 @@ import codec
 import error
 import json { Json }
 import sha256
+import url
 import server/http { Anyone, Created, NoLimit, Reply, Request, Response }
 import server/rules
 import server/verbs { Verbs }
@@ -52,6 +53,19 @@ fn describe(number: Int, dump: Dump) -> DumpJson {
 
 data Upload is http.Query { write_position: Int, wrapped: Bool = true }
 
+// The library ignores a name that it doesn't know, which would keep a dump for good with the wrong
+// `wrapped`. The names are checked first, so that a misspelled one isn't just reported as missing.
+fn read_upload(request: Request, query: http.Later<Upload>) -> Upload {
+  for param in url.parse_query(request.target().cut('?').1 else "") {
+    if param.name is not ("write_position" | "wrapped") {
+      refusal = error.bad_request("an upload doesn't take this name", code: "unknown_name")
+      fail error.with_field(refusal, param.name)
+    }
+  }
+
+  query.read()
+}
+
 // A dump that was cut short would unroll into bytes that were never next to each other.
 fn check_ring(truck: Truck, upload: Upload, size: Size) -> Ring {
   if size != truck.recorder_bytes {
@@ -73,7 +87,7 @@ fn upload(
   _: Anyone<NoLimit>,
   request: Request,
   truck: Str,
-  given: Upload,
+  query: http.Later<Upload>,
   body: http.Body,
 ) -> Response {
   // What's saved is the request's whole body, with its write position, for its truck.
@@ -81,8 +95,10 @@ fn upload(
     name == truck
       and bytes == body.bytes
       and saved.ring.size == bytes.size
-      and saved.ring.write_position == given.write_position
-      and saved.ring.has_wrapped == given.wrapped
+      and any read_upload(_, _) returned given {
+        saved.ring.write_position == given.write_position
+          and saved.ring.has_wrapped == given.wrapped
+      }
   }
 
   // What's compared is that body unrolled, with that truck's dumps.
@@ -95,6 +111,7 @@ fn upload(
     any Comparison.caught_up(_, _, _, _) returned found { identical(saved, found) }
   }
 
+  given = read_upload(request, query)
   settings = database.read(request, state => state.truck(truck))
   ring = check_ring(settings, given, body.bytes.size)
   digest = request.compute(() => codec.hex(sha256.sha256(body.bytes)))
