@@ -2,6 +2,10 @@
 import ./lengths { Lengths }
 import ./overlap { repeats_of }
 
+// Two dumps that share filler also fit with one pattern less of it. So it can only be their one way
+// if it's shorter than this.
+pub fn filler_limit(min_overlap: Size) -> Int { 2 * min_overlap }
+
 // Returns each length at which the start of `bytes` is one pattern that comes at least twice.
 pub fn filler_lengths(bytes: [u8]) -> Lengths {
   // `reach[n]` is the longest start that repeats a pattern of at most n bytes.

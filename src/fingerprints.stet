@@ -5,12 +5,21 @@
 // doubling of it. If an overlap with a new dump has from W to 2W - 1 bytes, then it contains the
 // old dump's W bytes, and so a rolling hash finds them in the new dump's first or last 2W - 1. A
 // false match only costs time, since the bytes are then compared.
+import ./filler { filler_lengths, filler_limit }
+import ./lengths { Lengths }
 import ./overlap { is_overlap }
 
 part proofs/fingerprints
 
 // These are stored, so `base` and `hash_of` can't change without computing them again.
-pub data Fingerprints { heads: List<u64>, tails: List<u64> }
+pub data Fingerprints {
+  heads: List<u64>,
+  tails: List<u64>,
+
+  // The lengths, up to `filler_limit`, at which the dump's start is filler. They spare a history
+  // from reading its bytes. Dumps that were stored before filler was refused have none.
+  filler: Lengths? = none,
+}
 
 const base: u64 = 0x9e37_79b9_7f4a_7c15
 
@@ -79,6 +88,7 @@ pub fn Fingerprints.of(recorded: [u8], min_overlap: Size) -> Fingerprints {
   Fingerprints {
     heads: all.map(width => hash_of(recorded.first_items(width))),
     tails: all.map(width => hash_of(recorded.last_items(width))),
+    filler: filler_lengths(recorded.first_items(filler_limit(min_overlap))),
   }
 }
 

@@ -10,7 +10,7 @@ import server/http { Anyone, Request }
 import server/verbs { Verbs }
 import ./breaks { Beyond, UncertainJoin }
 import ./download
-import ./filler { filler_lengths }
+import ./filler { filler_lengths, filler_limit }
 import ./fits { Fits, allows_each_fit, finds_the_only_fit, fits_only_at, never_fit }
 import ./lengths { Lengths }
 import ./state { Link, database, State }
@@ -162,20 +162,25 @@ fn add_links(edit pairs: Map<(Int, Int), Fits>, dump: Int, links: [Link]) {
   for link in links { pairs[(link.dump, dump)] = link.fits }
 }
 
-// Two dumps that share filler also fit with one pattern less of it. So it can only be their one way
-// if it's under twice the required length, and most dumps needn't be looked at.
+// Looks up just the dumps that start with some pair's only fit, if that's short enough to be
+// filler.
 fn filler_among(state: State, truck: Str, pairs: Map<(Int, Int), Fits>) -> Map<Int, Lengths> {
-  limit = 2 * state.truck(truck).min_overlap
+  limit = filler_limit(state.truck(truck).min_overlap)
   var found = Map<Int, Lengths>()
   for (first, second), fits in pairs {
     offset = fits.only_offset() else continue
     later = if offset < 0 { first } else { second }
     if fits.shared_at(offset) >= limit or found.has(later) { continue }
-    size = min(limit, state.ring(truck, later).recorded_size())
-    found[later] = filler_lengths(state.read_recorded(truck, later, 0, size))
+    found[later] = filler_of(state, truck, later, limit)
   }
 
   found
+}
+
+fn filler_of(state: State, truck: Str, dump: Int, limit: Size) -> Lengths {
+  if state.fingerprints.get((truck, dump))?.filler is some(stored) { return stored }
+  size = min(limit, state.ring(truck, dump).recorded_size())
+  filler_lengths(state.read_recorded(truck, dump, 0, size))
 }
 
 data PlaceJson { dump: Int, start: Int, end: Int }

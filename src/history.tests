@@ -1,6 +1,7 @@
 // Takes drawn dumps of up to 200 bytes from the store to their history, and judges that by plain
 // models which look only at the bytes.
 import random
+import tasks
 import ./compare { Comparison }
 import ./fingerprints { Fingerprints }
 import ./helpers { Unrolled, has_rival, is_before_first, plain_offsets, shares_filler }
@@ -78,13 +79,15 @@ fn draw_samples(edit rng: random.Rng, truck: Truck) -> List<Sample> {
   samples
 }
 
-fn stored(truck: Truck, samples: [Sample]) -> State {
+// The first `old_count` are stored as they were before filler was refused.
+fn stored(truck: Truck, samples: [Sample], old_count: Int = 0) -> State {
   var state = State.empty()
   state.trucks.insert("T1", truck)
-  for sample in samples {
+  for index, sample in samples {
     digest = codec.hex(sha256.sha256(sample.memory))
     dump = Dump { ring: sample.ring, sha256: digest, received_at: Moment.epoch() }
-    fingerprints = Fingerprints.of(sample.recorded, truck.min_overlap)
+    var fingerprints = Fingerprints.of(sample.recorded, truck.min_overlap)
+    if index < old_count { fingerprints.filler = none }
     comparison = Comparison.empty().caught_up(state, "T1", sample.recorded)
     state.add_dump("T1", dump, sample.memory, fingerprints, comparison)
   }
@@ -282,4 +285,25 @@ test "a history follows the rules, in any order, and its old versions stay" (see
   version = rng.below(samples.size)
   expect describe(stored(truck, samples), "T1", version)
     == describe(stored(truck, samples[..version]), "T1", version)
+}
+
+test "dumps that an earlier release stored have their filler refused too" {
+  words = ["abcxyxyx", "xyxyxfgh", "xfghijkl", "mnop0000", "0000qrst"]
+  var samples = words.map(word => sample_of(word, 0, true))
+  if each(false, true) { samples.reverse() }
+  state = stored(Truck { recorder_bytes: 8, min_overlap: 4 }, samples, old_count: each(0..=5))
+  history = describe(state, "T1", 5)
+  expect history.stretches.map(stretch => stretch.size) == [12, 8, 8, 8]
+  expect history.uncertain_join_count == 2
+}
+
+// A test's CPU time is a count of its steps, so the machine doesn't matter.
+test "a long required overlap doesn't make a history slower" {
+  var rng = random.new(1)
+  recording = List.filled_by(200_000, _ => u8(rng.below(256)))
+  samples = [0, 40_000, 80_000].map(start => sample_of(recording[start..start + 120_000], 0, true))
+  state = stored(Truck { recorder_bytes: 120_000, min_overlap: 60_000 }, samples)
+  history =
+    tasks.isolated(limits: tasks.Limits { cpu: :total(100us) }, () => describe(state, "T1", 3))
+  expect history.stretches.size == 1
 }
