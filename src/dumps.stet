@@ -56,6 +56,10 @@ data Upload is http.Query { write_position: Int, wrapped: Bool = true }
 // The library ignores a name that it doesn't know, which would keep a dump for good with the wrong
 // `wrapped`. The names are checked first, so that a misspelled one isn't just reported as missing.
 fn read_upload(request: Request, query: http.Later<Upload>) -> Upload {
+  claim if succeeds {
+    any http.Later<Upload>.read(_) returned given { result == given }
+  }
+
   for param in url.parse_query(request.target().cut('?').1 else "") {
     if param.name is not ("write_position" | "wrapped") {
       refusal = error.bad_request("an upload doesn't take this name", code: "unknown_name")

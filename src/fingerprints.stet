@@ -5,7 +5,7 @@
 // doubling of it. If an overlap with a new dump has from W to 2W - 1 bytes, then it contains the
 // old dump's W bytes, and so a rolling hash finds them in the new dump's first or last 2W - 1. A
 // false match only costs time, since the bytes are then compared.
-import ./filler { filler_lengths, filler_limit }
+import ./filler { filler_lengths, filler_limit, lists_filler, start_is_enough }
 import ./lengths { Lengths }
 import ./overlap { is_overlap }
 
@@ -37,9 +37,16 @@ spec fn width_at(level: Int, min_overlap: Int) -> Int {
   if level <= 0 { min_overlap } else { 2 * width_at(level - 1, min_overlap) }
 }
 
-// These are the hashes of both ends of `recorded`, at every width that it has room for.
+// These are the hashes of both ends of `recorded`, at every width that it has room for. Any filler
+// lengths are those of its start.
 pub spec fn Fingerprints.describes(self, recorded: [u8], min_overlap: Int) -> Bool {
-  every level: Size {
+  has_true_filler = if @filler is some(lengths) {
+    lists_filler(lengths, recorded, min_overlap)
+  } else {
+    true
+  }
+
+  has_true_filler and every level: Size {
     width = width_at(level, min_overlap)
     if 0 <= width <= recorded.size {
       level < @heads.size
@@ -85,10 +92,12 @@ pub fn Fingerprints.of(recorded: [u8], min_overlap: Size) -> Fingerprints {
     if level >= all.size { width_at(level, min_overlap) > recorded.size }
   }
 
+  lengths = filler_lengths(recorded.first_items(filler_limit(min_overlap)))
+  proof start_is_enough(lengths, recorded, min_overlap)
   Fingerprints {
     heads: all.map(width => hash_of(recorded.first_items(width))),
     tails: all.map(width => hash_of(recorded.last_items(width))),
-    filler: filler_lengths(recorded.first_items(filler_limit(min_overlap))),
+    filler: lengths,
   }
 }
 

@@ -10,7 +10,7 @@ type Side = before | after
 // If two dumps go on from the same end of a third with different bytes, at least one of them
 // doesn't belong there, and nothing says which. So neither is joined to it.
 fn Evidence.drop_forks(self, edit joins: Joins) {
-  claim if @are_only_fits(old joins) { @are_only_fits(joins) }
+  claim if @may_join_all(old joins) { @may_join_all(joins) }
 
   refused = @refused_fits(joins)
   var forks = Set<(Int, Int)>()

@@ -10,7 +10,9 @@ import server/http { Anyone, Request }
 import server/verbs { Verbs }
 import ./breaks { Beyond, UncertainJoin }
 import ./download
-import ./filler { filler_lengths, filler_limit }
+import ./filler {
+  filler_lengths, filler_limit, lists_filler, only_filler_is_short, share_filler, start_is_enough,
+}
 import ./fits { Fits, allows_each_fit, finds_the_only_fit, fits_only_at, never_fit }
 import ./lengths { Lengths }
 import ./state { Link, database, State }
@@ -38,6 +40,7 @@ spec fn are_pieces_of(pieces: Map<Int, Piece>, state: State, truck: Str, version
 spec fn is_piece_of(piece: Piece, state: State, truck: Str, number: Int) -> Bool {
   state.dumps.row((truck, number)) is some(dump)
     and piece.size == state.recorded(truck, number).size
+    and piece.sha256 == dump.sha256
     and piece.is_first == not dump.ring.has_wrapped
 }
 
@@ -66,12 +69,35 @@ spec fn is_fit_of(fits: Fits, state: State, truck: Str, first: Int, second: Int)
   )
 }
 
+// A dump is disputed if, and only if, another arrived with the same bytes.
+spec fn are_disputed_of(disputed: Set<Int>, pieces: Map<Int, Piece>) -> Bool {
+  every dump: Int {
+    disputed.has(dump)
+      == (pieces.get(dump) is some(piece)
+        and any other, twin in pieces { other != dump and twin.sha256 == piece.sha256 })
+  }
+}
+
+// The lengths are true of the stored bytes, and none is left out that a pair's only fit could need.
+spec fn is_filler_of(
+  found: Map<Int, Lengths>,
+  pairs: Map<(Int, Int), Fits>,
+  state: State,
+  truck: Str,
+) -> Bool {
+  required = state.min_overlap_of(truck)
+  (every dump, lengths in found { lists_filler(lengths, state.recorded(truck, dump), required) })
+    and every pair, fits in pairs { is_covered(found, pair, fits, required) }
+}
+
 // Fails with 404 if the truck has no such version.
 fn evidence_at(state: State, truck: Str, version: Int) -> Evidence {
   claim succeeds == (state.trucks.row(truck) is not none and 0 <= version <= state.count_of(truck))
   claim if succeeds and state.is_accurate(truck) {
     are_pieces_of(result.pieces, state, truck, version)
       and are_fits_of(result.fits, state, truck, version)
+      and are_disputed_of(result.disputed, result.pieces)
+      and is_filler_of(result.filler, result.fits, state, truck)
   }
 
   _ = state.truck(truck)
@@ -115,8 +141,25 @@ fn pieces_at(state: State, truck: Str, version: Int) -> Map<Int, Piece> {
 // Returns the dumps that arrived with the same bytes as another. A repeat isn't stored, so those
 // two differ in their write positions or in `wrapped`, and nothing says which is right.
 fn disputed_among(pieces: Map<Int, Piece>) -> Set<Int> {
+  claim are_disputed_of(result, pieces)
+
   var firsts = Map<Text, Int>(), disputed = Set<Int>()
   for dump, piece in pieces {
+    invariant every digest, first in firsts {
+      not _rest.has(first) and pieces.get(first) is some(each) and each.sha256 == digest
+    }
+
+    invariant every number, each in pieces {
+      _rest.has(number)
+        or (firsts.get(each.sha256) is some(first)
+          and (first == number or (disputed.has(first) and disputed.has(number))))
+    }
+
+    invariant every number in disputed {
+      pieces.get(number) is some(each)
+        and any other, twin in pieces { other != number and twin.sha256 == each.sha256 }
+    }
+
     if firsts.get(piece.sha256) is some(first) {
       disputed.add(first)
       disputed.add(dump)
@@ -165,22 +208,44 @@ fn add_links(edit pairs: Map<(Int, Int), Fits>, dump: Int, links: [Link]) {
 // Looks up just the dumps that start with some pair's only fit, if that's short enough to be
 // filler.
 fn filler_among(state: State, truck: Str, pairs: Map<(Int, Int), Fits>) -> Map<Int, Lengths> {
-  limit = filler_limit(state.truck(truck).min_overlap)
+  claim if succeeds and state.has_true_fingerprints(truck) {
+    is_filler_of(result, pairs, state, truck)
+  }
+
+  claim succeeds == (state.trucks.row(truck) is not none)
+
+  min_overlap = state.truck(truck).min_overlap
   var found = Map<Int, Lengths>()
   for (first, second), fits in pairs {
+    invariant if state.has_true_fingerprints(truck) {
+      every dump, lengths in found {
+        lists_filler(lengths, state.recorded(truck, dump), state.min_overlap_of(truck))
+      }
+    }
+
+    invariant every pair, each in pairs {
+      _rest.has(pair) or is_covered(found, pair, each, state.min_overlap_of(truck))
+    }
+
     offset = fits.only_offset() else continue
     later = if offset < 0 { first } else { second }
-    if fits.shared_at(offset) >= limit or found.has(later) { continue }
-    found[later] = filler_of(state, truck, later, limit)
+    if fits.shared_at(offset) >= filler_limit(min_overlap) or found.has(later) { continue }
+    found[later] = filler_of(state, truck, later, min_overlap)
   }
 
   found
 }
 
-fn filler_of(state: State, truck: Str, dump: Int, limit: Size) -> Lengths {
+fn filler_of(state: State, truck: Str, dump: Int, min_overlap: Size) -> Lengths {
+  claim if state.has_true_fingerprints(truck) and min_overlap == state.min_overlap_of(truck) {
+    lists_filler(result, state.recorded(truck, dump), min_overlap)
+  }
+
   if state.fingerprints.get((truck, dump))?.filler is some(stored) { return stored }
-  size = min(limit, state.ring(truck, dump).recorded_size())
-  filler_lengths(state.read_recorded(truck, dump, 0, size))
+  size = min(filler_limit(min_overlap), state.ring(truck, dump).recorded_size())
+  lengths = filler_lengths(state.read_recorded(truck, dump, 0, size))
+  proof start_is_enough(lengths, state.recorded(truck, dump), min_overlap)
+  lengths
 }
 
 data PlaceJson { dump: Int, start: Int, end: Int }

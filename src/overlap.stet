@@ -16,6 +16,11 @@ spec fn starts_at(text: [u8], at: Int, pattern: [u8], count: Int) -> Bool {
     and every i in 0..count { text[at + i] == pattern[i] }
 }
 
+// The repeat of `pattern`'s start that's at `at` doesn't go on past `count` bytes.
+spec fn stops_at(pattern: [u8], at: Int, count: Int) -> Bool {
+  pattern.get(at + count) != pattern.get(count)
+}
+
 // Returns how many bytes of `pattern` are in `text` at `at`, given that the first `known` are.
 fn match_size(text: [u8], at: Size, pattern: [u8], known: Size) -> Size {
   proved require starts_at(text, at, pattern, known)
@@ -35,10 +40,12 @@ pub fn repeats_of(pattern: [u8]) -> List<u32> {
   require pattern.size <= u32.max_value()
   claim result.size == pattern.size
   claim every at in 0..result.size { starts_at(pattern, at, pattern, result[at]) }
+  claim every at in 1..result.size { stops_at(pattern, at, result[at]) }
 
   var repeats = List.filled(pattern.size, u32(0)), start = 0, end = 0
   for at in 1..pattern.size {
     invariant every i in 0..repeats.size { starts_at(pattern, i, pattern, repeats[i]) }
+    invariant every i in 1..at { stops_at(pattern, i, repeats[i]) }
     invariant start <= at and starts_at(pattern, start, pattern, end - start)
 
     known = if at < end { min(Int(repeats[at - start]), end - at) } else { 0 }

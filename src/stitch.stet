@@ -30,14 +30,24 @@ data Position { dump: Int, offset: Int }
 // The dumps that are joined to each dump, with their offsets from its start.
 type Joins = Map<Int, List<Position>>
 
-// The two dumps fit in just one way, in which `b` starts `offset` bytes after `a`.
-pub spec fn Evidence.is_only_fit(self, a: Int, b: Int, offset: Int) -> Bool {
-  opaque
-  (@fits.get((a, b)) is some(ab) and ab.only_offset() is some(ahead) and ahead == offset)
-    or (@fits.get((b, a)) is some(ba) and ba.only_offset() is some(behind) and behind == -offset)
+// The two dumps fit in just one way, in which `second` starts `offset` bytes after `first`, and
+// what they share isn't filler.
+pub spec fn Evidence.is_only_fit(self, first: Int, second: Int, offset: Int) -> Bool {
+  @fits.get((first, second)) is some(fits)
+    and fits.only_offset() is some(only)
+    and only == offset
+    and not @is_filler(first, second, fits, only)
 }
 
-// They fit like that, and perhaps in other ways too.
+// The same for a pair that's either way round, and in which neither dump is disputed.
+pub spec fn Evidence.may_join(self, a: Int, b: Int, offset: Int) -> Bool {
+  opaque
+  (@is_only_fit(a, b, offset) or @is_only_fit(b, a, -offset))
+    and not @disputed.has(a)
+    and not @disputed.has(b)
+}
+
+// They fit with `b` starting `offset` bytes after `a`, and perhaps in other ways too.
 pub spec fn Evidence.is_fit(self, a: Int, b: Int, offset: Int) -> Bool {
   opaque
   -(1 << 56) <= offset <= 1 << 56
@@ -45,14 +55,14 @@ pub spec fn Evidence.is_fit(self, a: Int, b: Int, offset: Int) -> Bool {
       or (@fits.get((b, a)) is some(ba) and ba.allows(-offset)))
 }
 
-// However the dumps are split in two, some pair across the split fits just where it's placed.
+// However the dumps are split in two, some pair across the split may be joined where it's placed.
 pub spec fn Evidence.holds_together(self, places: [Place]) -> Bool {
   opaque
   every side: Set<Int> {
     if (any a in places { side.has(a.dump) }) and (any b in places { not side.has(b.dump) }) {
       any a in places {
         any b in places {
-          side.has(a.dump) != side.has(b.dump) and @is_only_fit(a.dump, b.dump, b.start - a.start)
+          side.has(a.dump) != side.has(b.dump) and @may_join(a.dump, b.dump, b.start - a.start)
         }
       }
     }
@@ -70,6 +80,14 @@ pub spec fn Evidence.is_chain(self, places: [Place]) -> Bool {
     }
 }
 
+// Nothing comes before a dump that hadn't wrapped.
+pub spec fn Evidence.has_firsts_at_start(self, places: [Place]) -> Bool {
+  opaque
+  every place in places {
+    place.start == 0 or @pieces.get(place.dump)?.is_first != true
+  }
+}
+
 pub spec fn times_placed(stretches: [Stretch], dump: Int) -> Int {
   stretches.sum(stretch => stretch.places.count(place => place.dump == dump))
 }
@@ -83,6 +101,7 @@ pub fn Evidence.stitch(self) -> List<Stretch> {
 
   claim every stretch in result { @holds_together(stretch.places) }
   claim every stretch in result { @is_chain(stretch.places) }
+  claim every stretch in result { @has_firsts_at_start(stretch.places) }
 
   var joins = @possible_joins()
   @drop_forks(edit joins)
@@ -93,7 +112,9 @@ pub fn Evidence.stitch(self) -> List<Stretch> {
     groups = @groups(joins)
     for done, group in groups {
       invariant every stretch in stretches {
-        @holds_together(stretch.places) and @is_chain(stretch.places)
+        @holds_together(stretch.places)
+          and @is_chain(stretch.places)
+          and @has_firsts_at_start(stretch.places)
       }
 
       invariant if suspects.is_empty() {
@@ -145,7 +166,7 @@ pub fn Evidence.possible_overlaps(self, earlier: Int, later: Int, lengths: Lengt
 }
 
 fn Evidence.possible_joins(self) -> Joins {
-  claim @are_only_fits(result)
+  claim @may_join_all(result)
 
   var joins: Joins = Map()
   for dump, _ in @pieces {
@@ -155,10 +176,10 @@ fn Evidence.possible_joins(self) -> Joins {
   }
 
   for (first, second), fits in @fits {
-    invariant @are_only_fits(joins)
+    invariant @may_join_all(joins)
 
     offset = @join_offset(first, second, fits) else continue
-    prove @is_only_fit(first, second, offset) and @is_only_fit(second, first, -offset)
+    prove @may_join(first, second, offset) and @may_join(second, first, -offset)
     joins[first].push(Position { dump: second, offset })
     joins[second].push(Position { dump: first, offset: -offset })
   }
@@ -168,7 +189,7 @@ fn Evidence.possible_joins(self) -> Joins {
 
 // Drops each join that `is_dropped` picks, whichever way round it's given the two dumps.
 fn Evidence.drop_joins(self, edit joins: Joins, is_dropped: fn(Int, Int) -> Bool) {
-  claim if @are_only_fits(old joins) { @are_only_fits(joins) }
+  claim if @may_join_all(old joins) { @may_join_all(joins) }
 
   for dump, edit others in joins {
     others.retain(other => not is_dropped(dump, other.dump) and not is_dropped(other.dump, dump))
@@ -208,7 +229,7 @@ fn Evidence.clashes(self, ordered: [Position]) -> List<Int> {
 
 // Returns each set of dumps that are connected by joins, in the order of their positions.
 fn Evidence.groups(self, joins: Joins) -> List<List<Position>> {
-  proved require @are_only_fits(joins)
+  proved require @may_join_all(joins)
   claim every dump: Int {
     times_grouped(result, dump) == if @pieces.has(dump) { 1 } else { 0 }
   }
@@ -238,7 +259,7 @@ fn Evidence.groups(self, joins: Joins) -> List<List<Position>> {
 
 // Returns `root` and the unseen dumps that its joins lead to, and adds them all to `seen`.
 fn Evidence.group_of(self, root: Int, joins: Joins, edit seen: Set<Int>) -> List<Position> {
-  proved require @are_only_fits(joins), @pieces.has(root), not seen.has(root)
+  proved require @may_join_all(joins), @pieces.has(root), not seen.has(root)
   claim seen.has(root) and @adds_once(result, old seen, seen)
   claim @is_connected(result)
 
@@ -264,7 +285,7 @@ fn Evidence.group_of(self, root: Int, joins: Joins, edit seen: Set<Int>) -> List
 // Returns the dumps whose joins can't stand, if the group can't be laid along one line of bytes
 // that has nothing before the recorder's first.
 fn Evidence.contradicted(self, group: [Position], joins: Joins) -> List<Int> {
-  claim if result.is_empty() { @neighbors_fit(group, group.size) }
+  claim if result.is_empty() { @neighbors_fit(group, group.size) and @firsts_lead(group) }
 
   offsets = Map.of(group, at => (at.dump, at.offset))
   has_loop =
@@ -282,6 +303,7 @@ fn Evidence.contradicted(self, group: [Position], joins: Joins) -> List<Int> {
 fn Evidence.stretch_of(self, group: [Position]) -> Stretch {
   claim if @is_connected(group) { @holds_together(result.places) }
   claim if @neighbors_fit(group, group.size) { @is_chain(result.places) }
+  claim if @firsts_lead(group) { @has_firsts_at_start(result.places) }
   claim every dump: Int {
     result.places.count(place => place.dump == dump) == times_in(group, dump)
   }

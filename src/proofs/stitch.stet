@@ -1,9 +1,9 @@
 part of stitch
 
-spec fn Evidence.are_only_fits(self, joins: Joins) -> Bool {
+spec fn Evidence.may_join_all(self, joins: Joins) -> Bool {
   every dump, others in joins {
     every other in others {
-      @pieces.has(other.dump) and @is_only_fit(dump, other.dump, other.offset)
+      @pieces.has(other.dump) and @may_join(dump, other.dump, other.offset)
     }
   }
 }
@@ -11,6 +11,13 @@ spec fn Evidence.are_only_fits(self, joins: Joins) -> Bool {
 spec fn Evidence.neighbors_fit(self, group: [Position], count: Int) -> Bool {
   every i in 1..min(count, group.size) {
     @is_fit(group[i - 1].dump, group[i].dump, group[i].offset - group[i - 1].offset)
+  }
+}
+
+// This is `has_firsts_at_start`, for dumps that aren't yet placed in a stretch.
+spec fn Evidence.firsts_lead(self, group: [Position]) -> Bool {
+  every at in group {
+    at.offset == group[0].offset or @pieces.get(at.dump)?.is_first != true
   }
 }
 
@@ -38,7 +45,7 @@ spec fn Evidence.is_connected(self, group: [Position]) -> Bool {
     if (any a in group { side.has(a.dump) }) and (any b in group { not side.has(b.dump) }) {
       any a in group {
         any b in group {
-          side.has(a.dump) != side.has(b.dump) and @is_only_fit(a.dump, b.dump, b.offset - a.offset)
+          side.has(a.dump) != side.has(b.dump) and @may_join(a.dump, b.dump, b.offset - a.offset)
         }
       }
     }
@@ -52,7 +59,7 @@ proof fn joining_keeps_connected(
   new: Position,
 ) {
   require evidence.is_connected(group), group.has(at)
-  require evidence.is_only_fit(at.dump, new.dump, new.offset - at.offset)
+  require evidence.may_join(at.dump, new.dump, new.offset - at.offset)
   claim evidence.is_connected(group + [new])
 }
 
