@@ -1,5 +1,5 @@
 // Recognizes idle filler, which dumps from any two times can have in common.
-import ./fits { Fits, fits_at, fits_only_at }
+import ./fits { Fits, fits_only_at }
 import ./lengths { Lengths }
 import ./overlap { is_overlap, repeats_of }
 
@@ -44,11 +44,8 @@ pub fn filler_lengths(bytes: [u8]) -> Lengths {
   repeats = repeats_of(bytes)
   var reach = List.filled(bytes.size / 2 + 1, u32(0))
   for period in 1..reach.size {
-    invariant reach.size == bytes.size / 2 + 1
     invariant every i in 0..period { is_reach(bytes, i, reach[i]) }
-    invariant reach[0] == 0
 
-    proof reach_grows(bytes, period, reach[period - 1], repeats[period])
     reach[period] = max(reach[period - 1], u32(period + repeats[period]))
   }
 

@@ -88,10 +88,6 @@ pub fn Fingerprints.of(recorded: [u8], min_overlap: Size) -> Fingerprints {
   claim result.describes(recorded, min_overlap)
 
   all = widths(recorded.size, min_overlap)
-  prove every level: Size {
-    if level >= all.size { width_at(level, min_overlap) > recorded.size }
-  }
-
   lengths = filler_lengths(recorded.first_items(filler_limit(min_overlap)))
   proof start_is_enough(lengths, recorded, min_overlap)
   Fingerprints {

@@ -45,7 +45,6 @@ pub fn repeats_of(pattern: [u8]) -> List<u32> {
   var repeats = List.filled(pattern.size, u32(0)), start = 0, end = 0
   for at in 1..pattern.size {
     invariant every i in 0..repeats.size { starts_at(pattern, i, pattern, repeats[i]) }
-    invariant every i in 1..at { stops_at(pattern, i, repeats[i]) }
     invariant start <= at and starts_at(pattern, start, pattern, end - start)
 
     known = if at < end { min(Int(repeats[at - start]), end - at) } else { 0 }

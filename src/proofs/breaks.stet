@@ -110,8 +110,6 @@ proof fn join_justifies(
   require runs_into(evidence, earlier, later), homes[earlier].index != homes[later].index
   claim if homes[later].place.start == 0 { may_go_back(evidence, stretches[homes[later].index]) }
   claim if homes[earlier].is_at_end { may_go_on(evidence, stretches[homes[earlier].index]) }
-
-  prove is_outside(stretches[homes[earlier].index], later)
 }
 
 // `now` is `was`, except that any end at an overlap of these two dumps is uncertain.

@@ -8,16 +8,6 @@ spec fn is_reach(bytes: [u8], longest: Int, reach: Int) -> Bool {
   }
 }
 
-proof fn reach_grows(bytes: [u8], period: Int, reach: Int, count: Int) {
-  require 1 <= period, 0 <= count, period + count <= bytes.size
-  require is_reach(bytes, period - 1, reach)
-  require every i in 0..count { bytes[period + i] == bytes[i] }
-  require bytes.get(period + count) != bytes.get(count)
-  claim is_reach(bytes, period, max(reach, period + count))
-
-  prove every n: Int { has_period(bytes, n, period) == (n <= period + count) }
-}
-
 // The bytes as far as `filler_limit` are enough to list a dump's filler.
 pub proof fn start_is_enough(lengths: Lengths, recorded: [u8], min_overlap: Size) {
   spec start = recorded[..min(2 * min_overlap, recorded.size)]
@@ -25,12 +15,6 @@ pub proof fn start_is_enough(lengths: Lengths, recorded: [u8], min_overlap: Size
   require every n: Int { lengths.has(n) == is_filler(start, n) }
 
   claim lists_filler(lengths, recorded, min_overlap)
-
-  prove every n: Int {
-    every period: Int {
-      has_period(start, n, period) == (n <= 2 * min_overlap and has_period(recorded, n, period))
-    }
-  }
 }
 
 // Two dumps that overlap by filler of `filler_limit` bytes or more have a shorter overlap too.
@@ -38,6 +22,7 @@ proof fn long_filler_fits_again(earlier: [u8], later: [u8], length: Int, min_ove
   require is_overlap(earlier, later, length), is_filler(later, length), length >= 2 * min_overlap
   claim any n in min_overlap..length { is_overlap(earlier, later, n) }
 
+  // It's shorter by one pattern, which is at most half of it.
   prove every period in 1..length / 2 + 1 {
     if has_period(later, length, period) { is_overlap(earlier, later, length - period) }
   }
@@ -59,16 +44,8 @@ pub proof fn only_filler_is_short(
   if length >= 2 * min_overlap {
     if length == first.size - offset and is_overlap(first, second, length) {
       long_filler_fits_again(first, second, length, min_overlap)
-      prove every n in min_overlap..length {
-        if is_overlap(first, second, n) { fits_at(first, second, first.size - n, min_overlap) }
-      }
     } else {
-      prove is_overlap(second, first, length)
-      prove is_filler(first, length)
       long_filler_fits_again(second, first, length, min_overlap)
-      prove every n in min_overlap..length {
-        if is_overlap(second, first, n) { fits_at(first, second, n - second.size, min_overlap) }
-      }
     }
   }
 }
