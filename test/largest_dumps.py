@@ -1,6 +1,7 @@
 #!/usr/bin/env python3
 """Takes dumps of the largest recorder through every route, with a crash in between."""
 import concurrent.futures
+import json
 import os
 import random
 import sys
@@ -25,6 +26,11 @@ with running():
     for position in [0, 1]:
         upload("idle", bytes(SIZE), position)
 
+    # Strangers that fit in just one way, by half a recorder of filler.
+    register("half", SIZE, min_overlap=SIZE // 2)
+    upload("half", b"x" * (SIZE // 2) + bytes(SIZE // 2), 0)
+    upload("half", bytes(SIZE // 2) + b"y" * (SIZE // 2), 0)
+
     too_large = {"content-length": str(SIZE + 1)}
     assert call("POST", "/trucks/big/dumps?write_position=0", headers=too_large)[0] == 413
 
@@ -40,3 +46,7 @@ with running():
 
     assert [stretch["after"] for stretch in history("idle")["stretches"]] == ["uncertain"] * 2
     assert b'"ways":%d' % (SIZE - 63) in get("/trucks/idle/history/2/uncertain-joins")
+
+    assert len(history("half")["stretches"]) == 2
+    [join] = json.loads(get("/trucks/half/history/2/uncertain-joins"))["uncertain_joins"]
+    assert join["reason"] == "filler" and join["overlaps"]["longest"] == SIZE // 2

@@ -41,8 +41,8 @@ def history(truck):
     return json.loads(get(f"/trucks/{truck}/history"))
 
 
-def register(truck, recorder_bytes):
-    body = json.dumps({"name": truck, "recorder_bytes": recorder_bytes})
+def register(truck, recorder_bytes, **settings):
+    body = json.dumps({"name": truck, "recorder_bytes": recorder_bytes, **settings})
     status, reply = call("POST", "/trucks", body, {"content-type": "application/json"})
     assert status == 201, reply
 
