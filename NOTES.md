@@ -1,21 +1,7 @@
 # Notes
 
 ## Open questions about the spec
-- **How long is "the required length"?** It's set for each truck when the truck is registered, and
-  is 64 bytes if nothing is said. It should be several of the recorder's records long.
-- **Does a long overlap beat a short one?** It doesn't. Two dumps that share real data stay apart if
-  they also fit by filler at their other ends, until other dumps place them. And one sound dump can
-  undo most of a truck's joins for good: if every dump ends in filler or in a start-up banner, one
-  that starts with 64 bytes of that filler, or with the banner, is a rival at all their ends. If such
-  a fit runs from a stretch's last dump to its first, the loop undoes every join in the stretch. The
-  alternative is to drop only the shorter overlap.
-- **May the write positions settle a doubtful join?** Two positions imply how far a recorder has
-  moved, but the spec says "using only the bytes they share". So a position only unrolls its dump.
-- **Who may upload, and who may download?** The spec names mechanics and engineers, but no sign-in.
-  There is none, so the service belongs on the mine's private network.
-- **May a release change an old version?** It may, since a history is worked out when it's asked for,
-  by that release's rules for joins. A stretch whose bytes change gets a new etag, so rule 6 holds
-  across a release only for a download that sends `If-Range`.
+None.
 
 ## Rules that must always hold
 1. Every dump that was accepted can be downloaded exactly as it arrived, whatever happens later.
@@ -25,7 +11,9 @@
 4. The same dumps give the same history, whatever order they arrive in and whatever any clock says.
 5. No break is hidden: every dump is in exactly one stretch, and each end of a stretch says whether
    data is missing there or a join is uncertain.
-6. A download by ranges never mixes two versions of a history.
+6. A download by ranges never mixes two versions of a history. A release may change what an old
+   version shows, and a stretch whose bytes change gets a new etag. So across a release, this holds
+   for a download that sends `If-Range`.
 7. No stretch is held together by a dump that was also uploaded with another write position or
    `wrapped`. In each version that has more than one of them, each is joined to nothing.
 8. No stretch is held together by filler alone. An overlap is filler if it's one pattern repeated at
@@ -39,6 +27,10 @@
   of them can still be in its stretch, through a join to another dump that nothing contradicts.
 - In that rule, a dump that fits in several ways is tried at its longest overlap, and counts only
   against an overlap that's no longer. So does a fit that rule 7 or 8 refuses.
+- Apart from that, a long overlap doesn't beat a short one. Two dumps that share real data stay apart
+  if they also fit by filler at their other ends, until other dumps place them. And a short fit by a
+  start-up banner is a rival to any join.
+- A write position only unrolls its dump, and never settles a join.
 - If joins form a loop, none in that group is made. If they would put different bytes at one offset,
   the dumps that clash are joined to nothing.
 - An overlap that would put bytes before a dump that hadn't wrapped isn't a join, contradicts nothing,
@@ -48,8 +40,8 @@
 - If the joins that survive every other rule would still put bytes before such a dump, it's joined to
   nothing.
 - A later dump can undo a join as well as settle one. Earlier versions still show what they did.
-- An overlap that's shorter than required doesn't count as a way. It shows as a gap, and not as an
-  uncertain join.
+- The required length is set for each truck, and is 64 bytes by default. A shorter overlap doesn't
+  count as a way. It shows as a gap, and not as an uncertain join.
 - A fit isn't reported as uncertain if both dumps are in one stretch, or if it's at the end of
   neither stretch.
 - Uncertain joins with the same longest overlap are listed in the order that their dumps arrived.
@@ -61,3 +53,4 @@
   before a missing `write_position` or an unknown truck.
 - A truck's settings never change, so a recorder of another size needs a new name. A name has 1 to 64
   letters, digits, `-` or `_`, and its case matters.
+- There's no sign-in, so anyone who can reach the service may upload and download.

@@ -35,8 +35,10 @@ Register a truck, upload two dumps of its 8-byte recorder in any order, and read
 | `GET /trucks/T/history/V/uncertain-joins` | Lists the joins that weren't made, longest overlap first. It takes `stretch`, `skip` and `limit` (1,000 by default, and 10,000 at most) |
 | `GET /healthz` | Answers 200 while the service is ready |
 
-Both downloads take a `Range` header. A version never changes, so a download can go on while new
-dumps arrive. Offsets count from 0, and an `end` in JSON is one past the last byte.
+Both downloads take a `Range` header. New dumps never change a version, so a download can go on while
+they arrive. But a release may change what an old version shows, and a stretch whose bytes change gets
+a new etag. So a download that may span an upgrade should send `If-Range`. Offsets count from 0, and an
+`end` in JSON is one past the last byte.
 
 Stretches are listed longest first, since nothing says which was recorded first. Each has a `before`
 and an `after`:
@@ -48,6 +50,17 @@ and an `after`:
   two was also uploaded with another write position or `wrapped`.
 - `recorder_start`: this is the first byte that the recorder wrote.
 
+## Where a join can still be wrong
+
+Filler alone joins nothing. Nor is a dump joined in a version that also has its bytes with another write
+position or `wrapped`, and nothing is put before one that hadn't wrapped. Those rules have limits:
+
+- Filler only shows once its pattern has come twice. So a truck's required length, `min_overlap`,
+  should be at least twice its idle pattern.
+- A banner that the recorder writes again and again can still make a wrong join. So can a lone bad dump
+  that nothing contradicts, such as one that's damaged, or was mistyped and never corrected.
+- Two sound dumps with the same bytes are kept apart too, if their positions or `wrapped` differ.
+
 ## Limits
 
 A recorder may hold 32 MiB, a truck may have 5,000 dumps, and there may be 10,000 trucks. An upload
@@ -57,8 +70,14 @@ takes time for each dump that it overlaps: 55 ms for 1 MiB that overlaps four, a
 A history is worked out for each request, including each download of a stretch, and is given 30 s. It
 takes time for each pair of dumps that fit: 25 ms for 5,000 dumps in a row, and 3 s for 2,000 that each
 overlap the next 1,000, even if some are damaged. If 5,000 all began and ended in the same filler, it
-would take 10 s and 2 GB, and the last pages of its 25 million uncertain joins could only be listed by
+would take 12 s and 2 GB, and the last pages of its 25 million uncertain joins could only be listed by
 `stretch`. Allow disk for three times the dumps.
+
+Dumps that were stored before filler was refused can cost more. If a pair's only fit is under twice the
+required length, each history reads twice that length of the later dump. That's 0.2 s for 5,000 such
+dumps at the default length, but 0.25 s for each one if 16 MiB is required, so about 120 of those would
+use up the 30 s. A release from before that rule won't start on the data once this one has used it, so
+take a backup before you upgrade.
 
 ## What's proved, and what's only tested
 
@@ -88,32 +107,39 @@ Proved of a history, if the stored links and fingerprints are true of the stored
 - Version V is worked out from just the first V dumps, and all their overlaps.
 - Two dumps count as fitting in one way if, and only if, their bytes fit there and nowhere else.
 - Every dump is in exactly one stretch, once.
-- A stretch is held together by pairs that fit in just one way, each placed the way that it fits.
+- A stretch is held together by pairs that fit in just one way, each placed the way that it fits. What
+  each pair shares isn't filler, and no other dump of the version has the SHA-256 of either.
+- A pair's only fit counts as filler if, and only if, the bytes that they share are.
+- A dump that hadn't wrapped is at offset 0 of its stretch.
 - A stretch's dumps agree on every byte that they share. Reading a range of it gives one byte for each
   offset, which is what every dump at that offset recorded.
-- An end is `uncertain` if, and only if, a dump there overlaps one in another stretch on that side.
+- An end is `uncertain` if, and only if, a dump there overlaps one in another stretch on that side,
+  leaving out overlaps that would put bytes before the later of the two when it hadn't wrapped.
   Otherwise a start is `recorder_start` if a dump there hadn't wrapped, and any other end is a `gap`.
 
 No single proof covers that "if". An upload compares in one view of the store and saves in a later
 one, and it's the first rule above that keeps the earlier dumps the same in both. That the upload
-route makes its fingerprints from the right bytes and overlap is only tested.
+route makes its fingerprints from the right bytes and overlap is only tested, and so is that it stores
+the right SHA-256. A dump's fingerprints include where its start is filler.
 
-The proofs say that joined dumps fit, and not that the truck recorded them one after the other. Filler
-or a bad dump can still make a wrong join, as the questions in NOTES.md explain.
+The proofs say that joined dumps fit, and not that the truck recorded them one after the other. A
+banner or a bad dump can still make a wrong join, as explained above.
 
 Only tested:
 
 - That dumps do get joined. The proofs would let every dump be a stretch of its own. Drawn dumps of up
-  to 200 bytes, with filler, repeats and damage, have to be joined wherever a plain model finds nothing
-  against it. Only fixed cases say which joins a loop or a clash undoes.
+  to 200 bytes, with filler, repeats, damage and typos, have to be joined wherever a plain model finds
+  nothing against it. Only fixed cases say which joins are undone by a loop, by a clash, or by a dump
+  that hadn't wrapped and would lie after its stretch's start.
 - That a join isn't made if another dump shares as many bytes there, and goes on differently. The drawn
   dumps are checked for that too.
 - That bad dumps don't make a history much slower, for 400 dumps that each overlap hundreds.
 - That the order of the uploads makes no difference, and that an old version stays as it was.
-- The list and the count of uncertain joins, the order of the stretches, and the JSON of a history,
-  including which version it's for.
+- The list, the reasons and the count of uncertain joins, the order of the stretches, and the JSON of a
+  history, including which version it's for.
 - That a download sends what was read, for the right stretch, range and etag. Drawn ranges meet page
   edges, download chunks, a ring's seam and joins, together and a byte apart.
+- That an upload with an unknown name in its query is refused.
 - That valid uploads are accepted and repeats recognized, uploads at the same time, and crashes, power
   failures and a full disk. The scripts in test/ run the largest dumps and the full quotas through the
   built program.
