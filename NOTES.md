@@ -4,22 +4,31 @@
 None.
 
 ## Rules that must always hold
-1. Every dump that was accepted can be downloaded exactly as it arrived, whatever happens later.
+1. Every dump that was accepted can be downloaded exactly as it arrived, whatever happens later, and
+   whether or not it's withdrawn.
 2. Two dumps are joined only if they share an exact overlap of the required length, which fits in
    just one way.
 3. A stretch holds each of its dumps, oldest byte first, and the bytes that they share appear once.
-4. The same dumps give the same history, whatever order they arrive in and whatever any clock says.
-5. No break is hidden: every dump is in exactly one stretch, and each end of a stretch says whether
-   data is missing there or a join is uncertain.
+4. The same dumps in use give the same history, whatever order they arrive in and whatever any clock
+   says. A dump is in use from its arrival, except while it's withdrawn.
+5. No break is hidden. In each version, every dump that has arrived is either in exactly one stretch
+   or listed as withdrawn, and each end of a stretch says whether data is missing there or a join is
+   uncertain.
 6. A download by ranges never mixes two versions of a history. A release may change what an old
    version shows, and a stretch whose bytes change gets a new etag. So across a release, this holds
    for a download that sends `If-Range`.
 7. No stretch is held together by a dump that was also uploaded with another write position or
-   `wrapped`. In each version that has more than one of them, each is joined to nothing.
+   `wrapped`. In each version that has more than one of them in use, each is joined to nothing.
 8. No stretch is held together by filler alone. An overlap is filler if it's one pattern repeated at
    least twice: for some p from 1 to half its length, every byte after the first p equals the byte p
    before it. Other joins may still place both dumps in one stretch.
 9. A dump that hadn't wrapped is always at offset 0 of its stretch.
+10. Each version has the stretches, ends and uncertain joins of a truck that was sent only the dumps
+    then in use, in the same order, apart from dump numbers and URLs.
+11. Each new dump and each ruling makes its truck's next version, and none changes an earlier version
+    or its entry in the log. Dumps keep their own numbering, with no holes.
+12. A ruling takes effect whole or not at all, and survives a crash once it's acknowledged. A refusal
+    or a preview changes nothing.
 
 ## Other rules
 - Two dumps fit only where the end of one is the start of the other, or the whole of one is.
@@ -46,8 +55,17 @@ None.
   neither stretch.
 - Uncertain joins with the same longest overlap are listed in the order that their dumps arrived.
 - An upload is a repeat if its bytes, write position and `wrapped` are all the same. Its
-  idempotency-key header is ignored.
-- A dump can't be withdrawn, so a bad one may leave the joins next to it uncertain for good.
+  idempotency-key header is ignored. A repeat makes no version, and a withdrawn dump stays withdrawn.
+- A ruling's idempotency-key header is ignored too, so one that's sent twice running gets 409.
+- A ruling or a preview is refused for the first of these that applies: an unknown field, any other bad
+  body, an unknown truck, a stale `if_version`, an unknown dump, a dump that it wouldn't change, and
+  the quota of restorations.
+- An `if_version` of null counts as left out. A list that's null is a bad body, and so is a number
+  that doesn't fit in 64 bits.
+- A truck may have 5,000 restorations, counting each dump each time. Withdrawing has no quota, and a
+  withdrawn dump still counts toward the truck's 5,000 dumps.
+- An upload's `at` in the log is its `received_at`, which is before it was compared. So the log's times
+  may be out of order.
 - A dump is refused if its size isn't the recorder's, its write position isn't inside it, or the
   recorder has written nothing. An unknown name in its query is reported before any of those, and
   before a missing `write_position` or an unknown truck.
