@@ -2,6 +2,7 @@
 import ./filler { filler_lengths }
 import ./fits { Fits }
 import ./overlap { overlap_lengths }
+import ./roster { Ruling }
 import ./stitch { Evidence, Piece }
 
 pub fn fits_of(first: [u8], second: [u8], min_overlap: Size) -> Fits {
@@ -11,6 +12,10 @@ pub fn fits_of(first: [u8], second: [u8], min_overlap: Size) -> Fits {
     forward: overlap_lengths(first, second, min_overlap),
     backward: overlap_lengths(second, first, min_overlap),
   }
+}
+
+pub fn ruling_of(withdraw: [Int] = [], restore: [Int] = []) -> Ruling {
+  Ruling { withdraw: copy withdraw, restore: copy restore, reason: "typo", at: Moment.epoch() }
 }
 
 // The dumps are already unrolled, and are numbered from 1.

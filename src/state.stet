@@ -7,6 +7,7 @@ import ./fingerprints { Fingerprints }
 import ./fits { Fits, never_fit }
 import ./pages { Pages }
 import ./ring { Ring }
+import ./roster { Roster, Ruling }
 
 part proofs/state
 
@@ -42,13 +43,17 @@ pub fn Dump.identity(self) -> Text { "{@sha256} {@ring.write_position} {@ring.ha
 // How a dump fits with `dump`, which arrived before it and is the first in `fits`.
 pub data Link { dump: Int, fits: Fits }
 
-// Other modules can only save a dump by `add_dump`.
+// Other modules can only save a dump by `add_dump`, and a ruling by `add_ruling`.
 pub type State {
   pub trucks: store.Table<Text, Truck> = store.Table(),
   pub readonly dumps: store.Table<DumpKey, Dump, store.OnDisk, DumpIndexes> = store.Table(),
   pub readonly pages: Pages = store.Table(),
   pub readonly fingerprints: store.Table<DumpKey, Fingerprints, store.OnDisk> = store.Table(),
   pub readonly links: store.Table<DumpKey, List<Link>, store.OnDisk> = store.Table(),
+
+  // The key is a truck and the version that the ruling made. Each of the truck's other versions was
+  // made by its next dump, so a dump's version needn't be stored.
+  pub readonly rulings: store.Table<(Text, Int), Ruling, store.OnDisk> = store.Table(),
 }
 
 pub State is store.Tables
@@ -117,6 +122,49 @@ pub fn State.add_dump(
   prove @recorded(truck, number) == recorded
   proof other_trucks_stay_accurate(old self, self, truck, number)
   proof truck_stays_accurate(old self, self, truck, number)
+}
+
+pub fn State.latest_version(self, truck: Str) -> Int {
+  @dump_count(truck) + @rulings.count_under(truck)
+}
+
+// Saves a ruling as the truck's next version, and returns that.
+pub fn State.add_ruling(edit self, truck: Str, ruling: Ruling) -> Int {
+  require @trucks.has(truck)
+
+  version = @latest_version(truck) + 1
+  @rulings.insert((truck, version), ruling)
+  version
+}
+
+// Replays the truck's log up to a version. Fails with 404 if the truck has no such version.
+pub fn State.roster_at(self, truck: Str, version: Int) -> Roster {
+  _ = @truck(truck)
+  if not (0 <= version <= @latest_version(truck)) { fail error.not_found() }
+
+  rulings = @rulings_through(truck, version)
+  var roster = Roster {}
+  for made in 1..version + 1 {
+    if rulings.get(made) is some(ruling) {
+      roster.apply(ruling)
+    } else {
+      roster.arrivals.push(made)
+    }
+  }
+
+  roster
+}
+
+// Fails with 404 if no truck has that name.
+pub fn State.roster(self, truck: Str) -> Roster { @roster_at(truck, @latest_version(truck)) }
+
+fn State.rulings_through(self, truck: Str, version: Int) -> Map<Int, Ruling> {
+  var rulings = Map<Int, Ruling>()
+  for row in @rulings.all().under(truck).through((truck, version)) {
+    rulings[row.key().1] = row.value()
+  }
+
+  rulings
 }
 
 pub fn State.ring(self, truck: Str, number: Int) -> Ring {
@@ -200,7 +248,7 @@ pub spec fn State.is_accurate(self, truck: Str) -> Bool {
 
 pub State is saved_state.Stored {
   fn rules(before: State, after: State, edit tx: Tx) {
-    State { trucks, dumps, pages: _, fingerprints, links } = after
+    State { trucks, dumps, pages: _, fingerprints, links, rulings } = after
 
     // A truck's dumps were accepted and compared under its settings.
     trucks_are_fixed = trucks.all_old_rows(before.trucks, _ => false)
@@ -239,6 +287,18 @@ pub State is saved_state.Stored {
       and fingerprints.all_changes(before.fingerprints, (key, _, _) => dumps.has(key))
     kept_owners = tx.keeps_rule("pages, links and fingerprints belong to a dump", have_dumps)
     proved require kept_owners
+
+    rulings_are_fixed = rulings.all_old_rows(before.rulings, _ => false)
+    kept_rulings = tx.keeps_rule("a ruling is never changed or removed", rulings_are_fixed)
+    proved require kept_rulings
+
+    // A ruling under an earlier version would take that version from a dump.
+    are_latest = rulings.all_changes(before.rulings, ((truck, version), _, _) => {
+      trucks.has(truck) and before.latest_version(truck) < version <= after.latest_version(truck)
+    })
+
+    kept_versions = tx.keeps_rule("new rulings take their truck's next versions", are_latest)
+    proved require kept_versions
   }
 }
 

@@ -1,5 +1,5 @@
 // Each test breaks a rule in `State.rules` on purpose, so that it's noticed if one is weakened.
-import ./helpers { fits_of }
+import ./helpers { fits_of, ruling_of }
 
 const truck = Truck { recorder_bytes: 8, min_overlap: 3 }
 
@@ -16,6 +16,7 @@ fn rule_broken_by(change: fn(edit State)) -> Text? {
   var before = State {}
   before.trucks.insert("T1", truck)
   before.add_dump("T1", dump_at(0), "abcdefgh", Fingerprints.of("abcdefgh", 3), Comparison.empty())
+  _ = before.add_ruling("T1", ruling_of([1]))
   var after = copy before, tx = saved_state.fake_tx("", Moment.epoch())
   change(edit after)
   saved_state.run_rules(before, after, edit tx)
@@ -100,4 +101,37 @@ test "pages, links and fingerprints belong to a dump" {
   expect rule_broken_by(state => state.links.insert(("T1", 2), [])) == rule
   stray = Fingerprints.of("abc", 3)
   expect rule_broken_by(state => state.fingerprints.insert(("T1", 2), stray)) == rule
+}
+
+test "a ruling is never changed or removed" {
+  rule = "a ruling is never changed or removed"
+  reworded = Ruling { ..ruling_of([1]), reason: "damaged" }
+  expect rule_broken_by(state => state.rulings.put(("T1", 2), reworded)) == rule
+  expect rule_broken_by(state => state.rulings.remove(("T1", 2))) == rule
+}
+
+test "new rulings take their truck's next versions" {
+  (rule, ruling) = ("new rulings take their truck's next versions", ruling_of(restore: [1]))
+  expect rule_broken_by(state => state.rulings.insert(("T1", 3), ruling)) is none
+  expect rule_broken_by(state => state.rulings.insert(("T1", each(-1, 0, 1, 4)), ruling)) == rule
+  expect rule_broken_by(state => state.rulings.insert(("unregistered", 1), ruling)) == rule
+}
+
+test "dumps make the versions that their own truck's rulings don't" {
+  var state = State {}
+  for name in ["T1", "T10"] {
+    state.trucks.insert(name, truck)
+    for number in 1..=2 { state.add_rows(name, number) }
+  }
+
+  expect state.add_ruling("T1", ruling_of([2])) == 3
+  for name in ["T1", "T10"] { state.add_rows(name, 3) }
+  expect state.add_ruling("T1", ruling_of([1, 3], [2])) == 5
+
+  expect state.roster_at("T1", 2) == Roster { arrivals: [1, 2] }
+  expect state.roster_at("T1", 3) == Roster { arrivals: [1, 2], withdrawn: Set.of([2]) }
+  expect state.roster("T1")
+    == Roster { arrivals: [1, 2, 4], withdrawn: Set.of([1, 3]), restorations: 1 }
+  expect state.roster("T10") == Roster { arrivals: [1, 2, 3] }
+  expect state.roster_at("T1", each(-1, 6)) fails error.Error { status: 404, .. }
 }
