@@ -1,7 +1,7 @@
 // The routes for a truck's history. It's worked out from the stored links whenever it's asked for.
 //
-// Version N of a history is what the truck's first N dumps give. Dumps and links never change, so
-// neither does a version.
+// A version of a history is what the dumps then in use give. Dumps, links and rulings never change,
+// so neither does a version.
 import codec
 import error
 import json { Json }
@@ -15,6 +15,7 @@ import ./filler {
 }
 import ./fits { Fits, allows_each_fit, finds_the_only_fit, fits_only_at, never_fit }
 import ./lengths { Lengths }
+import ./roster { Roster }
 import ./state { Link, database, State }
 import ./stitch { Evidence, Piece }
 import ./stretch { Place, Stretch }
@@ -31,9 +32,9 @@ pub fn add_routes(edit router: http.Router<()>) {
   })
 }
 
-// There's a piece for each of the truck's first `version` dumps, and for no others.
-spec fn are_pieces_of(pieces: Map<Int, Piece>, state: State, truck: Str, version: Int) -> Bool {
-  (every dump: Int { pieces.has(dump) == (1 <= dump <= version) })
+// There's a piece for each dump that's in use, and for no others.
+spec fn are_pieces_of(pieces: Map<Int, Piece>, state: State, truck: Str, roster: Roster) -> Bool {
+  (every dump: Int { pieces.has(dump) == roster.is_in_use(dump) })
     and every dump, piece in pieces { is_piece_of(piece, state, truck, dump) }
 }
 
@@ -44,12 +45,22 @@ spec fn is_piece_of(piece: Piece, state: State, truck: Str, number: Int) -> Bool
     and piece.is_first == not dump.ring.has_wrapped
 }
 
-// The fits are true of the stored bytes, and no pair of those dumps that fits is left out.
-spec fn are_fits_of(pairs: Map<(Int, Int), Fits>, state: State, truck: Str, version: Int) -> Bool {
+// The fits are true of the stored bytes. They're of each pair of dumps in use that fits, and of no
+// other dumps.
+spec fn are_fits_of(
+  pairs: Map<(Int, Int), Fits>,
+  state: State,
+  truck: Str,
+  roster: Roster,
+) -> Bool {
   (every pair, fits in pairs { is_fit_of(fits, state, truck, pair.0, pair.1) })
+    and (every pair, _ in pairs { roster.is_in_use(pair.0) and roster.is_in_use(pair.1) })
     and every first: Int {
       every second: Int {
-        if 1 <= first < second <= version and not pairs.has((first, second)) {
+        if first < second
+            and roster.is_in_use(first)
+            and roster.is_in_use(second)
+            and not pairs.has((first, second)) {
           never_fit(
             state.recorded(truck, first),
             state.recorded(truck, second),
@@ -90,42 +101,41 @@ spec fn is_filler_of(
     and every pair, fits in pairs { is_covered(found, pair, fits, required) }
 }
 
-// Fails with 404 if the truck has no such version.
-fn evidence_at(state: State, truck: Str, version: Int) -> Evidence {
-  claim succeeds == (state.trucks.row(truck) is not none and 0 <= version <= state.count_of(truck))
+fn evidence_at(state: State, truck: Str, roster: Roster) -> Evidence {
+  claim succeeds == (state.trucks.row(truck) is not none)
   claim if succeeds and state.is_accurate(truck) {
-    are_pieces_of(result.pieces, state, truck, version)
-      and are_fits_of(result.fits, state, truck, version)
+    are_pieces_of(result.pieces, state, truck, roster)
+      and are_fits_of(result.fits, state, truck, roster)
       and are_disputed_of(result.disputed, result.pieces)
       and is_filler_of(result.filler, result.fits, state, truck)
   }
 
-  _ = state.truck(truck)
-  if not (0 <= version <= state.dump_count(truck)) { fail error.not_found() }
+  if roster.arrivals.size > state.dump_count(truck) { panic("a dump is never removed") }
 
-  (pieces, fits) = (pieces_at(state, truck, version), pairs_at(state, truck, version))
+  (pieces, fits) = (pieces_at(state, truck, roster), pairs_at(state, truck, roster))
   (disputed, filler) = (disputed_among(pieces), filler_among(state, truck, fits))
   Evidence { pieces, fits, disputed, filler }
 }
 
-fn pieces_at(state: State, truck: Str, version: Int) -> Map<Int, Piece> {
+fn pieces_at(state: State, truck: Str, roster: Roster) -> Map<Int, Piece> {
   claim every dump, piece in result { is_piece_of(piece, state, truck, dump) }
   claim every dump: Int {
-    result.has(dump) == (dump <= version and state.dumps.row((truck, dump)) is not none)
+    result.has(dump) == (roster.is_in_use(dump) and state.dumps.row((truck, dump)) is not none)
   }
 
   var pieces = Map<Int, Piece>()
-  for row in state.dumps.all().under(truck).through((truck, version)) {
+  for row in state.dumps.all().under(truck).through((truck, roster.arrivals.size)) {
     invariant every number, piece in pieces {
-      number <= version and is_piece_of(piece, state, truck, number)
+      roster.is_in_use(number) and is_piece_of(piece, state, truck, number)
     }
 
     invariant every number: Int {
-      if number <= version and state.dumps.row((truck, number)) is not none {
+      if roster.is_in_use(number) and state.dumps.row((truck, number)) is not none {
         pieces.has(number) or _rest.rows_left().has((truck, number))
       }
     }
 
+    if not roster.is_in_use(row.key().1) { continue }
     dump = row.value()
     pieces[row.key().1] = Piece {
       size: dump.ring.recorded_size(),
@@ -171,38 +181,50 @@ fn disputed_among(pieces: Map<Int, Piece>) -> Set<Int> {
   disputed
 }
 
-fn pairs_at(state: State, truck: Str, version: Int) -> Map<(Int, Int), Fits> {
-  claim every pair, fits in result { pair.1 <= version and is_linked(state, truck, pair, fits) }
-  claim every dump: Int { dump > version or has_links_of(result, state, truck, dump) }
+fn pairs_at(state: State, truck: Str, roster: Roster) -> Map<(Int, Int), Fits> {
+  claim every pair, fits in result {
+    roster.is_in_use(pair.0) and roster.is_in_use(pair.1) and is_linked(state, truck, pair, fits)
+  }
+
+  claim every dump: Int {
+    not roster.is_in_use(dump) or has_links_of(result, state, truck, roster, dump)
+  }
 
   var pairs = Map<(Int, Int), Fits>()
-  for row in state.links.all().under(truck).through((truck, version)) {
+  for row in state.links.all().under(truck).through((truck, roster.arrivals.size)) {
     invariant every pair, fits in pairs {
-      pair.1 <= version and is_linked(state, truck, pair, fits)
+      roster.is_in_use(pair.0) and roster.is_in_use(pair.1) and is_linked(state, truck, pair, fits)
     }
 
     invariant every dump: Int {
-      dump > version
-        or has_links_of(pairs, state, truck, dump)
+      not roster.is_in_use(dump)
+        or has_links_of(pairs, state, truck, roster, dump)
         or _rest.rows_left().has((truck, dump))
     }
 
-    add_links(edit pairs, row.key().1, row.value())
+    if roster.is_in_use(row.key().1) { add_links(edit pairs, roster, row.key().1, row.value()) }
   }
 
   pairs
 }
 
-fn add_links(edit pairs: Map<(Int, Int), Fits>, dump: Int, links: [Link]) {
-  claim every link in links { pairs.has((link.dump, dump)) }
+// A dump has links to withdrawn dumps too, since those may be restored.
+fn add_links(edit pairs: Map<(Int, Int), Fits>, roster: Roster, dump: Int, links: [Link]) {
+  claim every link in links {
+    not roster.is_in_use(link.dump) or pairs.has((link.dump, dump))
+  }
+
   claim every pair, _ in old pairs { pairs.has(pair) }
   claim every pair, fits in pairs {
     identical((old pairs).get(pair), some(fits))
       or (pair.1 == dump
+        and roster.is_in_use(pair.0)
         and any link in links { link.dump == pair.0 and identical(link.fits, fits) })
   }
 
-  for link in links { pairs[(link.dump, dump)] = link.fits }
+  for link in links {
+    if roster.is_in_use(link.dump) { pairs[(link.dump, dump)] = link.fits }
+  }
 }
 
 // Looks up just the dumps that start with some pair's only fit, if that's short enough to be
@@ -259,10 +281,16 @@ data StretchJson {
   dumps: List<PlaceJson>,
 }
 
-data HistoryJson is Json { version: Int, uncertain_join_count: Int, stretches: List<StretchJson> }
+data HistoryJson is Json {
+  version: Int,
+  uncertain_join_count: Int,
+  stretches: List<StretchJson>,
+  withdrawn: List<Int>,
+}
 
 fn describe(state: State, truck: Str, version: Int) -> HistoryJson {
-  evidence = evidence_at(state, truck, version)
+  roster = state.roster_at(truck, version)
+  evidence = evidence_at(state, truck, roster)
   stretches = evidence.stitch()
   found = breaks.find(evidence, stretches)
   var described = List<StretchJson>()
@@ -281,11 +309,16 @@ fn describe(state: State, truck: Str, version: Int) -> HistoryJson {
     })
   }
 
-  HistoryJson { version, uncertain_join_count: found.uncertain_join_count, stretches: described }
+  HistoryJson {
+    version,
+    uncertain_join_count: found.uncertain_join_count,
+    stretches: described,
+    withdrawn: roster.withdrawn.keys().sorted(),
+  }
 }
 
 fn show_latest(_: Anyone, request: Request, truck: Str) -> HistoryJson {
-  database.read(request, state => describe(state, truck, state.dump_count(truck)))
+  database.read(request, state => describe(state, truck, state.latest_version(truck)))
 }
 
 fn show(_: Anyone, request: Request, truck: Str, version: Int) -> HistoryJson {
@@ -305,7 +338,7 @@ fn list_uncertain_joins(
   wanted: Wanted,
 ) -> JoinList {
   database.read(request, state => {
-    evidence = evidence_at(state, truck, version)
+    evidence = evidence_at(state, truck, state.roster_at(truck, version))
     stretches = evidence.stitch()
     if wanted.stretch is some(number) and not (1 <= number <= stretches.size) {
       fail error.not_found()
@@ -346,11 +379,12 @@ spec fn all_agree(state: State, truck: Str, stretch: Stretch) -> Bool {
 fn stretch_at(state: State, truck: Str, version: Int, number: Int) -> (Stretch, Text) {
   claim if succeeds and state.is_accurate(truck) { all_agree(state, truck, result.0) }
 
-  evidence = evidence_at(state, truck, version)
+  roster = state.roster_at(truck, version)
+  evidence = evidence_at(state, truck, roster)
   stretches = evidence.stitch()
   if not (1 <= number <= stretches.size) { fail error.not_found() }
   stretch = stretches[number - 1]
-  proof chained_dumps_agree(state, truck, version, evidence, stretch)
+  proof chained_dumps_agree(state, truck, roster, evidence, stretch)
   (copy stretch, tag_of(evidence, stretch))
 }
 

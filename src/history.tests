@@ -4,7 +4,7 @@ import random
 import tasks
 import ./compare { Comparison }
 import ./fingerprints { Fingerprints }
-import ./helpers { Unrolled, has_rival, is_before_first, plain_offsets, shares_filler }
+import ./helpers { Unrolled, has_rival, is_before_first, plain_offsets, ruling_of, shares_filler }
 import ./ring { Ring }
 import ./state { Dump, Truck }
 
@@ -79,17 +79,21 @@ fn draw_samples(edit rng: random.Rng, truck: Truck) -> List<Sample> {
   samples
 }
 
+fn add_sample(edit state: State, truck: Truck, sample: Sample, is_old: Bool) {
+  digest = codec.hex(sha256.sha256(sample.memory))
+  dump = Dump { ring: sample.ring, sha256: digest, received_at: Moment.epoch() }
+  var fingerprints = Fingerprints.of(sample.recorded, truck.min_overlap)
+  if is_old { fingerprints.filler = none }
+  comparison = Comparison.empty().caught_up(state, "T1", sample.recorded)
+  state.add_dump("T1", dump, sample.memory, fingerprints, comparison)
+}
+
 // The first `old_count` are stored as they were before filler was refused.
 fn stored(truck: Truck, samples: [Sample], old_count: Int = 0) -> State {
   var state = State.empty()
   state.trucks.insert("T1", truck)
   for index, sample in samples {
-    digest = codec.hex(sha256.sha256(sample.memory))
-    dump = Dump { ring: sample.ring, sha256: digest, received_at: Moment.epoch() }
-    var fingerprints = Fingerprints.of(sample.recorded, truck.min_overlap)
-    if index < old_count { fingerprints.filler = none }
-    comparison = Comparison.empty().caught_up(state, "T1", sample.recorded)
-    state.add_dump("T1", dump, sample.memory, fingerprints, comparison)
+    add_sample(edit state, truck, sample, is_old: index < old_count)
   }
 
   state
@@ -253,7 +257,7 @@ fn checked_history(truck: Truck, samples: [Sample]) -> (Int, List<(Beyond, List<
   expect placed.sorted() == model.samples.keys()
   expect history.stretches.map(stretch => -stretch.size).is_sorted()
 
-  evidence = evidence_at(state, "T1", version)
+  evidence = evidence_at(state, "T1", state.roster("T1"))
   listed = breaks.likeliest_joins(evidence, evidence.stitch(), none, 1000).joins
   expect listed.size == history.uncertain_join_count
   model.check_list(history.stretches, listed)
@@ -285,6 +289,68 @@ test "a history follows the rules, in any order, and its old versions stay" (see
   version = rng.below(samples.size)
   expect describe(stored(truck, samples), "T1", version)
     == describe(stored(truck, samples[..version]), "T1", version)
+}
+
+// All that a version shows of its stretches and uncertain joins, without URLs. Each dump goes by
+// its position in `numbers`.
+fn renumbered(
+  state: State,
+  version: Int,
+  numbers: [Int],
+) -> (List<(StretchJson, Text, List<u8>)>, List<UncertainJoin>) {
+  positions = Map.of_pairs(List.filled_by(numbers.size, i => (numbers[i], i)))
+  history = describe(state, "T1", version)
+  stretches = history.stretches.map(shown => {
+    (stretch, tag) = stretch_at(state, "T1", version, shown.stretch)
+    dumps = shown.dumps.map(at => PlaceJson { ..at, dump: positions[at.dump] })
+    (
+      StretchJson { ..shown, url: "", dumps },
+      tag,
+      read_stretch(state, "T1", stretch, 0, shown.size),
+    )
+  })
+
+  evidence = evidence_at(state, "T1", state.roster_at("T1", version))
+  var joins = breaks.likeliest_joins(evidence, evidence.stitch(), none, 1000).joins
+  expect joins.size == history.uncertain_join_count
+  for edit join in joins {
+    join.earlier_end.dump = positions[join.earlier_end.dump]
+    join.later_start.dump = positions[join.later_start.dump]
+  }
+
+  (stretches, joins)
+}
+
+// Every version is read at the end, so a later dump or ruling that changed one would show.
+test "each version is that of a truck that was sent only the dumps then in use" (seed: u64) {
+  var rng = random.new(seed)
+  size = 9 + rng.below(24)
+  truck = Truck { recorder_bytes: size, min_overlap: 1 + rng.below(size / 3) }
+  samples = draw_samples(edit rng, truck)
+
+  var state = stored(truck, []), in_use = List<Int>(), withdrawn = List<Int>()
+  var versions: List<(List<Int>, List<Int>)> = [([], [])]
+  for index, sample in samples {
+    add_sample(edit state, truck, sample, is_old: index < 2)
+    in_use.push(index + 1)
+    versions.push((in_use, withdrawn))
+    while rng.below(3) == 0 {
+      withdraw = in_use.filter(_ => rng.below(3) == 0)
+      restore = withdrawn.filter(_ => rng.below(2) == 0)
+      if withdraw.is_empty() and restore.is_empty() { continue }
+      expect state.add_ruling("T1", ruling_of(withdraw, restore)) == versions.size
+      in_use = (in_use.filter(dump => not withdraw.has(dump)) + restore).sorted()
+      withdrawn = (withdrawn.filter(dump => not restore.has(dump)) + withdraw).sorted()
+      versions.push((in_use, withdrawn))
+    }
+  }
+
+  for version, (used, set_aside) in versions {
+    expect describe(state, "T1", version).withdrawn == set_aside
+    other = stored(truck, used.map(dump => copy samples[dump - 1]))
+    expect renumbered(state, version, used)
+      == renumbered(other, used.size, List.filled_by(used.size, i => i + 1))
+  }
 }
 
 test "dumps that an earlier release stored have their filler refused too" {

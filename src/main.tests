@@ -167,7 +167,7 @@ test "a late dump joins two stretches, and the earlier version stays as it was" 
   with_server(() => {
     expect history().status() == 404
     _ = register("T1", 8, 3)
-    expect history().body == `{"version":0,"uncertain_join_count":0,"stretches":[]}`
+    expect history().body == `{"version":0,"uncertain_join_count":0,"stretches":[],"withdrawn":[]}`
     _ = upload_after(alphabet[..19])
     _ = upload_after(alphabet[..10])
     before = history()

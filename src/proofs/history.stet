@@ -7,10 +7,18 @@ spec fn is_linked(state: State, truck: Str, pair: (Int, Int), fits: Fits) -> Boo
     and any link in links { link.dump == pair.0 and identical(link.fits, fits) }
 }
 
-// `pairs` has each of the dump's stored links.
-spec fn has_links_of(pairs: Map<(Int, Int), Fits>, state: State, truck: Str, dump: Int) -> Bool {
+// `pairs` has each of the dump's stored links to a dump in use.
+spec fn has_links_of(
+  pairs: Map<(Int, Int), Fits>,
+  state: State,
+  truck: Str,
+  roster: Roster,
+  dump: Int,
+) -> Bool {
   if state.links.row((truck, dump)) is some(links) {
-    every link in links { pairs.has((link.dump, dump)) }
+    every link in links {
+      not roster.is_in_use(link.dump) or pairs.has((link.dump, dump))
+    }
   } else {
     true
   }
@@ -31,13 +39,13 @@ spec fn is_covered(
 pub proof fn finds_just_the_filler(
   state: State,
   truck: Str,
-  version: Int,
+  roster: Roster,
   evidence: Evidence,
   a: Int,
   b: Int,
   offset: Int,
 ) {
-  require are_fits_of(evidence.fits, state, truck, version)
+  require are_fits_of(evidence.fits, state, truck, roster)
   require is_filler_of(evidence.filler, evidence.fits, state, truck)
   require evidence.fits.has((a, b))
 
@@ -64,10 +72,11 @@ spec fn may_be_joined(state: State, truck: Str, a: Int, b: Int, offset: Int) -> 
     and not share_filler(first, second, offset)
 }
 
-// No other dump of the version arrived with the same bytes.
-spec fn is_undisputed(state: State, truck: Str, version: Int, dump: Int) -> Bool {
-  every other in 1..version + 1 {
+// No other dump in use arrived with the same bytes.
+spec fn is_undisputed(state: State, truck: Str, roster: Roster, dump: Int) -> Bool {
+  every other: Int {
     other == dump
+      or not roster.is_in_use(other)
       or state.dumps.row((truck, other))?.sha256 != state.dumps.row((truck, dump))?.sha256
   }
 }
@@ -77,39 +86,39 @@ spec fn is_undisputed(state: State, truck: Str, version: Int, dump: Int) -> Bool
 pub proof fn joins_are_sound(
   state: State,
   truck: Str,
-  version: Int,
+  roster: Roster,
   evidence: Evidence,
   a: Int,
   b: Int,
   offset: Int,
 ) {
-  require are_pieces_of(evidence.pieces, state, truck, version)
-  require are_fits_of(evidence.fits, state, truck, version)
+  require are_pieces_of(evidence.pieces, state, truck, roster)
+  require are_fits_of(evidence.fits, state, truck, roster)
   require are_disputed_of(evidence.disputed, evidence.pieces)
   require is_filler_of(evidence.filler, evidence.fits, state, truck)
   require evidence.pieces.has(a), evidence.pieces.has(b), evidence.may_join(a, b, offset)
   claim may_be_joined(state, truck, a, b, offset) or may_be_joined(state, truck, b, a, -offset)
-  claim is_undisputed(state, truck, version, a) and is_undisputed(state, truck, version, b)
+  claim is_undisputed(state, truck, roster, a) and is_undisputed(state, truck, roster, b)
 
   if evidence.fits.has((a, b)) {
-    finds_just_the_filler(state, truck, version, evidence, a, b, offset)
+    finds_just_the_filler(state, truck, roster, evidence, a, b, offset)
   }
 
   // The pair may be stored either way round.
   if evidence.fits.has((b, a)) {
-    finds_just_the_filler(state, truck, version, evidence, b, a, -offset)
+    finds_just_the_filler(state, truck, roster, evidence, b, a, -offset)
   }
 }
 
 proof fn fitting_dumps_agree(
   state: State,
   truck: Str,
-  version: Int,
+  roster: Roster,
   evidence: Evidence,
   a: Place,
   b: Place,
 ) {
-  require are_fits_of(evidence.fits, state, truck, version)
+  require are_fits_of(evidence.fits, state, truck, roster)
   require evidence.is_fit(a.dump, b.dump, b.start - a.start)
   require state.recorded(truck, a.dump).size == a.end - a.start
   require state.recorded(truck, b.dump).size == b.end - b.start
@@ -142,12 +151,12 @@ proof fn agreement_carries(state: State, truck: Str, stretch: Stretch, i: Int, j
 pub proof fn chained_dumps_agree(
   state: State,
   truck: Str,
-  version: Int,
+  roster: Roster,
   evidence: Evidence,
   stretch: Stretch,
 ) {
-  spec is_from_store = are_pieces_of(evidence.pieces, state, truck, version)
-    and are_fits_of(evidence.fits, state, truck, version)
+  spec is_from_store = are_pieces_of(evidence.pieces, state, truck, roster)
+    and are_fits_of(evidence.fits, state, truck, roster)
   claim if is_from_store and evidence.is_chain(stretch.places) { all_agree(state, truck, stretch) }
 
   places = stretch.places
@@ -157,7 +166,7 @@ pub proof fn chained_dumps_agree(
     }
 
     prove every k in 1..places.size { agree(state, truck, places[k - 1], places[k]) } by {
-      fitting_dumps_agree(state, truck, version, evidence, places[k - 1], places[k])
+      fitting_dumps_agree(state, truck, roster, evidence, places[k - 1], places[k])
     }
 
     prove every i in 0..places.size {
