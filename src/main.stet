@@ -11,6 +11,7 @@ import server/saved_state
 import server/saved_state_disk
 import ./dumps
 import ./history
+import ./rulings
 import ./state { database }
 import ./trucks
 
@@ -18,6 +19,7 @@ fn add_routes(edit router: http.Router<()>) {
   trucks.add_routes(edit router)
   dumps.add_routes(edit router)
   history.add_routes(edit router)
+  rulings.add_routes(edit router)
   router.health("/healthz", () => true)
 }
 

@@ -350,11 +350,7 @@ fn doubts(version: Int, truck: Str = "T1") -> List<Text> {
 
 test "a dump that's uploaded with two write positions is joined to nothing" {
   with_server(() => {
-    _ = register("T1", 8, 3)
-    for (bytes, position) in [("abcdefgh", 0), ("ijklefgh", 4), ("ijklmnop", 0), ("ijklefgh", 5)] {
-      _ = upload(bytes, "write_position={position}")
-    }
-
+    upload_the_four()
     expect shown(4) == [
       "abcdefgh gap/uncertain",
       "efghijkl uncertain/uncertain",
@@ -521,5 +517,181 @@ test "ranges of a large stretch are right where pages, chunks, seams and joins m
 
     start = rng.below(kept.size)
     check_range(url, kept, start, start + 1 + rng.below(kept.size - start))
+  })
+}
+
+// Dump 4 is dump 2 again, with a mistyped write position.
+fn upload_the_four() {
+  _ = register("T1", 8, 3)
+  for (bytes, position) in [("abcdefgh", 0), ("ijklefgh", 4), ("ijklmnop", 0), ("ijklefgh", 5)] {
+    _ = upload(bytes, "write_position={position}")
+  }
+}
+
+// `fields` is all of a ruling but its braces and its reason.
+fn rule(fields: Str, path: Str = "T1/rulings") -> Reply {
+  anonymous().post("/trucks/{path}", "\{{fields},\"reason\":\"typo\"}")
+}
+
+fn refusal(reply: Reply) -> Text { "{reply.status()} {reply.text_at("error")}" }
+
+fn history_at(version: Int) -> Reply { anonymous().get("/trucks/T1/history/{version}") }
+
+test "withdrawing a mistyped dump mends the history, and leaves what came before" {
+  with_server(() => {
+    upload_the_four()
+    (before, stretches, joins) = (history(), shown(4), doubts(4))
+    made = rule(`"withdraw":[4]`)
+    expect made.status() == 201 and made.int_at("version") == 5
+    expect made.text_at("kind") == "ruling" and made.text_at("reason") == "typo"
+    expect made.json_at("withdraw") == "[4]" and made.json_at("restore") == "[]"
+
+    expect shown(5) == ["abcdefghijklmnop gap/gap"] and doubts(5).is_empty()
+    expect history().int_at("version") == 5 and history().json_at("withdrawn") == "[4]"
+    expect history_at(4).body == before.body and before.json_at("withdrawn") == "[]"
+    expect shown(4) == stretches and doubts(4) == joins
+    expect anonymous().get("/trucks/T1/dumps/4").body == "ijklefgh"
+  })
+}
+
+test "withdrawing the sound dump leaves a wrong join, which one ruling puts right" {
+  with_server(() => {
+    upload_the_four()
+    _ = rule(`"withdraw":[2]`)
+    expect shown(5) == ["abcdefghijkle gap/gap", "ijklmnop gap/gap"]
+    url = history().text_at("stretches.0.url")
+    first = get_range(url, "8-12")
+
+    expect rule(`"withdraw":[4],"restore":[2]`).status() == 201
+    expect shown(6) == ["abcdefghijklmnop gap/gap"] and history_at(6).json_at("withdrawn") == "[4]"
+    expect history_at(5).json_at("withdrawn") == "[2]"
+    again = get_range(url, "8-12")
+    expect again.body == "ijkle" and again.header("etag") == first.header("etag")
+  })
+}
+
+test "a restored dump is joined to one that arrived while it was withdrawn" {
+  with_server(() => {
+    _ = register("T1", 8, 3)
+    for bytes in ["abcdefgh", "efghijkl"] { _ = upload(bytes) }
+    _ = rule(`"withdraw":[2]`)
+    _ = upload("ijklmnop")
+    expect shown(4) == ["abcdefgh gap/gap", "ijklmnop gap/gap"] and doubts(4).is_empty()
+
+    _ = rule(`"restore":[2]`)
+    expect shown(5) == ["abcdefghijklmnop gap/gap"]
+    expect history().json_at("stretches.0.dumps")
+      == `[{"dump":1,"start":0,"end":8},{"dump":2,"start":4,"end":12},{"dump":3,"start":8,"end":16}]`
+  })
+}
+
+test "a withdrawn dump doesn't dispute its twin, and every dump can be withdrawn" {
+  with_server(() => {
+    _ = register("T1", 8, 3)
+    _ = upload("abcde...", "write_position=5")
+    _ = upload("abcde...", "write_position=5&wrapped=false")
+    _ = upload("cdefghij")
+    _ = rule(`"withdraw":[1]`)
+    expect shown(4) == ["abcdefghij recorder_start/gap"]
+
+    expect rule(`"withdraw":[3,2]`).json_at("withdraw") == "[2,3]"
+    expect shown(5).is_empty() and doubts(5).is_empty()
+    expect history_at(5).json_at("withdrawn") == "[1,2,3]"
+    expect anonymous().get("/trucks/T1/history/5/stretches/1").status() == 404
+    expect rule(`"restore":[3,1,2]`).json_at("restore") == "[1,2,3]"
+    expect shown(6) == shown(3) and doubts(6) == doubts(3)
+  })
+}
+
+test "filler doesn't hold a stretch together once the dump that bridged it is withdrawn" {
+  with_server(() => {
+    _ = register("T1", 8, 3)
+    for bytes in ["abcde000", "de000vwx", "000vwxyz"] { _ = upload(bytes) }
+    expect shown(3) == ["abcde000vwxyz gap/gap"]
+    _ = rule(`"withdraw":[2]`)
+    expect shown(4) == ["000vwxyz uncertain/gap", "abcde000 gap/uncertain"]
+    expect doubts(4) == ["1>3 filler"]
+  })
+}
+
+test "a ruling gets the first refusal that applies, and changes nothing" {
+  route = "rulings"
+  (path, elsewhere) = ("T1/{route}", "T2/{route}")
+  with_server(() => {
+    upload_the_four()
+    _ = rule(`"withdraw":[4]`)
+    for (fields, expected) in [
+      (`"withdraw":[2,4]`, "409 no_change"),
+      (`"restore":[1]`, "409 no_change"),
+      (`"withdraw":[4,5]`, "400 unknown_dump"),
+      (`"withdraw":[0]`, "400 unknown_dump"),
+      (`"withdraw":[4],"restore":[-1]`, "400 unknown_dump"),
+      (`"withdraw":[5],"if_version":4`, "409 stale_version"),
+      (`"withdraw":[2],"if_version":6`, "409 stale_version"),
+    ] {
+      expect refusal(rule(fields, path)) == expected
+      expect rule(fields, elsewhere).status() == 404
+    }
+
+    // A bad body is refused whether or not there's such a truck.
+    for to in [path, elsewhere] {
+      for fields in [
+        `"withdraw":[2,2]`,
+        `"withdraw":[4],"restore":[4]`,
+        `"restore":[9,1,9],"if_version":4`,
+        `"withdraw":[]`,
+        `"withdraw":2`,
+        `"withdraw":["2"]`,
+        `"withdraw":[2.5]`,
+        `"withdraw":[2],"restore":null`,
+        `"withdraw":[2],"if_version":"5"`,
+        `"withdraw":[2],"withdraw":[3]`,
+        `"withdraw":[99999999999999999999]`,
+      ] {
+        expect refusal(rule(fields, to)) == "400 bad_request"
+      }
+
+      for body in ["", "[]", `{"withdraw":[2]`, `{"withdraw":[2]}`, `{"reason":"typo"}`] {
+        expect refusal(anonymous().post("/trucks/{to}", body)) == "400 bad_request"
+      }
+
+      for reason in ["", "x".repeat(201), "é".repeat(101)] {
+        body = "\{\"withdraw\":[2],\"reason\":\"{reason}\"}"
+        expect refusal(anonymous().post("/trucks/{to}", body)) == "400 bad_request"
+      }
+
+      for body in [
+        `{"withdraw":[2],"restor":[4],"reason":"typo"}`,
+        `{"restor":[4]}`,
+        `{"reason":"","withdraw":"x","restor":null}`,
+      ] {
+        refused = anonymous().post("/trucks/{to}", body)
+        expect refusal(refused) == "400 unknown_name" and refused.text_at("field") == "restor"
+      }
+    }
+
+    expect history().int_at("version") == 5 and history().json_at("withdrawn") == "[4]"
+  })
+}
+
+test "a ruling that's sent twice is recorded once, even under one idempotency key" {
+  with_server(() => {
+    upload_the_four()
+    client = anonymous().with_header("idempotency-key", "6f1c0e52-the-same-key")
+    body = "\{\"withdraw\":[4],\"if_version\":null,\"reason\":\"{"é".repeat(100)}\"}"
+    expect client.post("/trucks/T1/rulings", body).status() == 201
+    expect refusal(client.post("/trucks/T1/rulings", body)) == "409 no_change"
+  })
+}
+
+test "of two rulings that are based on one version, just one is made" {
+  with_server(() => {
+    upload_the_four()
+    replies = simulate(only: [], () => {
+      tasks.map_index(2, i => rule("\"withdraw\":[{[2, 4][i]}],\"if_version\":4"))
+    })
+
+    expect replies.filter(reply => reply.status() != 201).map(refusal) == ["409 stale_version"]
+    expect history().int_at("version") == 5
   })
 }

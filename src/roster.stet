@@ -1,4 +1,7 @@
 // Which of a truck's dumps are in use, and the rulings that change that.
+import error
+
+const max_restorations = 5_000
 
 pub type Reason = Text where 1 <= it.size <= 200, "must be 1 to 200 bytes"
 
@@ -16,6 +19,25 @@ pub data Roster {
 pub fn Roster.has_arrived(self, dump: Int) -> Bool { 1 <= dump <= @arrivals.size }
 
 pub fn Roster.is_in_use(self, dump: Int) -> Bool { @has_arrived(dump) and not @withdrawn.has(dump) }
+
+// Fails unless the ruling would change each dump that it names, within the truck's quota.
+pub fn Roster.check(self, ruling: Ruling) {
+  if not (ruling.withdraw + ruling.restore).all(dump => @has_arrived(dump)) {
+    fail error.bad_request("the truck has no such dump", code: "unknown_dump")
+  }
+
+  if ruling.withdraw.any(dump => @withdrawn.has(dump)) {
+    fail error.conflict("a dump to withdraw is already withdrawn", code: "no_change")
+  }
+
+  if ruling.restore.any(dump => @is_in_use(dump)) {
+    fail error.conflict("a dump to restore is already in use", code: "no_change")
+  }
+
+  if @restorations + ruling.restore.size > max_restorations {
+    fail error.forbidden("the truck would have too many restorations", code: "over_quota")
+  }
+}
 
 pub fn Roster.apply(edit self, ruling: Ruling) {
   for dump in ruling.restore { _ = @withdrawn.swap_remove(dump) }

@@ -1,0 +1,83 @@
+// The routes that withdraw and restore dumps.
+import error
+import json { Json }
+import server/http { Anyone, Created, NoLimit }
+import server/rules
+import server/verbs { Verbs }
+import ./roster { Reason, Roster, Ruling }
+import ./state { database, State }
+
+pub fn add_routes(edit router: http.Router<()>) {
+  // A ruling may name all of a truck's dumps, each on an indented line of its own.
+  router.with(http.Options { max_body: 1 << 20 }, group => {
+    group.write("POST /trucks/:truck/rulings", make_ruling)
+  })
+}
+
+data Proposal is Json {
+  withdraw: List<Int> = [],
+  restore: List<Int> = [],
+  reason: Reason,
+  if_version: Int?,
+}
+
+// The library reports whichever fault comes first in the body, so the names are checked before
+// that.
+fn read_proposal(fields: json.Doc, body: http.Later<Proposal>) -> Proposal {
+  for field in fields.root().entries() {
+    if field.name is not ("withdraw" | "restore" | "reason" | "if_version") {
+      refusal = error.bad_request("a ruling doesn't take this name", code: "unknown_name")
+      fail error.with_field(refusal, field.name)
+    }
+  }
+
+  proposal = body.read()
+  named = proposal.withdraw + proposal.restore
+  if named.is_empty() { fail error.bad_request("a ruling must name a dump") }
+  if Set.of(named).size != named.size { fail error.bad_request("a dump is named twice") }
+  proposal
+}
+
+// Returns the ruling that's asked for, and the roster that it would change. The refusals are in the
+// order that callers are promised.
+fn Proposal.check(self, state: State, truck: Str, now: Moment) -> (Ruling, Roster) {
+  roster = state.roster(truck)
+  if @if_version is some(version) and version != state.latest_version(truck) {
+    fail error.conflict("that isn't the latest version", code: "stale_version")
+  }
+
+  ruling = Ruling {
+    withdraw: @withdraw.sorted(),
+    restore: @restore.sorted(),
+    reason: @reason,
+    at: now,
+  }
+
+  roster.check(ruling)
+  (ruling, roster)
+}
+
+data RulingJson { version: Int, at: Moment, reason: Text, withdraw: List<Int>, restore: List<Int> }
+
+type Entry = ruling(RulingJson)
+Entry is Json { tag = :member("kind") }
+
+fn entry_of(version: Int, ruling: Ruling) -> Entry {
+  Ruling { withdraw, restore, reason, at } = ruling
+  :ruling(RulingJson { version, at, reason, withdraw, restore })
+}
+
+fn make_ruling(
+  _: Anyone<NoLimit>,
+  truck: Str,
+  fields: json.Doc,
+  body: http.Later<Proposal>,
+) -> Created<Entry> {
+  proposal = read_proposal(fields, body)
+  entry = database.change(rules.no_caller(), (state, tx) => {
+    (ruling, _) = proposal.check(state, truck, tx.now)
+    entry_of(state.add_ruling(truck, ruling), ruling)
+  })
+
+  Created(entry)
+}
