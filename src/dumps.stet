@@ -12,6 +12,7 @@ import ./download
 import ./fingerprints { Fingerprints }
 import ./pages
 import ./ring { Ring }
+import ./roster { Roster }
 import ./state { database, max_recorder_bytes, Dump, State, Truck }
 
 const max_dumps_per_truck = 5_000
@@ -38,9 +39,11 @@ data DumpJson is Json {
   wrapped: Bool,
   sha256: Text,
   received_at: Moment,
+  version: Int,
+  withdrawn: Bool,
 }
 
-fn describe(number: Int, dump: Dump) -> DumpJson {
+fn describe(number: Int, dump: Dump, version: Int, withdrawn: Bool) -> DumpJson {
   DumpJson {
     dump: number,
     size: dump.ring.size,
@@ -48,7 +51,13 @@ fn describe(number: Int, dump: Dump) -> DumpJson {
     wrapped: dump.ring.has_wrapped,
     sha256: dump.sha256,
     received_at: dump.received_at,
+    version,
+    withdrawn,
   }
+}
+
+fn describe_stored(number: Int, dump: Dump, roster: Roster) -> DumpJson {
+  describe(number, dump, roster.arrivals[number - 1], roster.withdrawn.has(number))
 }
 
 data Upload is http.Query { write_position: Int, wrapped: Bool = true }
@@ -132,14 +141,14 @@ fn upload(
       :compared(so_far) => comparison = so_far
     }
 
-    is_saved = database.change(rules.no_caller(), (state, _) => {
-      if state.dump_count(truck) != comparison.count { return false }
+    saved_as = database.change(rules.no_caller(), (state, _) => {
+      if state.dump_count(truck) != comparison.count { return none }
       state.add_dump(truck, dump, body.bytes, fingerprints, comparison)
-      true
+      some(state.latest_version(truck))
     })
 
-    if is_saved {
-      return Created(describe(comparison.count + 1, dump)).respond()
+    if saved_as is some(version) {
+      return Created(describe(comparison.count + 1, dump, version, withdrawn: false)).respond()
     }
   }
 }
@@ -155,7 +164,7 @@ fn next_step(
   recorded: [u8],
 ) -> Progress {
   if state.find_same_dump(truck, dump) is some((number, same)) {
-    return :repeat(describe(number, same))
+    return :repeat(describe_stored(number, same, state.roster(truck)))
   }
 
   if state.dump_count(truck) >= max_dumps_per_truck {
@@ -169,12 +178,12 @@ data DumpList is Json { dumps: List<DumpJson> }
 
 fn list(_: Anyone, request: Request, truck: Str) -> DumpList {
   database.read(request, state => {
-    _ = state.truck(truck)
+    roster = state.roster(truck)
     DumpList {
       dumps: state.dumps.all()
         .under(truck)
         .to_list()
-        .map((((_, number), dump)) => describe(number, dump)),
+        .map((((_, number), dump)) => describe_stored(number, dump, roster)),
     }
   })
 }

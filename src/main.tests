@@ -695,3 +695,27 @@ test "of two rulings that are based on one version, just one is made" {
     expect history().int_at("version") == 5
   })
 }
+
+// A dump's number, its version and whether it's withdrawn.
+fn standing(reply: Reply, at: Str = "") -> Text {
+  "{reply.int_at("{at}dump")} {reply.int_at("{at}version")} {reply.json_at("{at}withdrawn")}"
+}
+
+test "a withdrawn dump that's sent again stays withdrawn, and the next dump takes the next number" {
+  with_server(() => {
+    upload_the_four()
+    _ = rule(`"withdraw":[4]`)
+    again = upload("ijklefgh", "write_position=5")
+    expect again.status() == 200 and standing(again) == "4 4 true"
+
+    added = upload("mnopqrst")
+    expect added.status() == 201 and standing(added) == "5 6 false"
+    expect upload("mnopqrst").body == added.body
+    expect shown(6) == ["abcdefghijklmnopqrst gap/gap"] and history_at(7).status() == 404
+
+    _ = rule(`"withdraw":[1],"restore":[4]`)
+    listed = anonymous().get("/trucks/T1/dumps")
+    expect List.filled_by(5, i => standing(listed, "dumps.{i}."))
+      == ["1 1 true", "2 2 false", "3 3 false", "4 4 false", "5 6 false"]
+  })
+}
