@@ -684,6 +684,19 @@ test "a ruling that's sent twice is recorded once, even under one idempotency ke
   })
 }
 
+fn log() -> Reply { anonymous().get("/trucks/T1/versions") }
+
+// What made each version, from version 1 up.
+fn logged() -> List<Text> {
+  listed = log()
+  List.filled_by(listed.int_at("versions.size"), i => {
+    at = "versions.{i}"
+    expect listed.int_at("{at}.version") == i + 1
+    if listed.text_at("{at}.kind") == "upload" { return "dump {listed.int_at("{at}.dump")}" }
+    "withdraw {listed.json_at("{at}.withdraw")} restore {listed.json_at("{at}.restore")}"
+  })
+}
+
 test "of two rulings that are based on one version, just one is made" {
   with_server(() => {
     upload_the_four()
@@ -692,7 +705,7 @@ test "of two rulings that are based on one version, just one is made" {
     })
 
     expect replies.filter(reply => reply.status() != 201).map(refusal) == ["409 stale_version"]
-    expect history().int_at("version") == 5
+    expect history().int_at("version") == 5 and logged().size == 5
   })
 }
 
@@ -717,5 +730,63 @@ test "a withdrawn dump that's sent again stays withdrawn, and the next dump take
     listed = anonymous().get("/trucks/T1/dumps")
     expect List.filled_by(5, i => standing(listed, "dumps.{i}."))
       == ["1 1 true", "2 2 false", "3 3 false", "4 4 false", "5 6 false"]
+  })
+}
+
+test "the log has what made each version, and all of them read the same after a power failure" {
+  with_server(() => {
+    expect log().status() == 404
+    _ = register("T10", 8, 3)
+    upload_the_four()
+    made = rule(`"withdraw":[4]`)
+    first_five = log().json_at("versions").trim_suffix("]")
+    _ = upload("ijklefgh", "write_position=5")
+    added = upload("mnopqrst")
+    expect logged() == ["dump 1", "dump 2", "dump 3", "dump 4", "withdraw [4] restore []", "dump 5"]
+    expect log().json_at("versions").starts_with(first_five)
+    expect log().json_at("versions.4") == made.body
+    expect log().text_at("versions.5.at") == added.text_at("received_at")
+    expect anonymous().get("/trucks/T10/versions").body == `{"versions":[]}`
+
+    before = (log().body, List.filled_by(7, v => (history_at(v).body, shown(v), doubts(v))))
+    power_loss()
+    start([])
+    expect (log().body, List.filled_by(7, v => (history_at(v).body, shown(v), doubts(v)))) == before
+  })
+}
+
+test "uploads and rulings that come at the same time each get a version of their own" {
+  with_server(() => {
+    upload_the_four()
+    replies = simulate(only: [], () => tasks.map_index(4, i => match i {
+      0 => upload("mnopqrst")
+      1 => rule(`"withdraw":[4]`)
+      2 => upload("qrstuvwx")
+      else => rule(`"withdraw":[1]`)
+    }))
+
+    expect replies.map(reply => reply.int_at("version")).sorted() == [5, 6, 7, 8]
+    for i, reply in replies {
+      at = "versions.{reply.int_at("version") - 1}"
+      if i % 2 == 0 {
+        expect log().int_at("{at}.dump") == reply.int_at("dump")
+      } else {
+        expect log().json_at(at) == reply.body
+      }
+    }
+
+    expect shown(8) == ["efghijklmnopqrstuvwx gap/gap"]
+  })
+}
+
+test "whatever fails, an acknowledged ruling is kept, and a retry leaves it whole and once" {
+  with_server(() => {
+    upload_the_four()
+    _ = rule(`"withdraw":[2]`)
+    first_try = simulate(() => rule(`"withdraw":[4],"restore":[2]`))
+    retry = rule(`"withdraw":[4],"restore":[2]`)
+    if first_try.end is :status(201) { expect refusal(retry) == "409 no_change" }
+    expect logged()[4..] == ["withdraw [2] restore []", "withdraw [4] restore [2]"]
+    expect shown(6) == ["abcdefghijklmnop gap/gap"]
   })
 }

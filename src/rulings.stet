@@ -1,7 +1,7 @@
-// The routes that withdraw and restore dumps.
+// The routes that withdraw and restore dumps, and the log of what made each of a truck's versions.
 import error
 import json { Json }
-import server/http { Anyone, Created, NoLimit }
+import server/http { Anyone, Created, NoLimit, Request }
 import server/rules
 import server/verbs { Verbs }
 import ./roster { Reason, Roster, Ruling }
@@ -11,6 +11,11 @@ pub fn add_routes(edit router: http.Router<()>) {
   // A ruling may name all of a truck's dumps, each on an indented line of its own.
   router.with(http.Options { max_body: 1 << 20 }, group => {
     group.write("POST /trucks/:truck/rulings", make_ruling)
+  })
+
+  // The log comes whole, and at the full quotas it has 20,000 entries.
+  router.with(http.Options { cpu: 10s }, group => {
+    group.read("GET /trucks/:truck/versions", list_versions)
   })
 }
 
@@ -57,10 +62,18 @@ fn Proposal.check(self, state: State, truck: Str, now: Moment) -> (Ruling, Roste
   (ruling, roster)
 }
 
+data UploadJson { version: Int, at: Moment, dump: Int }
 data RulingJson { version: Int, at: Moment, reason: Text, withdraw: List<Int>, restore: List<Int> }
 
-type Entry = ruling(RulingJson)
+type Entry = upload(UploadJson) | ruling(RulingJson)
 Entry is Json { tag = :member("kind") }
+
+fn Entry.version(self) -> Int {
+  match self {
+    :upload(upload) => upload.version
+    :ruling(ruling) => ruling.version
+  }
+}
 
 fn entry_of(version: Int, ruling: Ruling) -> Entry {
   Ruling { withdraw, restore, reason, at } = ruling
@@ -80,4 +93,20 @@ fn make_ruling(
   })
 
   Created(entry)
+}
+
+data VersionList is Json { versions: List<Entry> }
+
+fn list_versions(_: Anyone, request: Request, truck: Str) -> VersionList {
+  database.read(request, state => {
+    roster = state.roster(truck)
+    var versions = state.rulings.all().under(truck).map(row => entry_of(row.key().1, row.value()))
+    for row in state.dumps.all().under(truck) {
+      (dump, at) = (row.key().1, row.value().received_at)
+      versions.push(:upload(UploadJson { version: roster.arrivals[dump - 1], at, dump }))
+    }
+
+    versions.sort_by_int(entry => entry.version())
+    VersionList { versions }
+  })
 }
