@@ -22,9 +22,11 @@ import ./stretch { Place, Stretch }
 
 part proofs/history
 
+// Idle filler can link most pairs of a truck's dumps, and stitching reads every link.
+pub const options = http.Options { memory: 4 << 30, cpu: 60s }
+
 pub fn add_routes(edit router: http.Router<()>) {
-  // Idle filler can link most pairs of a truck's dumps, and stitching reads every link.
-  router.with(http.Options { memory: 4 << 30, cpu: 60s }, group => {
+  router.with(options, group => {
     group.read("GET /trucks/:truck/history", show_latest)
     group.read("GET /trucks/:truck/history/:version", show)
     group.read("GET /trucks/:truck/history/:version/uncertain-joins", list_uncertain_joins)
@@ -270,26 +272,39 @@ fn filler_of(state: State, truck: Str, dump: Int, min_overlap: Size) -> Lengths 
   lengths
 }
 
-data PlaceJson { dump: Int, start: Int, end: Int }
+pub data PlaceJson { dump: Int, start: Int, end: Int }
 
-data StretchJson {
+pub data StretchJson {
   stretch: Int,
   size: Int,
-  url: Text,
+  url: Text?,
   before: Beyond,
   after: Beyond,
   dumps: List<PlaceJson>,
 }
 
-data HistoryJson is Json {
-  version: Int,
+// A preview isn't a version, so it has `based_on` in place of `version`, and no URLs.
+pub data HistoryJson is Json {
+  version: Int?,
+  based_on: Int? = none,
   uncertain_join_count: Int,
   stretches: List<StretchJson>,
   withdrawn: List<Int>,
 }
 
 fn describe(state: State, truck: Str, version: Int) -> HistoryJson {
-  roster = state.roster_at(truck, version)
+  describe_roster(state, truck, state.roster_at(truck, version), version)
+}
+
+// The history that the truck would have, if its next version had this roster.
+pub fn preview(state: State, truck: Str, roster: Roster) -> HistoryJson {
+  HistoryJson {
+    ..describe_roster(state, truck, roster, none),
+    based_on: state.latest_version(truck),
+  }
+}
+
+fn describe_roster(state: State, truck: Str, roster: Roster, version: Int?) -> HistoryJson {
   evidence = evidence_at(state, truck, roster)
   stretches = evidence.stitch()
   found = breaks.find(evidence, stretches)
@@ -298,7 +313,7 @@ fn describe(state: State, truck: Str, version: Int) -> HistoryJson {
     described.push(StretchJson {
       stretch: index + 1,
       size: stretch.size(),
-      url: "/trucks/{truck}/history/{version}/stretches/{index + 1}",
+      url: version.map(number => "/trucks/{truck}/history/{number}/stretches/{index + 1}"),
       before: found.ends[index].before,
       after: found.ends[index].after,
       dumps: stretch.places.map(place => PlaceJson {

@@ -304,7 +304,7 @@ fn renumbered(
     (stretch, tag) = stretch_at(state, "T1", version, shown.stretch)
     dumps = shown.dumps.map(at => PlaceJson { ..at, dump: positions[at.dump] })
     (
-      StretchJson { ..shown, url: "", dumps },
+      StretchJson { ..shown, url: none, dumps },
       tag,
       read_stretch(state, "T1", stretch, 0, shown.size),
     )

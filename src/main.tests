@@ -614,8 +614,8 @@ test "filler doesn't hold a stretch together once the dump that bridged it is wi
   })
 }
 
-test "a ruling gets the first refusal that applies, and changes nothing" {
-  route = "rulings"
+test "a ruling or a preview gets the first refusal that applies, and changes nothing" {
+  route = each("rulings", "rulings/preview")
   (path, elsewhere) = ("T1/{route}", "T2/{route}")
   with_server(() => {
     upload_the_four()
@@ -788,5 +788,34 @@ test "whatever fails, an acknowledged ruling is kept, and a retry leaves it whol
     if first_try.end is :status(201) { expect refusal(retry) == "409 no_change" }
     expect logged()[4..] == ["withdraw [2] restore []", "withdraw [4] restore [2]"]
     expect shown(6) == ["abcdefghijklmnop gap/gap"]
+  })
+}
+
+test "a preview shows the history that a ruling would give, and stores nothing" {
+  with_server(() => {
+    _ = register("T1", 8, 3)
+    for bytes in ["abcdefgh", "efghijkl", "efghiXkl", "ijklmnop"] { _ = upload(bytes) }
+    wrong = rule(`"withdraw":[2]`, "T1/rulings/preview")
+    expect wrong.status() == 200 and wrong.int_at("based_on") == 4
+    expect wrong.json_at("withdrawn") == "[2]" and wrong.int_at("stretches.size") == 2
+    expect wrong.int_at("stretches.0.size") == 12 and wrong.int_at("stretches.1.size") == 8
+    right = rule(`"withdraw":[3]`, "T1/rulings/preview")
+    expect right.int_at("stretches.size") == 1 and right.int_at("stretches.0.size") == 16
+    expect history().int_at("version") == 4 and history().int_at("stretches.size") == 3
+
+    _ = upload("mnopqrst")
+    expect refusal(rule(`"withdraw":[3],"if_version":4`)) == "409 stale_version"
+    expect rule(`"withdraw":[3],"if_version":5`).status() == 201
+    expect shown(6) == ["abcdefghijklmnopqrst gap/gap"]
+
+    // It differs from the version that follows only in `based_on`, `version` and the URLs.
+    previewed = rule(`"withdraw":[5],"restore":[3]`, "T1/rulings/preview")
+    _ = rule(`"withdraw":[5],"restore":[3]`)
+    var expected = history().body.replace(`"version":7`, `"based_on":6`)
+    for number in 1..=3 {
+      expected = expected.replace("\"url\":\"/trucks/T1/history/7/stretches/{number}\",", "")
+    }
+
+    expect previewed.body == expected
   })
 }

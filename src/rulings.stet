@@ -4,6 +4,7 @@ import json { Json }
 import server/http { Anyone, Created, NoLimit, Request }
 import server/rules
 import server/verbs { Verbs }
+import ./history { HistoryJson }
 import ./roster { Reason, Roster, Ruling }
 import ./state { database, State }
 
@@ -11,6 +12,7 @@ pub fn add_routes(edit router: http.Router<()>) {
   // A ruling may name all of a truck's dumps, each on an indented line of its own.
   router.with(http.Options { max_body: 1 << 20 }, group => {
     group.write("POST /trucks/:truck/rulings", make_ruling)
+    group.with(history.options, slow => slow.read("POST /trucks/:truck/rulings/preview", preview))
   })
 
   // The log comes whole, and at the full quotas it has 20,000 entries.
@@ -93,6 +95,23 @@ fn make_ruling(
   })
 
   Created(entry)
+}
+
+fn preview(
+  _: Anyone,
+  request: Request,
+  truck: Str,
+  fields: json.Doc,
+  body: http.Later<Proposal>,
+) -> HistoryJson {
+  proposal = read_proposal(fields, body)
+  now = Clock.now()
+  database.read(request, state => {
+    (ruling, latest) = proposal.check(state, truck, now)
+    var roster = latest
+    roster.apply(ruling)
+    history.preview(state, truck, roster)
+  })
 }
 
 data VersionList is Json { versions: List<Entry> }
