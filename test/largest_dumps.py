@@ -7,7 +7,7 @@ import random
 import sys
 
 sys.path.insert(0, os.path.join(os.path.dirname(os.path.abspath(__file__)), "support"))
-from server import call, dump_of, get, history, register, running, upload
+from server import call, dump_of, get, history, register, rule, running, upload
 
 SIZE = 32 << 20
 recorded = random.Random(1).randbytes(3 * SIZE)
@@ -43,6 +43,10 @@ with running():
     assert get(stretch["url"]) == expected
     part = get(stretch["url"], 206, {"range": f"bytes={SIZE - 5000}-{SIZE + 4999}"})
     assert part == expected[SIZE - 5000:SIZE + 5000]
+
+    assert rule("big", withdraw=[numbers[0]])[0] == 201
+    assert get(history("big")["stretches"][0]["url"]) == expected[1:]
+    assert get(f"/trucks/big/dumps/{numbers[0]}") == dumps[0][0]
 
     assert [stretch["after"] for stretch in history("idle")["stretches"]] == ["uncertain"] * 2
     assert b'"ways":%d' % (SIZE - 63) in get("/trucks/idle/history/2/uncertain-joins")

@@ -1,5 +1,5 @@
 #!/usr/bin/env python3
-"""Fills a truck's quota with shuffled dumps that have two gaps, and then the quota of trucks."""
+"""Fills a truck with shuffled dumps that have two gaps, and then the quotas of restorations and trucks."""
 import concurrent.futures
 import json
 import os
@@ -7,7 +7,7 @@ import random
 import sys
 
 sys.path.insert(0, os.path.join(os.path.dirname(os.path.abspath(__file__)), "support"))
-from server import call, dump_of, get, history, register, running, upload
+from server import call, dump_of, get, get_in_a_second, history, register, rule, running, upload
 
 SIZE, STEP, LOST = 1024, 700, 500
 rng = random.Random(1)
@@ -34,6 +34,23 @@ with running():
     assert call("POST", "/trucks/T1/dumps?write_position=0", bytes(SIZE))[0] == 403
     memory, position = dump_of(recorded, SIZE, ends[0])
     assert call("POST", f"/trucks/T1/dumps?write_position={position}", memory)[0] == 200
+
+    # One ruling may name every dump. Withdrawn dumps still fill the quota.
+    every = list(range(1, 5001))
+    assert rule("T1", withdraw=every[::-1])[1]["withdraw"] == every
+    assert call("POST", "/trucks/T1/dumps?write_position=0", bytes(SIZE))[0] == 403
+    previewed = rule("T1", "rulings/preview", restore=every)[1]["stretches"]
+    assert rule("T1", restore=every)[0] == 201
+    restored = get_in_a_second("/trucks/T1/history")["stretches"]
+    for shown in [previewed, restored]:
+        assert [stretch["dumps"] for stretch in shown] == [stretch["dumps"] for stretch in stretches]
+
+    # That used all the restorations, but withdrawing has no quota.
+    assert rule("T1", withdraw=every)[0] == 201
+    for route in ["rulings", "rulings/preview"]:
+        status, reply = rule("T1", route, restore=[1])
+        assert (status, reply["error"]) == (403, "over_quota")
+    assert len(get_in_a_second("/trucks/T1/versions")["versions"]) == 5003
 
     with concurrent.futures.ThreadPoolExecutor(8) as pool:
         list(pool.map(lambda n: register(f"T{n}", SIZE), range(2, 10_001)))

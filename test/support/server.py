@@ -37,6 +37,14 @@ def get(path, expected=200, headers={}):
     return body
 
 
+def get_in_a_second(path):
+    began = time.monotonic()
+    body = get(path)
+    took = time.monotonic() - began
+    assert took < 1, (path, took)
+    return json.loads(body)
+
+
 def history(truck):
     return json.loads(get(f"/trucks/{truck}/history"))
 
@@ -57,3 +65,9 @@ def upload(truck, memory, position):
     status, reply = call("POST", f"/trucks/{truck}/dumps?write_position={position}", memory)
     assert status == 201, (status, reply)
     return json.loads(reply)["dump"]
+
+
+def rule(truck, route="rulings", **fields):
+    body = json.dumps({"reason": "typo", **fields}, indent=4)
+    status, reply = call("POST", f"/trucks/{truck}/{route}", body, {"content-type": "application/json"})
+    return status, json.loads(reply)
