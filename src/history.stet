@@ -17,7 +17,7 @@ import ./fits { Fits, allows_each_fit, finds_the_only_fit, fits_only_at, never_f
 import ./lengths { Lengths }
 import ./roster { Roster }
 import ./state { Link, database, State }
-import ./stitch { Evidence, Piece }
+import ./stitch { Evidence, Piece, times_placed }
 import ./stretch { Place, Stretch }
 
 part proofs/history
@@ -112,17 +112,23 @@ fn evidence_at(state: State, truck: Str, roster: Roster) -> Evidence {
       and is_filler_of(result.filler, result.fits, state, truck)
   }
 
-  if roster.arrivals.size > state.dump_count(truck) { panic("a dump is never removed") }
-
   (pieces, fits) = (pieces_at(state, truck, roster), pairs_at(state, truck, roster))
   (disputed, filler) = (disputed_among(pieces), filler_among(state, truck, fits))
   Evidence { pieces, fits, disputed, filler }
 }
 
 fn pieces_at(state: State, truck: Str, roster: Roster) -> Map<Int, Piece> {
+  claim if state.has_true_fingerprints(truck) { are_pieces_of(result, state, truck, roster) }
   claim every dump, piece in result { is_piece_of(piece, state, truck, dump) }
   claim every dump: Int {
     result.has(dump) == (roster.is_in_use(dump) and state.dumps.row((truck, dump)) is not none)
+  }
+
+  if roster.arrivals.size > state.dump_count(truck) { panic("a dump is never removed") }
+  prove if state.has_true_fingerprints(truck) {
+    every number: Int {
+      not roster.is_in_use(number) or state.dumps.row((truck, number)) is not none
+    }
   }
 
   var pieces = Map<Int, Piece>()
@@ -292,7 +298,23 @@ pub data HistoryJson is Json {
   withdrawn: List<Int>,
 }
 
+spec fn times_shown(stretches: [StretchJson], dump: Int) -> Int {
+  stretches.sum(stretch => stretch.dumps.count(place => place.dump == dump))
+}
+
 fn describe(state: State, truck: Str, version: Int) -> HistoryJson {
+  claim succeeds
+    == (state.trucks.row(truck) is not none and 0 <= version <= state.version_of(truck))
+
+  // Every dump that has arrived is either in exactly one stretch or listed as withdrawn.
+  claim if succeeds and state.is_accurate(truck) {
+    every dump: Int {
+      times_shown(result.stretches, dump)
+          == (if state.is_in_use(truck, version, dump) { 1 } else { 0 })
+        and result.withdrawn.has(dump) == state.is_withdrawn(truck, version, dump)
+    }
+  }
+
   describe_roster(state, truck, state.roster_at(truck, version), version)
 }
 
@@ -305,11 +327,23 @@ pub fn preview(state: State, truck: Str, roster: Roster) -> HistoryJson {
 }
 
 fn describe_roster(state: State, truck: Str, roster: Roster, version: Int?) -> HistoryJson {
+  claim succeeds == (state.trucks.row(truck) is not none)
+  claim if succeeds and state.is_accurate(truck) {
+    every dump: Int {
+      times_shown(result.stretches, dump) == (if roster.is_in_use(dump) { 1 } else { 0 })
+        and result.withdrawn.has(dump) == roster.withdrawn.has(dump)
+    }
+  }
+
   evidence = evidence_at(state, truck, roster)
   stretches = evidence.stitch()
   found = breaks.find(evidence, stretches)
   var described = List<StretchJson>()
   for index, stretch in stretches {
+    invariant every dump: Int {
+      times_shown(described, dump) == times_placed(stretches[..index], dump)
+    }
+
     described.push(StretchJson {
       stretch: index + 1,
       size: stretch.size(),

@@ -22,6 +22,11 @@ pub fn Roster.is_in_use(self, dump: Int) -> Bool { @has_arrived(dump) and not @w
 
 // Fails unless the ruling would change each dump that it names, within the truck's quota.
 pub fn Roster.check(self, ruling: Ruling) {
+  claim succeeds
+    == ((every dump in ruling.withdraw { @is_in_use(dump) })
+      and (every dump in ruling.restore { @has_arrived(dump) and @withdrawn.has(dump) })
+      and @restorations + ruling.restore.size <= 5_000)
+
   if not (ruling.withdraw + ruling.restore).all(dump => @has_arrived(dump)) {
     fail error.bad_request("the truck has no such dump", code: "unknown_dump")
   }
@@ -40,7 +45,21 @@ pub fn Roster.check(self, ruling: Ruling) {
 }
 
 pub fn Roster.apply(edit self, ruling: Ruling) {
-  for dump in ruling.restore { _ = @withdrawn.swap_remove(dump) }
+  claim @arrivals == old @arrivals and @restorations == old @restorations + ruling.restore.size
+  claim every dump: Int {
+    @withdrawn.has(dump)
+      == (ruling.withdraw.has(dump)
+        or ((old @withdrawn).has(dump) and not ruling.restore.has(dump)))
+  }
+
+  for done, dump in ruling.restore {
+    invariant every each: Int {
+      @withdrawn.has(each) == ((old @withdrawn).has(each) and not ruling.restore[..done].has(each))
+    }
+
+    _ = @withdrawn.swap_remove(dump)
+  }
+
   @withdrawn.extend(ruling.withdraw)
   @restorations += ruling.restore.size
 }

@@ -48,6 +48,12 @@ fn read_proposal(fields: json.Doc, body: http.Later<Proposal>) -> Proposal {
 // Returns the ruling that's asked for, and the roster that it would change. The refusals are in the
 // order that callers are promised.
 fn Proposal.check(self, state: State, truck: Str, now: Moment) -> (Ruling, Roster) {
+  claim if succeeds { state.allows(truck, result.0) }
+  claim if succeeds and @if_version is some(version) { version == state.version_of(truck) }
+  claim if succeeds {
+    is_permutation(result.0.withdraw, @withdraw) and is_permutation(result.0.restore, @restore)
+  }
+
   roster = state.roster(truck)
   if @if_version is some(version) and version != state.latest_version(truck) {
     fail error.conflict("that isn't the latest version", code: "stale_version")

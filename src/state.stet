@@ -128,23 +128,100 @@ pub fn State.latest_version(self, truck: Str) -> Int {
   @dump_count(truck) + @rulings.count_under(truck)
 }
 
+// The same for claims.
+pub spec fn State.version_of(self, truck: Str) -> Int {
+  @count_of(truck) + @rulings.count_in(:under(truck))
+}
+
+spec fn State.ruling_at(self, truck: Str, version: Int) -> Ruling? {
+  if 1 <= version <= Int.max_value() { @rulings.row((truck, version)) } else { none }
+}
+
+// How many of the truck's dumps had arrived by a version.
+pub spec fn State.arrived_by(self, truck: Str, version: Int) -> Int {
+  if version <= 0 { return 0 }
+  @arrived_by(truck, version - 1) + if @ruling_at(truck, version) is none { 1 } else { 0 }
+}
+
+// Up to this version, the last ruling that named the dump withdrew it.
+pub spec fn State.is_withdrawn(self, truck: Str, version: Int, dump: Int) -> Bool {
+  if version <= 0 { return false }
+  if @ruling_at(truck, version) is some(ruling) {
+    if ruling.withdraw.has(dump) { return true }
+    if ruling.restore.has(dump) { return false }
+  }
+
+  @is_withdrawn(truck, version - 1, dump)
+}
+
+pub spec fn State.is_in_use(self, truck: Str, version: Int, dump: Int) -> Bool {
+  1 <= dump <= @arrived_by(truck, version) and not @is_withdrawn(truck, version, dump)
+}
+
+pub spec fn State.restorations_by(self, truck: Str, version: Int) -> Int {
+  if version <= 0 { return 0 }
+  @restorations_by(truck, version - 1) + (@ruling_at(truck, version)?.restore.size else 0)
+}
+
+// The ruling withdraws only dumps that are now in use, and restores only withdrawn ones, within the
+// quota.
+pub spec fn State.allows(self, truck: Str, ruling: Ruling) -> Bool {
+  latest = @version_of(truck)
+  @trucks.row(truck) is not none
+    and (every dump in ruling.withdraw { @is_in_use(truck, latest, dump) })
+    and (every dump in ruling.restore { @is_withdrawn(truck, latest, dump) })
+    and @restorations_by(truck, latest) + ruling.restore.size <= 5_000
+}
+
 // Saves a ruling as the truck's next version, and returns that.
 pub fn State.add_ruling(edit self, truck: Str, ruling: Ruling) -> Int {
-  require @trucks.has(truck)
+  proved require @allows(truck, ruling)
+
+  claim result == (old self).version_of(truck) + 1 and @version_of(truck) == result
+  claim @rulings.row((truck, result)) == ruling
+
+  // No earlier version gains or loses a dump, in this truck or another.
+  claim every name: Text {
+    every earlier: Int {
+      if earlier <= (old self).version_of(name) { @has_same_dumps(old self, name, earlier) }
+    }
+  } by {
+    later_rulings_change_nothing(old self, self, name, earlier)
+  }
+
+  claim every name: Text {
+    if (old self).is_accurate(name) { @is_accurate(name) }
+  } by {
+    rulings_leave_dumps_alone(old self, self, name)
+  }
 
   version = @latest_version(truck) + 1
   @rulings.insert((truck, version), ruling)
   version
 }
 
+// The roster is what the truck's log gives at this version.
+pub spec fn State.has_roster(self, truck: Str, version: Int, roster: Roster) -> Bool {
+  roster.arrivals.size == @arrived_by(truck, version)
+    and roster.restorations == @restorations_by(truck, version)
+    and every dump: Int {
+      roster.withdrawn.has(dump) == @is_withdrawn(truck, version, dump)
+    }
+}
+
 // Replays the truck's log up to a version. Fails with 404 if the truck has no such version.
 pub fn State.roster_at(self, truck: Str, version: Int) -> Roster {
+  claim succeeds == (@trucks.row(truck) is not none and 0 <= version <= @version_of(truck))
+  claim if succeeds { @has_roster(truck, version, result) }
+
   _ = @truck(truck)
   if not (0 <= version <= @latest_version(truck)) { fail error.not_found() }
 
   rulings = @rulings_through(truck, version)
   var roster = Roster {}
   for made in 1..version + 1 {
+    invariant @has_roster(truck, made - 1, roster)
+
     if rulings.get(made) is some(ruling) {
       roster.apply(ruling)
     } else {
@@ -159,8 +236,19 @@ pub fn State.roster_at(self, truck: Str, version: Int) -> Roster {
 pub fn State.roster(self, truck: Str) -> Roster { @roster_at(truck, @latest_version(truck)) }
 
 fn State.rulings_through(self, truck: Str, version: Int) -> Map<Int, Ruling> {
+  claim every made: Int {
+    made > version or result.get(made) == @rulings.row((truck, made))
+  }
+
   var rulings = Map<Int, Ruling>()
   for row in @rulings.all().under(truck).through((truck, version)) {
+    invariant every made, ruling in rulings { @rulings.row((truck, made)) == ruling }
+    invariant every made: Int {
+      if made <= version and @rulings.row((truck, made)) is not none {
+        rulings.has(made) or _rest.rows_left().has((truck, made))
+      }
+    }
+
     rulings[row.key().1] = row.value()
   }
 
