@@ -185,14 +185,10 @@ pub fn State.add_ruling(edit self, truck: Str, ruling: Ruling) -> Int {
     every earlier: Int {
       if earlier <= (old self).version_of(name) { @has_same_dumps(old self, name, earlier) }
     }
-  } by {
-    later_rulings_change_nothing(old self, self, name, earlier)
   }
 
   claim every name: Text {
     if (old self).is_accurate(name) { @is_accurate(name) }
-  } by {
-    rulings_leave_dumps_alone(old self, self, name)
   }
 
   version = @latest_version(truck) + 1

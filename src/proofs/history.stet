@@ -56,7 +56,6 @@ pub proof fn finds_just_the_filler(
     == (fits_only_at(first, second, offset, required) and not share_filler(first, second, offset))
 
   fits = evidence.fits[(a, b)]
-  prove fits.describes(first, second, required)
   prove is_covered(evidence.filler, (a, b), fits, required)
   finds_the_only_fit(fits, first, second, required, offset)
   prove if fits_only_at(first, second, offset, required) and share_filler(first, second, offset) {

@@ -55,22 +55,3 @@ pub spec fn State.has_same_dumps(self, before: State, truck: Str, version: Int) 
     @is_withdrawn(truck, version, dump) == before.is_withdrawn(truck, version, dump)
   }
 }
-
-proof fn later_rulings_change_nothing(before: State, after: State, truck: Str, version: Int) {
-  spec are_same = every made: Int {
-    made > version or identical(after.rulings.row((truck, made)), before.rulings.row((truck, made)))
-  }
-
-  claim if are_same { after.has_same_dumps(before, truck, version) }
-
-  if version > 0 {
-    later_rulings_change_nothing(before, after, truck, version - 1)
-  }
-}
-
-proof fn rulings_leave_dumps_alone(before: State, after: State, truck: Str) {
-  require identical(after, State { ..before, rulings: after.rulings })
-  claim if before.is_accurate(truck) { after.is_accurate(truck) }
-
-  prove every dump: Int { after.recorded(truck, dump) == before.recorded(truck, dump) }
-}
