@@ -61,7 +61,7 @@ None.
   body, an unknown truck, a stale `if_version`, an unknown dump, a dump that it wouldn't change, and
   the quota of restorations.
 - An `if_version` of null counts as left out. A list that's null is a bad body, and so is a number
-  that doesn't fit in 64 bits.
+  that doesn't fit in 64 bits. A body of over 1 MiB gets 413 before any other refusal.
 - A truck may have 5,000 restorations, counting each dump each time. Withdrawing has no quota, and a
   withdrawn dump still counts toward the truck's 5,000 dumps.
 - An upload's `at` in the log is its `received_at`, which is before it was compared. So the log's times

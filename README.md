@@ -20,6 +20,26 @@ Register a truck, upload two dumps of its 8-byte recorder in any order, and read
     curl 127.0.0.1:8080/trucks/T17/history/2/stretches/1 -r 4-9    # ghijkl
     curl 127.0.0.1:8080/trucks/T17/dumps/1                         # ijklmnoh
 
+## Withdrawing a bad dump
+
+Suppose that the first dump is uploaded again with a mistyped position, as dump 3. Nothing says which of
+the two is right, so the history falls into three stretches. Preview withdrawing it, and then do so:
+
+    curl '127.0.0.1:8080/trucks/T17/dumps?write_position=6' --data-binary ijklmnoh
+    curl 127.0.0.1:8080/trucks/T17/rulings/preview --json '{"withdraw": [3], "reason": "typo"}'
+    curl 127.0.0.1:8080/trucks/T17/rulings --json '{"withdraw": [3], "reason": "typo", "if_version": 3}'
+    curl 127.0.0.1:8080/trucks/T17/history/4/stretches/1           # cdefghijklmno
+    curl 127.0.0.1:8080/trucks/T17/versions
+
+Send the preview's `based_on` as `if_version`, and the ruling is made only if nothing has changed since.
+
+**Withdrawing the sound dump instead can leave a wrong join,** since nothing then contradicts the
+mistyped one. To undo a withdrawal, make a ruling with `restore`.
+
+Each new dump and each ruling makes its truck's next version, which is worked out from just the dumps
+then in use. A withdrawn dump can still be downloaded, and stays withdrawn if it's uploaded again. A
+restored one counts in full, also with dumps that arrived meanwhile.
+
 ## Routes
 
 | Route | What it does |
@@ -27,13 +47,26 @@ Register a truck, upload two dumps of its 8-byte recorder in any order, and read
 | `POST /trucks` | Registers a truck by `name`, `recorder_bytes` and `min_overlap` (64 by default) |
 | `GET /trucks` | Lists the trucks |
 | `POST /trucks/T/dumps?write_position=P` | Takes a whole dump as the body. P is where the next byte would go. Add `&wrapped=false` if the recorder has never filled, and the bytes from P on stay out of the history. Any other name in the query gets 400, with the error `unknown_name` and that name as its `field`. A repeat gets 200 and the first upload's number |
-| `GET /trucks/T/dumps` | Lists the dumps, which are numbered as they arrive |
+| `GET /trucks/T/dumps` | Lists the dumps, which are numbered as they arrive. As in an upload's reply, each has the `version` that it made, and whether it's `withdrawn` now |
 | `GET /trucks/T/dumps/N` | Sends a dump as it arrived |
-| `GET /trucks/T/history` | Lists the stretches, with each one's `url` and where its dumps lie |
-| `GET /trucks/T/history/V` | The same at version V, which is what the first V dumps give |
+| `GET /trucks/T/history` | Lists the stretches, with each one's `url` and where its dumps lie, and the dumps that are `withdrawn` |
+| `GET /trucks/T/history/V` | The same at version V |
 | `GET /trucks/T/history/V/stretches/N` | Sends a stretch |
 | `GET /trucks/T/history/V/uncertain-joins` | Lists the joins that weren't made, longest overlap first. It takes `stretch`, `skip` and `limit` (1,000 by default, and 10,000 at most) |
+| `POST /trucks/T/rulings` | Takes lists of dumps to `withdraw` and `restore`, a `reason` of 1 to 200 bytes, and optionally `if_version`. It takes effect whole or not at all, and gets 201 and its log entry |
+| `POST /trucks/T/rulings/preview` | Takes the same body, and stores nothing. It gets the history that the ruling would give, with `based_on`, the latest version, and without `version` or any `url` |
+| `GET /trucks/T/versions` | Lists the log from version 1 up. Each entry has `version`, `at` and `kind`. An `upload` has `dump`, and a `ruling` has `reason`, `withdraw` and `restore` |
 | `GET /healthz` | Answers 200 while the service is ready |
+
+A ruling or a preview gets the first of these refusals that applies:
+
+1. 400 `unknown_name` for an unknown field, or else 400 `bad_request` for a bad body, including one that
+   names no dump, or names one twice.
+2. 404 for an unknown truck.
+3. 409 `stale_version` if `if_version` isn't the latest.
+4. 400 `unknown_dump` for a number that isn't one of the truck's dumps.
+5. 409 `no_change` if it withdraws a withdrawn dump, or restores one in use.
+6. 403 `over_quota` if it would take the truck past 5,000 restorations, counting each dump each time.
 
 Both downloads take a `Range` header. New dumps never change a version, so a download can go on while
 they arrive. But a release may change what an old version shows, and a stretch whose bytes change gets
@@ -52,7 +85,7 @@ and an `after`:
 
 ## Where a join can still be wrong
 
-Filler alone joins nothing. Nor is a dump joined in a version that also has its bytes with another write
+Filler alone joins nothing. Nor is a dump joined while its bytes are also in use with another write
 position or `wrapped`, and nothing is put before one that hadn't wrapped. Those rules have limits:
 
 - Filler only shows once its pattern has come twice. So a truck's required length, `min_overlap`,
@@ -63,15 +96,22 @@ position or `wrapped`, and nothing is put before one that hadn't wrapped. Those 
 
 ## Limits
 
-A recorder may hold 32 MiB, a truck may have 5,000 dumps, and there may be 10,000 trucks. An upload
-takes time for each dump that it overlaps: 55 ms for 1 MiB that overlaps four, and about 4 s for
-32 MiB that overlaps ten, or 2 minutes if it overlaps 260. It's given 10 minutes.
+A recorder may hold 32 MiB, a truck may have 5,000 dumps, withdrawn or not, and there may be 10,000
+trucks. A ruling's body may take 1 MiB, which is ample to name every dump.
+
+An upload takes time for each dump that it overlaps: 55 ms for 1 MiB that overlaps four, and about 4 s
+for 32 MiB that overlaps ten, or 2 minutes if it overlaps 260. It's given 10 minutes.
 
 A history is worked out for each request, including each download of a stretch, and is given 30 s. It
 takes time for each pair of dumps that fit: 25 ms for 5,000 dumps in a row, and 3 s for 2,000 that each
 overlap the next 1,000, even if some are damaged. If 5,000 all began and ended in the same filler, it
 would take 12 s and 2 GB, and the last pages of its 25 million uncertain joins could only be listed by
 `stretch`. Allow disk for three times the dumps.
+
+A truck's rulings are read again for each history, ruling, list of dumps and repeated upload. The quotas
+allow 15,000, which take 25 ms, and other writes wait while a ruling reads them. With that many, the log
+takes 0.15 s, and a history of 5,000 dumps in a row 50 ms. A release from before rulings won't start on
+data that has one.
 
 Dumps that were stored before filler was refused can cost more. If a pair's only fit is under twice the
 required length, each history reads twice that length of the later dump. That's 0.2 s for 5,000 such
@@ -91,6 +131,7 @@ Proved for every route, and also checked on every change:
 - A new dump takes its truck's next number and is the size of its recorder. It's saved with all its
   pages, each of the right size, and with a row of links and one of fingerprints. None of those is
   saved without its dump.
+- No route changes or removes a ruling, and a new one takes its truck's next version.
 
 Proved of an upload:
 
@@ -102,13 +143,25 @@ Proved of an upload:
   dumps by their fingerprints misses none, and nor does reading just their ends.
 - The stored links and fingerprints stay true of the stored bytes, if each dump is saved with its own.
 
+Proved of a ruling:
+
+- No route saves one that withdraws a dump that isn't in use, restores one that isn't withdrawn, or
+  takes its truck past 5,000 restorations.
+- It passes its check only if its `if_version`, when given, is the latest. That the route checks and
+  saves in one change is only tested.
+- Saving it leaves the dumps that had arrived, and those that were withdrawn, as they were in every
+  earlier version of every truck. The stored links and fingerprints stay true.
+
 Proved of a history, if the stored links and fingerprints are true of the stored bytes:
 
-- Version V is worked out from just the first V dumps, and all their overlaps.
+- A version is worked out from just the dumps then in use, and all their overlaps with each other. A
+  dump has arrived for each version that no ruling made, and it's withdrawn if the last ruling that
+  named it withdrew it. That the latest version counts every stored dump is only tested.
 - Two dumps count as fitting in one way if, and only if, their bytes fit there and nowhere else.
-- Every dump is in exactly one stretch, once.
+- Every dump in use is in exactly one stretch, once, and no other is in any. Just the withdrawn dumps
+  are listed as withdrawn.
 - A stretch is held together by pairs that fit in just one way, each placed the way that it fits. What
-  each pair shares isn't filler, and no other dump of the version has the SHA-256 of either.
+  each pair shares isn't filler, and no other dump in use has the SHA-256 of either.
 - A pair's only fit counts as filler if, and only if, the bytes that they share are.
 - A dump that hadn't wrapped is at offset 0 of its stretch.
 - A stretch's dumps agree on every byte that they share. Reading a range of it gives one byte for each
@@ -135,11 +188,15 @@ Only tested:
   dumps are checked for that too.
 - That bad dumps don't make a history much slower, for 400 dumps that each overlap hundreds.
 - That the order of the uploads makes no difference, and that an old version stays as it was.
+- That each version has the stretches, etags, ends and uncertain joins of a truck that was sent only the
+  dumps then in use. Drawn dumps and rulings are compared with such a truck at every version.
+- That valid rulings are accepted, which refusal a bad one gets, that a preview matches the version
+  that follows, the log, and each dump's `version` and `withdrawn`.
 - The list, the reasons and the count of uncertain joins, the order of the stretches, and the JSON of a
   history, including which version it's for.
 - That a download sends what was read, for the right stretch, range and etag. Drawn ranges meet page
   edges, download chunks, a ring's seam and joins, together and a byte apart.
 - That an upload with an unknown name in its query is refused.
-- That valid uploads are accepted and repeats recognized, uploads at the same time, and crashes, power
-  failures and a full disk. The scripts in test/ run the largest dumps and the full quotas through the
-  built program.
+- That valid uploads are accepted and repeats recognized, uploads and rulings at the same time, and
+  crashes, power failures and a full disk. The scripts in test/ run the largest dumps and the full quotas
+  through the built program. slow/longest_log.py, which is run by hand, times the longest log.
