@@ -31,6 +31,7 @@ pub fn add_routes(edit router: http.Router<()>) {
     group.read("GET /trucks/:truck/history/:version", show)
     group.read("GET /trucks/:truck/history/:version/uncertain-joins", list_uncertain_joins)
     group.stream("GET /trucks/:truck/history/:version/stretches/:number", send_stretch)
+    group.stream("GET /trucks/:truck/dumps/:dump/stretch", send_stretch_holding)
   })
 }
 
@@ -424,9 +425,12 @@ spec fn all_agree(state: State, truck: Str, stretch: Stretch) -> Bool {
   }
 }
 
-// Returns a stretch and its tag. Fails with 404 if there's no such stretch.
-fn stretch_at(state: State, truck: Str, version: Int, number: Int) -> (Stretch, Text) {
-  claim if succeeds and state.is_accurate(truck) { all_agree(state, truck, result.0) }
+// A stretch to download, which is the one with this `number` in `version`.
+data Located { version: Int, number: Int, stretch: Stretch, tag: Text }
+
+// Fails with 404 if there's no such stretch.
+fn stretch_at(state: State, truck: Str, version: Int, number: Int) -> Located {
+  claim if succeeds and state.is_accurate(truck) { all_agree(state, truck, result.stretch) }
 
   roster = state.roster_at(truck, version)
   evidence = evidence_at(state, truck, roster)
@@ -434,7 +438,25 @@ fn stretch_at(state: State, truck: Str, version: Int, number: Int) -> (Stretch, 
   if not (1 <= number <= stretches.size) { fail error.not_found() }
   stretch = stretches[number - 1]
   proof chained_dumps_agree(state, truck, roster, evidence, stretch)
-  (copy stretch, tag_of(evidence, stretch))
+  Located { version, number, stretch, tag: tag_of(evidence, stretch) }
+}
+
+// Returns the stretch that holds a dump in the truck's latest version. Fails with 404 if there's no
+// such dump, and with 409 if it's withdrawn.
+fn stretch_holding(state: State, truck: Str, dump: Int) -> Located {
+  version = state.latest_version(truck)
+  roster = state.roster_at(truck, version)
+  if not roster.has_arrived(dump) { fail error.not_found() }
+  if roster.withdrawn.has(dump) {
+    fail error.conflict("the dump is withdrawn", code: "withdrawn")
+  }
+
+  evidence = evidence_at(state, truck, roster)
+  stretches = evidence.stitch()
+  index = stretches.find_where(stretch => stretch.holds(dump))
+    else panic("each dump in use is in a stretch")
+  stretch = stretches[index]
+  Located { version, number: index + 1, stretch, tag: tag_of(evidence, stretch) }
 }
 
 // `bytes` is the stretch from `start` on, according to each of its dumps.
@@ -477,7 +499,17 @@ fn send_stretch(
   version: Int,
   number: Int,
 ) {
-  (stretch, tag) = database.read(request, state => stretch_at(state, truck, version, number))
+  located = database.read(request, state => stretch_at(state, truck, version, number))
+  send_located(edit out, request, truck, located)
+}
+
+fn send_stretch_holding(_: Anyone, edit out: http.Stream, request: Request, truck: Str, dump: Int) {
+  located = database.read(request, state => stretch_holding(state, truck, dump))
+  send_located(edit out, request, truck, located)
+}
+
+fn send_located(edit out: http.Stream, request: Request, truck: Str, located: Located) {
+  Located { version, number, stretch, tag } = located
   name = "{truck}-version-{version}-stretch-{number}.bin"
   download.send(edit out, request, name, tag, stretch.size(), (start, end) => {
     database.read(request, state => read_stretch(state, truck, stretch, start, end))

@@ -263,7 +263,7 @@ fn checked_history(truck: Truck, samples: [Sample]) -> (Int, List<(Beyond, List<
   model.check_list(history.stretches, listed)
 
   stretches = history.stretches.map(shown => {
-    (stretch, _) = stretch_at(state, "T1", version, shown.stretch)
+    stretch = stretch_at(state, "T1", version, shown.stretch).stretch
     bytes = read_stretch(state, "T1", stretch, 0, shown.size)
     for at in shown.dumps {
       expect bytes[at.start..at.end] == model.samples[at.dump].recorded
@@ -301,7 +301,7 @@ fn renumbered(
   positions = Map.of_pairs(List.filled_by(numbers.size, i => (numbers[i], i)))
   history = describe(state, "T1", version)
   stretches = history.stretches.map(shown => {
-    (stretch, tag) = stretch_at(state, "T1", version, shown.stretch)
+    Located { stretch, tag, .. } = stretch_at(state, "T1", version, shown.stretch)
     dumps = shown.dumps.map(at => PlaceJson { ..at, dump: positions[at.dump] })
     (
       StretchJson { ..shown, url: none, dumps },
@@ -350,6 +350,33 @@ test "each version is that of a truck that was sent only the dumps then in use" 
     other = stored(truck, used.map(dump => copy samples[dump - 1]))
     expect renumbered(state, version, used)
       == renumbered(other, used.size, List.filled_by(used.size, i => i + 1))
+  }
+}
+
+test "a dump's link finds the latest stretch that holds it, unless it's withdrawn" (seed: u64) {
+  var rng = random.new(seed)
+  size = 9 + rng.below(24)
+  truck = Truck { recorder_bytes: size, min_overlap: 1 + rng.below(size / 3) }
+  samples = draw_samples(edit rng, truck)
+  var state = stored(truck, samples), version = samples.size
+  withdrawn = List.filled_by(samples.size, i => i + 1).filter(_ => rng.below(4) == 0)
+  if not withdrawn.is_empty() { version = state.add_ruling("T1", ruling_of(withdrawn)) }
+
+  for dump in withdrawn {
+    expect stretch_holding(state, "T1", dump) fails error.Error { status: 409, .. }
+  }
+
+  for dump in [0, samples.size + 1] {
+    expect stretch_holding(state, "T1", dump) fails error.Error { status: 404, .. }
+  }
+
+  for shown in describe(state, "T1", version).stretches {
+    for at in shown.dumps {
+      found = stretch_holding(state, "T1", at.dump)
+      expect found == stretch_at(state, "T1", version, shown.stretch)
+      expect read_stretch(state, "T1", found.stretch, at.start, at.end)
+        == samples[at.dump - 1].recorded
+    }
   }
 }
 

@@ -819,3 +819,116 @@ test "a preview shows the history that a ruling would give, and stores nothing" 
     expect previewed.body == expected
   })
 }
+
+fn link_of(dump: Int) -> Text { "/trucks/T1/dumps/{dump}/stretch" }
+
+// Checks that a dump's link sends these bytes, as the download of this version's stretch.
+fn check_link(dump: Int, bytes: Str, version: Int, stretch: Int) {
+  linked = anonymous().get(link_of(dump))
+  expect linked.status() == 200 and linked.body == bytes
+  expect linked.header("content-disposition")
+    .contains("\"T1-version-{version}-stretch-{stretch}.bin\"")
+
+  own = anonymous().get("/trucks/T1/history/{version}/stretches/{stretch}")
+  expect own.body == bytes
+  for name in ["etag", "content-disposition", "content-type", "accept-ranges", "cache-control"] {
+    expect linked.header(name) == own.header(name)
+  }
+}
+
+test "a dump's link follows its stretch as that grows" {
+  with_server(() => {
+    _ = register("T1", 8, 3)
+    _ = upload("efghijkl")
+    check_link(1, "efghijkl", version: 1, stretch: 1)
+    for bytes in ["abcdefgh", "ijklmnop"] { _ = upload(bytes) }
+    for dump in 1..=3 { check_link(dump, "abcdefghijklmnop", version: 3, stretch: 1) }
+  })
+}
+
+test "a dump's link follows its stretch to another number" {
+  with_server(() => {
+    _ = register("T1", 8, 3)
+    for bytes in ["abcdefgh", "efghijkl", "QRSTUVWX"] { _ = upload(bytes) }
+    check_link(3, "QRSTUVWX", version: 3, stretch: 2)
+    for bytes in ["UVWXYZ01", "YZ012345"] { _ = upload(bytes) }
+    check_link(3, "QRSTUVWXYZ012345", version: 5, stretch: 1)
+    check_link(1, "abcdefghijkl", version: 5, stretch: 2)
+  })
+}
+
+test "a withdrawn dump's link is refused until the dump is restored" {
+  with_server(() => {
+    upload_the_four()
+    expect [2, 4].map(dump => anonymous().get(link_of(dump)).body) == ["efghijkl", "fghijkle"]
+
+    _ = rule(`"withdraw":[4]`)
+    check_link(2, "abcdefghijklmnop", version: 5, stretch: 1)
+    expect refusal(anonymous().get(link_of(4))) == "409 withdrawn"
+    expect anonymous().get("/trucks/T1/dumps/4").body == "ijklefgh"
+
+    _ = rule(`"restore":[4]`)
+    expect [2, 4].map(dump => anonymous().get(link_of(dump)).body) == ["efghijkl", "fghijkle"]
+  })
+}
+
+test "a link leaves out what the recorder hadn't written, and is the same after a restart" {
+  with_server(() => {
+    _ = register("T1", 8, 3)
+    _ = upload("abcde...", "write_position=5&wrapped=false")
+    check_link(1, "abcde", version: 1, stretch: 1)
+    _ = upload("cdefghij")
+    check_link(1, "abcdefghij", version: 2, stretch: 1)
+    kill()
+    start([])
+    check_link(1, "abcdefghij", version: 2, stretch: 1)
+  })
+}
+
+test "a link keeps its etag until its own stretch changes" {
+  with_server(() => {
+    _ = register("T1", 8, 3)
+    _ = upload("abcdefgh")
+    first = anonymous().get(link_of(1))
+    cached = anonymous().with_header("if-none-match", first.header("etag"))
+    _ = upload("QRSTUVWX")
+    expect cached.get(link_of(1)).status() == 304
+
+    _ = upload("efghijkl")
+    longer = cached.get(link_of(1))
+    expect longer.status() == 200 and longer.body == "abcdefghijkl"
+    expect longer.header("etag") != first.header("etag")
+  })
+}
+
+test "only a truck's own dumps have links, and using one makes no version" {
+  with_server(() => {
+    _ = register("T1", 8, 3)
+    expect anonymous().get(link_of(1)).status() == 404
+    _ = upload("abcdefgh")
+    for path in ["T1/dumps/0", "T1/dumps/2", "T1/dumps/x", "T1/dumps/-1", "T2/dumps/1"] {
+      expect anonymous().get("/trucks/{path}/stretch").status() == 404
+    }
+
+    check_link(1, "abcdefgh", version: 1, stretch: 1)
+    expect logged() == ["dump 1"]
+  })
+}
+
+test "a link that's used during an upload and a ruling sends one version, and names it" {
+  with_server(() => {
+    _ = register("T1", 8, 3)
+    for bytes in ["efghijkl", "ijklmnop"] { _ = upload(bytes) }
+    replies = simulate(only: [], () => tasks.map_index(3, i => match i {
+      0 => upload("abcdefgh")
+      1 => rule(`"withdraw":[2]`)
+      else => anonymous().get(link_of(1))
+    }))
+
+    linked = replies[2]
+    versions = [2, 3, 4].filter(version => linked.contains("T1-version-{version}-stretch-1.bin"))
+    expect versions.size == 1
+    own = anonymous().get("/trucks/T1/history/{versions[0]}/stretches/1")
+    expect linked.body == own.body and linked.header("etag") == own.header("etag")
+  })
+}

@@ -21,6 +21,8 @@ pub fn Stretch.of(take places: List<Place>) -> Stretch? {
 
 pub fn Stretch.size(self) -> Size { @places[@places.size - 1].end }
 
+pub fn Stretch.holds(self, dump: Int) -> Bool { @places.any(place => place.dump == dump) }
+
 // The stretch's bytes from `start` up to `end`, which are read from the dump at `place`.
 pub data Part { place: Place, start: Size, end: Size }
 
