@@ -29,3 +29,20 @@ pub fn send(
     for at in start..end by chunk_bytes { to.add(read(at, min(at + chunk_bytes, end))) }
   })
 }
+
+// For a URL whose bytes may change between requests. Fails with 428 if the request would go on with
+// a download without saying which bytes that began with. A range from byte 0 begins a new one.
+pub fn check_resumption(request: Request, tag: Str, size: Size) {
+  version = http.Version { tag: some(copy tag), size }
+  :partial(start, _) = request.check_preconditions(version) else return
+  etag = version.etag()
+  if start == 0 or request.header("if-range") == etag or request.header("if-match") == etag {
+    return
+  }
+
+  fail error.new(
+    428,
+    "these bytes can change, so send their etag as If-Range, or use the stretch's own url",
+    code: "etag_required",
+  )
+}

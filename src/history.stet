@@ -505,6 +505,7 @@ fn send_stretch(
 
 fn send_stretch_holding(_: Anyone, edit out: http.Stream, request: Request, truck: Str, dump: Int) {
   located = database.read(request, state => stretch_holding(state, truck, dump))
+  download.check_resumption(request, located.tag, located.stretch.size())
   send_located(edit out, request, truck, located)
 }
 

@@ -932,3 +932,62 @@ test "a link that's used during an upload and a ruling sends one version, and na
     expect linked.body == own.body and linked.header("etag") == own.header("etag")
   })
 }
+
+test "a link sends any range of the stretch whose etag comes with it" {
+  condition = each("if-range", "if-match")
+  with_server(() => {
+    _ = register("T1", 8, 3)
+    for end in [14, 10, 5] { _ = upload_after(alphabet[..end]) }
+    first = get_range(link_of(1), "0-3")
+    expect first.status() == 206 and first.body == "abcd"
+
+    // A new version that leaves this stretch alone doesn't interrupt its download.
+    _ = upload("QRSTUVWX")
+    resumed = anonymous().with_header(condition, first.header("etag"))
+    for start in 0..14 {
+      for last in start..14 {
+        part = resumed.with_header("range", "bytes={start}-{last}").get(link_of(1))
+        expect part.status() == 206 and part.body == alphabet[start..last + 1]
+        expect part.header("content-range") == "bytes {start}-{last}/14"
+      }
+    }
+
+    expect resumed.with_header("range", "bytes=-3").get(link_of(1)).body == "lmn"
+    expect get_range(link_of(1), "14-").status() == 416
+  })
+}
+
+test "a download that's resumed at a link never mixes two versions" {
+  with_server(() => {
+    _ = register("T1", 8, 3)
+    _ = upload("efghijkl")
+    first = get_range(link_of(1), "0-3")
+    expect first.status() == 206 and first.body == "efgh"
+
+    // From byte 4 on, the stretch is now "efghijkl", so the two parts would have "efgh" twice.
+    _ = upload("abcdefgh")
+    (stale, current) = (first.header("etag"), anonymous().get(link_of(1)).header("etag"))
+    for range in ["4-", "1-3", "-4"] {
+      expect refusal(get_range(link_of(1), range)) == "428 etag_required"
+    }
+
+    rest = anonymous().with_header("range", "bytes=4-")
+    for (name, value) in [
+      ("if-match", "*"),
+      ("if-match", "{stale}, {current}"),
+      ("if-none-match", "{stale}"),
+      ("if-unmodified-since", "Mon, 01 Mar 2027 09:00:00 GMT"),
+    ] {
+      expect refusal(rest.with_header(name, value).get(link_of(1))) == "428 etag_required"
+    }
+
+    expect rest.with_header("if-match", stale).get(link_of(1)).status() == 412
+    for value in ["{stale}", "W/{current}", "Mon, 01 Mar 2027 09:00:00 GMT"] {
+      again = rest.with_header("if-range", value).get(link_of(1))
+      expect again.status() == 200 and again.body == "abcdefghijkl"
+    }
+
+    _ = rule(`"withdraw":[1]`)
+    expect refusal(rest.with_header("if-range", current).get(link_of(1))) == "409 withdrawn"
+  })
+}
