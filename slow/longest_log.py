@@ -36,4 +36,5 @@ with running():
         assert placed + shown["withdrawn"] == list(dumps)
 
     assert get("/trucks/T1/history/15000/stretches/1") == recorded
+    assert get(f"/trucks/T1/dumps/{COUNT}/stretch", 409)
     assert rule("T1", restore=[1])[0] == 403

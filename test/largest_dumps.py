@@ -43,6 +43,7 @@ with running():
     assert get(stretch["url"]) == expected
     part = get(stretch["url"], 206, {"range": f"bytes={SIZE - 5000}-{SIZE + 4999}"})
     assert part == expected[SIZE - 5000:SIZE + 5000]
+    assert get(f"/trucks/big/dumps/{numbers[2]}/stretch") == expected
 
     assert rule("big", withdraw=[numbers[0]])[0] == 201
     assert get(history("big")["stretches"][0]["url"]) == expected[1:]

@@ -29,6 +29,9 @@ with running():
     assert [get(stretch["url"]) for stretch in stretches] == expected
     assert all(stretch["before"] == stretch["after"] == "gap" for stretch in stretches)
     assert len(json.loads(get("/trucks/T1/dumps"))["dumps"]) == 5000
+    for stretch, whole in zip(stretches, expected):
+        for at in [stretch["dumps"][0], stretch["dumps"][-1]]:
+            assert get(f"/trucks/T1/dumps/{at['dump']}/stretch") == whole
 
     # A full truck refuses a new dump, but still recognizes one that it has.
     assert call("POST", "/trucks/T1/dumps?write_position=0", bytes(SIZE))[0] == 403
