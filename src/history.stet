@@ -444,6 +444,14 @@ fn stretch_at(state: State, truck: Str, version: Int, number: Int) -> Located {
 // Returns the stretch that holds a dump in the truck's latest version. Fails with 404 if there's no
 // such dump, and with 409 if it's withdrawn.
 fn stretch_holding(state: State, truck: Str, dump: Int) -> Located {
+  spec latest = state.version_of(truck)
+  claim succeeds == (state.trucks.row(truck) is not none and state.is_in_use(truck, latest, dump))
+  claim if succeeds {
+    result.version == latest and any place in result.stretch.places { place.dump == dump }
+  }
+
+  claim if succeeds and state.is_accurate(truck) { all_agree(state, truck, result.stretch) }
+
   version = state.latest_version(truck)
   roster = state.roster_at(truck, version)
   if not roster.has_arrived(dump) { fail error.not_found() }
@@ -456,6 +464,7 @@ fn stretch_holding(state: State, truck: Str, dump: Int) -> Located {
   index = stretches.find_where(stretch => stretch.holds(dump))
     else panic("each dump in use is in a stretch")
   stretch = stretches[index]
+  proof chained_dumps_agree(state, truck, roster, evidence, stretch)
   Located { version, number: index + 1, stretch, tag: tag_of(evidence, stretch) }
 }
 
@@ -504,7 +513,13 @@ fn send_stretch(
 }
 
 fn send_stretch_holding(_: Anyone, edit out: http.Stream, request: Request, truck: Str, dump: Int) {
+  // What's read for the download is from this truck, and from a stretch that holds the dump.
+  claim before read_stretch(_, name, stretch, _, _) {
+    name == truck and any place in stretch.places { place.dump == dump }
+  }
+
   located = database.read(request, state => stretch_holding(state, truck, dump))
+  prove any place in located.stretch.places { place.dump == dump }
   download.check_resumption(request, located.tag, located.stretch.size())
   send_located(edit out, request, truck, located)
 }
