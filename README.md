@@ -19,6 +19,10 @@ Register a truck, upload two dumps of its 8-byte recorder in any order, and read
     curl 127.0.0.1:8080/trucks/T17/history/2/stretches/1           # cdefghijklmno
     curl 127.0.0.1:8080/trucks/T17/history/2/stretches/1 -r 4-9    # ghijkl
     curl 127.0.0.1:8080/trucks/T17/dumps/1                         # ijklmnoh
+    curl 127.0.0.1:8080/trucks/T17/dumps/1/stretch                 # cdefghijklmno
+
+The last is dump 1's link. It follows that dump's stretch as more dumps arrive, so it's the one to paste
+into a report.
 
 ## Withdrawing a bad dump
 
@@ -49,6 +53,7 @@ restored one counts in full, also with dumps that arrived meanwhile.
 | `POST /trucks/T/dumps?write_position=P` | Takes a whole dump as the body. P is where the next byte would go. Add `&wrapped=false` if the recorder has never filled, and the bytes from P on stay out of the history. Any other name in the query gets 400, with the error `unknown_name` and that name as its `field`. A repeat gets 200 and the first upload's number |
 | `GET /trucks/T/dumps` | Lists the dumps, which are numbered as they arrive. As in an upload's reply, each has the `version` that it made, and whether it's `withdrawn` now |
 | `GET /trucks/T/dumps/N` | Sends a dump as it arrived |
+| `GET /trucks/T/dumps/N/stretch` | Sends the stretch that holds the dump in the latest version, with the etag and file name that its `url` gives. It gets 409 `withdrawn` while the dump is withdrawn |
 | `GET /trucks/T/history` | Lists the stretches, with each one's `url` and where its dumps lie, and the dumps that are `withdrawn` |
 | `GET /trucks/T/history/V` | The same at version V |
 | `GET /trucks/T/history/V/stretches/N` | Sends a stretch |
@@ -68,10 +73,15 @@ A ruling or a preview gets the first of these refusals that applies:
 5. 409 `no_change` if it withdraws a withdrawn dump, or restores one in use.
 6. 403 `over_quota` if it would take the truck past 5,000 restorations, counting each dump each time.
 
-Both downloads take a `Range` header. New dumps never change a version, so a download can go on while
+All downloads take a `Range` header. New dumps never change a version, so a download can go on while
 they arrive. But a release may change what an old version shows, and a stretch whose bytes change gets
 a new etag. So a download that may span an upgrade should send `If-Range`. Offsets count from 0, and an
 `end` in JSON is one past the last byte.
+
+A dump's link moves on to each new version. So that two are never mixed, **a range there that starts
+after byte 0 has to send the stretch's etag** as `If-Range` or `If-Match`, or it gets 428 `etag_required`.
+If the stretch has changed, `If-Range` gets the whole new one, and `If-Match` gets 412. With `wget -c` or
+`curl -C`, use the stretch's own `url`, whose version and number are in the file's name.
 
 Stretches are listed longest first, since nothing says which was recorded first. Each has a `before`
 and an `after`:
@@ -169,6 +179,8 @@ Proved of a history, if the stored links and fingerprints are true of the stored
 - An end is `uncertain` if, and only if, a dump there overlaps one in another stretch on that side,
   leaving out overlaps that would put bytes before the later of the two when it hadn't wrapped.
   Otherwise a start is `recorder_start` if a dump there hadn't wrapped, and any other end is a `gap`.
+- A dump's link finds a stretch if, and only if, the dump is in use in the latest version. It reads from
+  no stretch but one that holds that dump.
 
 No single proof covers that "if". An upload compares in one view of the store and saves in a later
 one, and it's the first rule above that keeps the earlier dumps the same in both. That the upload
@@ -196,6 +208,9 @@ Only tested:
   history, including which version it's for.
 - That a download sends what was read, for the right stretch, range and etag. Drawn ranges meet page
   edges, download chunks, a ring's seam and joins, together and a byte apart.
+- That a dump's link gives the same stretch, etag and file name as the latest version's `url`, which
+  refusal it gets, and that resuming there needs the etag. That it saves nothing is checked by the
+  compiler.
 - That an upload with an unknown name in its query is refused.
 - That valid uploads are accepted and repeats recognized, uploads and rulings at the same time, and
   crashes, power failures and a full disk. The scripts in test/ run the largest dumps and the full quotas
