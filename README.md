@@ -134,24 +134,24 @@ take a backup before you upgrade.
 The proofs take the store's library on trust. They're about calls that finish, so they don't rule out
 a panic, or a request that runs out of time or memory.
 
+Here, two dumps *fit* where the end of one is exactly the start of the other, for at least the required
+length. Each dump is saved with *fingerprints*, which are hashes of its ends and a note of where its
+start is filler, and with a list of its fits with earlier dumps. Histories are worked out from those.
+
 Proved for every route, and also checked on every change:
 
-- No route changes or removes a stored dump, its truck's settings, or what was found when it was
-  compared.
-- A new dump takes its truck's next number and is the size of its recorder. It's saved with all its
-  pages, each of the right size, and with a row of links and one of fingerprints. None of those is
-  saved without its dump.
+- No route changes or removes a stored dump, its fingerprints, its list of fits, or its truck's settings.
+- A new dump takes its truck's next number and is the size of its recorder. Its bytes, fingerprints and
+  list of fits are saved together or not at all.
 - No route changes or removes a ruling, and a new one takes its truck's next version.
 
 Proved of an upload:
 
-- Its pages hold the request's whole body, and reading any part of the pages gives those bytes.
-- Unrolling puts a dump's recorded bytes in order, from the oldest, and so does reading a part of one.
+- The request's whole body is stored, and reading any part of it from the store gives those bytes.
+- Unrolling a dump, or any part of one, puts its recorded bytes in order, from the oldest.
 - No route saves a dump until it has been compared with every earlier dump of its truck.
-- The comparison finds every exact overlap of the required length between one dump's end and
-  another's start, and no others, if the stored fingerprints are those of the stored bytes. Skipping
-  dumps by their fingerprints misses none, and nor does reading just their ends.
-- The stored links and fingerprints stay true of the stored bytes, if each dump is saved with its own.
+- The comparison finds every fit and no others, if the stored fingerprints are right.
+- Saving a dump with the right fingerprints and fits leaves all the stored ones right.
 
 Proved of a ruling:
 
@@ -159,39 +159,41 @@ Proved of a ruling:
   takes its truck past 5,000 restorations.
 - It passes its check only if its `if_version`, when given, is the latest. That the route checks and
   saves in one change is only tested.
-- Saving it leaves the dumps that had arrived, and those that were withdrawn, as they were in every
-  earlier version of every truck. The stored links and fingerprints stay true.
+- Saving it doesn't change which dumps had arrived, or were withdrawn, in any earlier version. The stored
+  fingerprints and fits stay right.
 
-Proved of a history, if the stored links and fingerprints are true of the stored bytes:
+Proved of a history, if the stored fingerprints and fits are right:
 
-- A version is worked out from just the dumps then in use, and all their overlaps with each other. A
-  dump has arrived for each version that no ruling made, and it's withdrawn if the last ruling that
-  named it withdrew it. That the latest version counts every stored dump is only tested.
-- Two dumps count as fitting in one way if, and only if, their bytes fit there and nowhere else.
-- Every dump in use is in exactly one stretch, once, and no other is in any. Just the withdrawn dumps
-  are listed as withdrawn.
+- A version's history lists each dump then in use once, in exactly one stretch, and no other dump is in
+  any. It lists a dump as withdrawn just when the last ruling to name it, up to that version, withdrew it.
+- Joins are chosen from all the fits between the dumps in use, and from no others.
+- Two dumps count as fitting in one way if, and only if, their bytes fit there and nowhere else. That
+  fit counts as filler if, and only if, the bytes that they share are filler.
 - A stretch is held together by pairs that fit in just one way, each placed the way that it fits. What
   each pair shares isn't filler, and no other dump in use has the SHA-256 of either.
-- A pair's only fit counts as filler if, and only if, the bytes that they share are.
 - A dump that hadn't wrapped is at offset 0 of its stretch.
 - A stretch's dumps agree on every byte that they share. Reading a range of it gives one byte for each
   offset, which is what every dump at that offset recorded.
-- An end is `uncertain` if, and only if, a dump there overlaps one in another stretch on that side,
-  leaving out overlaps that would put bytes before the later of the two when it hadn't wrapped.
+- An end is `uncertain` if, and only if, a dump there fits one in another stretch on that side. A fit
+  doesn't count if it would put bytes before the later of the two, and that one hadn't wrapped.
   Otherwise a start is `recorder_start` if a dump there hadn't wrapped, and any other end is a `gap`.
-- A dump's link finds a stretch if, and only if, the dump is in use in the latest version. It reads from
-  no stretch but one that holds that dump.
+- `GET /trucks/T/dumps/N/stretch` finds a stretch if, and only if, dump N is in use in the latest version.
+  It reads only from a stretch that holds that dump.
 
-No single proof covers that "if". An upload compares in one view of the store and saves in a later
-one, and it's the first rule above that keeps the earlier dumps the same in both. That the upload
-route makes its fingerprints from the right bytes and overlap is only tested, and so is that it stores
-the right SHA-256. A dump's fingerprints include where its start is filler.
-
-The proofs say that joined dumps fit, and not that the truck recorded them one after the other. A
-banner or a bad dump can still make a wrong join, as explained above.
+The proofs say what fits, and not what the truck recorded. Dumps that are strangers can still be joined
+by a banner, by filler with one more byte in common, or by a bad dump. And a `gap` needn't be lost data,
+since it also shows where an overlap is too short, or a dump is damaged or mistyped.
 
 Only tested:
 
+- That the stored fingerprints, fits and SHA-256 are right. The steps of an upload are proved one by one,
+  as above, but no proof joins them up, or says that the fingerprints and SHA-256 are made from the right
+  input.
+- That each route works from the right version, and passes on what was worked out. So it's only tested
+  that a download or a list of uncertain joins uses just that version's dumps, that the latest version
+  counts every stored dump, and that a history's JSON has the right version, offsets and ends.
+- That a download of a dump or a stretch sends what was read, for the right number, range and etag. Drawn
+  ranges start and end at or beside joins, a recorder's seam, and the edges of stored and sent blocks.
 - That dumps do get joined. The proofs would let every dump be a stretch of its own. Drawn dumps of up
   to 200 bytes, with filler, repeats, damage and typos, have to be joined wherever a plain model finds
   nothing against it. Only fixed cases say which joins are undone by a loop, by a clash, or by a dump
@@ -204,10 +206,7 @@ Only tested:
   dumps then in use. Drawn dumps and rulings are compared with such a truck at every version.
 - That valid rulings are accepted, which refusal a bad one gets, that a preview matches the version
   that follows, the log, and each dump's `version` and `withdrawn`.
-- The list, the reasons and the count of uncertain joins, the order of the stretches, and the JSON of a
-  history, including which version it's for.
-- That a download sends what was read, for the right stretch, range and etag. Drawn ranges meet page
-  edges, download chunks, a ring's seam and joins, together and a byte apart.
+- The list, the reasons and the count of uncertain joins, and the order of the stretches.
 - That a dump's link gives the same stretch, etag and file name as the latest version's `url`, which
   refusal it gets, and that resuming there needs the etag. That it saves nothing is checked by the
   compiler.
