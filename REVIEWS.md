@@ -48,3 +48,62 @@ otherwise, the recorder has 8 bytes, `min_overlap` is 3, and dumps are wrapped a
    time limit, though README.md says 30 s: six at once took up to 54 s, and succeeded.
 7. **An upgrade can change what a versioned `url` sends.** With `abcde...`, `...vwxyz` and `wxyz0123`,
    version 3's stretch 1 had 17 bytes before filler was refused, and has 12 now. Only its etag says so.
+
+## 2027-01-08, a second review, of commit c5ab193
+
+**Two bugs found, both in uploads of large dumps.** Neither lost a stored dump or sent wrong bytes.
+
+### Bugs
+Both use a 32 MiB recorder and the default `min_overlap`, on 4 cores. Dumps are wrapped and at position 0.
+"Data" is random bytes whose first and last aren't zero, and "idle" is zeros.
+
+1. **An upload that overlaps nothing takes minutes, if the truck idles for long.**
+   - *Input:* upload 400 dumps, each 16 MiB of new data and then 16 MiB of idle. Then upload one with
+     15 MiB of new data and 17 MiB of idle. No two fit, and the history shows only `gap`s.
+   - *Right answer:* 201 in a second or two. README.md says that an upload "takes time for each dump that
+     it overlaps", and this overlaps none. A dump with no idle took 1.2 s on the same truck.
+   - *What it did:* 201 after 124 s. A dump that idled only in its middle (2 MiB of data, 10 of idle and
+     20 of data) took 59 s. The time grows with each stored dump that ends in idle. At that rate, such an
+     upload would pass its 10 minutes at about 2,000 of the truck's 5,000 dumps, which wasn't run.
+   - *To see it sooner:* give a new truck 25 dumps, each 15 MiB of new data and 17 MiB of idle. The second
+     takes 1.4 s and the last 10 s. With no idle, none takes over 1.4 s.
+2. **A valid upload can fail with 504 if it's still running 70 s after the server started.**
+   - *Input:* give a truck about 60 dumps of one recording, each 1,000 bytes after the last, so that one
+     more takes about 25 s. Restart. Upload unrelated 32 MiB dumps to another truck, one after another,
+     and 53 s after the start, upload one more overlapping dump to the first truck.
+   - *Right answer:* 201. README.md says that an upload is given 10 minutes, and the disk was sound.
+   - *What it did:* 504 `unsure` after 17 s, with "the data on disk couldn't be read in time". The dump
+     wasn't stored, and sending it again worked. The log says "a read failed with a 503, because its state
+     was replaced and then went unread for too long, or because a compaction ended it after 10 s".
+   - *How often:* bug 1's slow upload, sent right after a start, failed at 70 s on six starts out of six,
+     with another truck's dump arriving every 2 to 15 s. Six that were sent together all failed. It passed
+     with at most one other upload, or when it was sent later. The 25 s upload passed when the other
+     dumps came 5 s apart. No server ran for much over 10 minutes, so it may also come back later.
+
+### For the owner to decide
+This follows NOTES.md, and the numbers go on from the first review's.
+
+8. **One sound dump can undo nearly every join of a truck that's dumped while it idles.** It only has to
+   start on the last byte of a record before idling, if records end in the same byte. Each dump that ends
+   in idle then fits it, and that's a rival to the real joins. With a 12-byte recorder and `min_overlap` 3,
+   `cd;..efgh;..`, `gh;..ijkl;..`, `kl;..mnop;..`, `op;..qrst;..` and `st;..uvwx;..` give one stretch.
+   Adding `;..efgh;..ij`, from the same recording, gives four. In a simulated truck with 4,990 sound 4 KiB
+   dumps and the default 64, four started so by chance, and **no dump was joined at all**. With all four
+   withdrawn it had 1,760 stretches, and with one left in, 4,982. The ends show as `uncertain`, but an
+   engineer would have to find those four among 8 million uncertain joins. Point 1's question covers
+   this too: should an overlap need the required length apart from its filler?
+
+### What else was tried
+All of it ran against the built program, and showed no other bug.
+
+- Writes that fail as on a full disk, by a limit on file size. Uploads got 507, downloads went on, and
+  uploads worked again once the limit was lifted.
+- SIGTERM during 16 large uploads, data reached through a link, and a second server on the same data.
+- A stretch of over 4 GiB, whole and by a range at its end, and 32 MiB dumps of 17 kinds of filler byte.
+- Up to 128 shuffled uploads to one truck at once, which were all stored. With 300 at once, the server
+  library cut some off with 504.
+- Chunked and cut-off bodies, HTTP/1.0, other spellings of `wrapped`, repeated names, the largest ruling
+  bodies, and a reused idempotency key.
+
+One lone 32 MiB upload failed about a minute after a start, and its reply wasn't kept. It may have been
+bug 2. The same run passed when it was repeated.
