@@ -991,3 +991,34 @@ test "a download that's resumed at a link never mixes two versions" {
     expect refusal(rest.with_header("if-range", current).get(link_of(1))) == "409 withdrawn"
   })
 }
+
+test "resuming past the end of a stretch that has shrunk needs the etag" {
+  with_server(() => {
+    _ = register("T1", 8, 3)
+    for bytes in ["abcdefgh", "efghijkl", "ijklmnop"] { _ = upload(bytes) }
+    first = get_range(link_of(1), "0-9")
+    expect first.body == "abcdefghij"
+
+    _ = rule(`"withdraw":[2]`)
+    for range in ["10-", "10-20", "8-"] {
+      expect refusal(get_range(link_of(1), range)) == "428 etag_required"
+    }
+
+    (stale, current) = (first.header("etag"), anonymous().get(link_of(1)).header("etag"))
+    rest = anonymous().with_header("range", "bytes=10-")
+    for condition in ["if-range", "if-match"] {
+      expect rest.with_header(condition, current).get(link_of(1)).status() == 416
+    }
+
+    again = rest.with_header("if-range", stale).get(link_of(1))
+    expect again.status() == 200 and again.body == "abcdefgh"
+    expect rest.with_header("if-match", stale).get(link_of(1)).status() == 412
+    anew = get_range(link_of(1), "0-20")
+    expect anew.status() == 206 and anew.body == "abcdefgh"
+
+    // These URLs' bytes never change, so they need no etag.
+    for path in ["history/4/stretches/1", "dumps/1"] {
+      expect rest.get("/trucks/T1/{path}").status() == 416
+    }
+  })
+}
