@@ -1022,3 +1022,40 @@ test "resuming past the end of a stretch that has shrunk needs the etag" {
     }
   })
 }
+
+// Resumes a download as curl and wget do. Returns the file, if they would report it complete.
+fn resume(url: Str, kept: Str, headers: [(Text, Text)]) -> Text? {
+  var client = anonymous().with_header("range", "bytes={kept.size}-")
+  for (name, value) in headers { client = client.with_header(name, value) }
+  reply = client.get(url)
+  match reply.status() {
+    200 => reply.body
+    206 => kept + reply.body
+    416 => copy kept
+    else => none
+  }
+}
+
+test "a download that's resumed at a link is complete only if it's the stretch" (seed: u64) {
+  var rng = random.new(seed)
+  with_server(() => {
+    _ = register("T1", 8, 3)
+    for end in [16, 8, 12, 20, 24] { _ = upload_after(alphabet[..end]) }
+    for _ in 0..6 {
+      // Either end of the stretch may grow or shrink, or it may stay as it was.
+      first = anonymous().get(link_of(1))
+      change = ["withdraw", "restore"][rng.below(2)]
+      _ = rule("\"{change}\":[{2 + rng.below(4)}]")
+      (now, etag) = (anonymous().get(link_of(1)), first.header("etag"))
+
+      for size in 1..=first.body.size {
+        kept = first.body[..size]
+        expect resume(link_of(1), kept, []) is none
+        expect resume(link_of(1), kept, [("if-match", "*")]) is none
+        expect resume(link_of(1), kept, [("if-range", etag)]) == now.body
+        expect resume(link_of(1), kept, [("if-match", etag)])
+          == if now.header("etag") == etag { some(now.body) } else { none }
+      }
+    }
+  })
+}
