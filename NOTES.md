@@ -1,10 +1,7 @@
 # Notes
 
 ## Open questions about the spec
-- Should a dump's link send any range that's asked for, as a stretch's own `url` does? Its ticket says
-  "whole or by range". But the link moves on to each new version, so a download that's resumed there
-  could mix two, which rule 6 forbids. For now rule 6 wins: a range that starts after byte 0 has to come
-  with the stretch's etag, or it gets 428.
+None.
 
 ## Rules that must always hold
 1. Every dump that was accepted can be downloaded exactly as it arrived, whatever happens later, and
@@ -34,6 +31,7 @@
     or a preview changes nothing.
 13. A dump's link never sends a stretch that doesn't hold that dump.
 14. Using a dump's link changes nothing, and makes no version.
+15. A download that's resumed at a link without the etag is never told that it's complete.
 
 ## Other rules
 - Two dumps fit only where the end of one is the start of the other, or the whole of one is.
@@ -75,8 +73,8 @@
   recorder has written nothing. An unknown name in its query is reported before any of those, and
   before a missing `write_position` or an unknown truck.
 - On a dump's link, a range from byte 0 counts as the start of a new download, so it needs no etag. A
-  later range names the etag in `If-Range`, or alone in `If-Match`. A range that's past the end gets 416
-  with or without one, and a withdrawn dump's link gets 409 whatever the headers say.
+  later range names the etag in `If-Range`, or alone in `If-Match`. A withdrawn dump's link gets 409
+  whatever the headers say.
 - A truck's settings never change, so a recorder of another size needs a new name. A name has 1 to 64
   letters, digits, `-` or `_`, and its case matters.
 - There's no sign-in, so anyone who can reach the service may upload and download.

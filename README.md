@@ -80,7 +80,8 @@ a new etag. So a download that may span an upgrade should send `If-Range`. Offse
 
 A dump's link moves on to each new version. So that two are never mixed, **a range there that starts
 after byte 0 has to send the stretch's etag** as `If-Range` or `If-Match`, or it gets 428 `etag_required`.
-If the stretch has changed, `If-Range` gets the whole new one, and `If-Match` gets 412. With `wget -c` or
+That includes a range that starts at or past the end, which gets 416 only with the current etag. If the
+stretch has changed, `If-Range` gets the whole new one, and `If-Match` gets 412. With `wget -c` or
 `curl -C`, use the stretch's own `url`, whose version and number are in the file's name.
 
 Stretches are listed longest first, since nothing says which was recorded first. Each has a `before`
@@ -208,8 +209,8 @@ Only tested:
   that follows, the log, and each dump's `version` and `withdrawn`.
 - The list, the reasons and the count of uncertain joins, and the order of the stretches.
 - That a dump's link gives the same stretch, etag and file name as the latest version's `url`, which
-  refusal it gets, and that resuming there needs the etag. That it saves nothing is checked by the
-  compiler.
+  refusal it gets, and that resuming there needs the etag. Drawn downloads are resumed at every byte,
+  after the stretch grows or shrinks. That the link saves nothing is checked by the compiler.
 - That an upload with an unknown name in its query is refused.
 - That valid uploads are accepted and repeats recognized, uploads and rulings at the same time, and
   crashes, power failures and a full disk. The scripts in test/ run the largest dumps and the full quotas

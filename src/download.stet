@@ -34,9 +34,14 @@ pub fn send(
 // a download without saying which bytes that began with. A range from byte 0 begins a new one.
 pub fn check_resumption(request: Request, tag: Str, size: Size) {
   version = http.Version { tag: some(copy tag), size }
-  :partial(start, _) = request.check_preconditions(version) else return
+  is_resumed = match request.check_preconditions(version) {
+    :partial(start, _) => start > 0
+    :unsatisfiable => true  // Clients take a 416 to mean that they already have every byte.
+    :full | :not_modified | :precondition_failed => false
+  }
+
   etag = version.etag()
-  if start == 0 or request.header("if-range") == etag or request.header("if-match") == etag {
+  if not is_resumed or request.header("if-range") == etag or request.header("if-match") == etag {
     return
   }
 

@@ -953,7 +953,10 @@ test "a link sends any range of the stretch whose etag comes with it" {
     }
 
     expect resumed.with_header("range", "bytes=-3").get(link_of(1)).body == "lmn"
-    expect get_range(link_of(1), "14-").status() == 416
+    expect resumed.with_header("range", "bytes=14-").get(link_of(1)).status() == 416
+    for range in ["14-", "-0", "99999999999999999999-"] {
+      expect refusal(get_range(link_of(1), range)) == "428 etag_required"
+    }
   })
 }
 
