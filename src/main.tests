@@ -1062,3 +1062,46 @@ test "a download that's resumed at a link is complete only if it's the stretch" 
     }
   })
 }
+
+fn check_unknown_name(reply: Reply, name: Str) {
+  expect refusal(reply) == "400 unknown_name" and reply.text_at("field") == name
+}
+
+test "a ruling or a truck with a name in its query is refused, and stores nothing" {
+  with_server(() => {
+    _ = register("T1", 8, 3)
+    for bytes in ["abcdefgh", "efghijkl"] { _ = upload(bytes) }
+    check_unknown_name(rule(`"withdraw":[1]`, "T1/rulings?preview=true"), "preview")
+    for route in ["rulings", "rulings/preview"] {
+      check_unknown_name(rule(`"withdraw":[1]`, "T1/{route}?if_version=1"), "if_version")
+    }
+
+    expect logged() == ["dump 1", "dump 2"]
+    made = rule(`"withdraw":[1]`, "T1/rulings?")
+    expect made.status() == 201 and made.int_at("version") == 3
+
+    added = anonymous().post("/trucks?min_overlap=3", `{"name":"U","recorder_bytes":800}`)
+    check_unknown_name(added, "min_overlap")
+    expect anonymous().get("/trucks/U/dumps").status() == 404
+  })
+}
+
+test "a read with a name that its route doesn't take is refused" {
+  with_server(() => {
+    _ = register("T1", 8, 3)
+    _ = upload("abcdefgh")
+    for (path, name) in [
+      ("T1/history?version=1", "version"),
+      ("T1/dumps/1/stretch?version=1", "version"),
+      ("T1/history/1/uncertain-joins?limit=5&strech=1&x=2", "strech"),
+      ("T1/dumps?withdrawn=true", "withdrawn"),
+      ("T2/dumps?withdrawn=true", "withdrawn"),
+    ] {
+      check_unknown_name(anonymous().get("/trucks/{path}"), name)
+    }
+
+    for path in ["/trucks/T1/history/1/uncertain-joins?stretch=1&skip=0&limit=5", "/healthz?x=1"] {
+      expect anonymous().get(path).status() == 200
+    }
+  })
+}
