@@ -2,7 +2,7 @@
 import json
 import random
 import tasks
-import server/scenarios { Reply, anonymous, kill, power_loss, start }
+import server/scenarios { Reply, anonymous, fill_in_path, kill, power_loss, served_routes, start }
 import ./download { chunk_bytes }
 import ./helpers { spelled }
 import ./pages { page_bytes }
@@ -1103,5 +1103,50 @@ test "a read with a name that its route doesn't take is refused" {
     for path in ["/trucks/T1/history/1/uncertain-joins?stretch=1&skip=0&limit=5", "/healthz?x=1"] {
       expect anonymous().get(path).status() == 200
     }
+  })
+}
+
+// The routes come from the server, so one that's added later is tried too.
+test "every route refuses each name that it doesn't take, and changes nothing" (seed: u64) {
+  var rng = random.new(seed)
+  with_server(() => {
+    _ = register("T1", 8, 3)
+    _ = upload("abcdefgh")
+    before = (anonymous().get("/trucks").body, log().body)
+    for (method, pattern) in served_routes() {
+      if pattern == "/healthz" { continue }
+      (taken, body): (List<Text>, Text) = match "{method} {pattern}"[..] {
+        "POST /trucks" => ([], `{"name":"U","recorder_bytes":800}`)
+        "POST /trucks/:truck/dumps" => (["write_position", "wrapped"], "efghijkl")
+        "GET /trucks/:truck/history/:version/uncertain-joins" => (["stretch", "skip", "limit"], "")
+        else => ([], if method == "GET" { "" } else { `{"withdraw":[1],"reason":"typo"}` })
+      }
+
+      // Other routes' names, and those of paths and bodies, are the likeliest mistakes.
+      var unknown: List<Text> = [
+        "write_position",
+        "wrapped",
+        "stretch",
+        "skip",
+        "limit",
+        "truck",
+        "version",
+        "if_version",
+        "min_overlap",
+        misspelled(edit rng),
+      ]
+      unknown.retain(name => not taken.has(name))
+      for name in unknown {
+        var names = taken.filter(_ => rng.below(2) == 0) + [name]
+        rng.shuffle(edit names)
+        query = names.map(each => each.percent_encode() + ["=1", "=x", "=", ""][rng.below(4)])
+        [path] = fill_in_path(pattern.replace(":truck", ["T1", "T2"][rng.below(2)]), ["1"])
+          else panic("one value gives one path")
+        sent = if rng.below(4) == 0 { "" } else { body[..] }
+        check_unknown_name(anonymous().call(method, "{path}?{query.join("&")}&later=1", sent), name)
+      }
+    }
+
+    expect (anonymous().get("/trucks").body, log().body) == before
   })
 }
