@@ -32,6 +32,7 @@ None.
 13. A dump's link never sends a stretch that doesn't hold that dump.
 14. Using a dump's link changes nothing, and makes no version.
 15. A download that's resumed at a link without the etag is never told that it's complete.
+16. A request with a query name that its route doesn't take is refused, and changes nothing.
 
 ## Other rules
 - Two dumps fit only where the end of one is the start of the other, or the whole of one is.
@@ -60,9 +61,9 @@ None.
 - An upload is a repeat if its bytes, write position and `wrapped` are all the same. Its
   idempotency-key header is ignored. A repeat makes no version, and a withdrawn dump stays withdrawn.
 - A ruling's idempotency-key header is ignored too, so one that's sent twice running gets 409.
-- A ruling or a preview is refused for the first of these that applies: an unknown field, any other bad
-  body, an unknown truck, a stale `if_version`, an unknown dump, a dump that it wouldn't change, and
-  the quota of restorations.
+- A ruling or a preview is refused for the first of these that applies: any name in its query, an
+  unknown field, any other bad body, an unknown truck, a stale `if_version`, an unknown dump, a dump that
+  it wouldn't change, and the quota of restorations.
 - An `if_version` of null counts as left out. A list that's null is a bad body, and so is a number
   that doesn't fit in 64 bits. A body of over 1 MiB gets 413 before any other refusal.
 - A truck may have 5,000 restorations, counting each dump each time. Withdrawing has no quota, and a
@@ -70,8 +71,9 @@ None.
 - An upload's `at` in the log is its `received_at`, which is before it was compared. So the log's times
   may be out of order.
 - A dump is refused if its size isn't the recorder's, its write position isn't inside it, or the
-  recorder has written nothing. An unknown name in its query is reported before any of those, and
-  before a missing `write_position` or an unknown truck.
+  recorder has written nothing.
+- An unknown name in a query is reported before a bad body, a bad or missing value, or an unknown truck,
+  dump or version. A path or a method that no route has, and a body that's too large, come before it.
 - On a dump's link, a range from byte 0 counts as the start of a new download, so it needs no etag. A
   later range names the etag in `If-Range`, or alone in `If-Match`. A withdrawn dump's link gets 409
   whatever the headers say.

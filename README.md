@@ -50,7 +50,7 @@ restored one counts in full, also with dumps that arrived meanwhile.
 |-|-|
 | `POST /trucks` | Registers a truck by `name`, `recorder_bytes` and `min_overlap` (64 by default) |
 | `GET /trucks` | Lists the trucks |
-| `POST /trucks/T/dumps?write_position=P` | Takes a whole dump as the body. P is where the next byte would go. Add `&wrapped=false` if the recorder has never filled, and the bytes from P on stay out of the history. Any other name in the query gets 400, with the error `unknown_name` and that name as its `field`. A repeat gets 200 and the first upload's number |
+| `POST /trucks/T/dumps?write_position=P` | Takes a whole dump as the body. P is where the next byte would go. Add `&wrapped=false` if the recorder has never filled, and the bytes from P on stay out of the history. A repeat gets 200 and the first upload's number |
 | `GET /trucks/T/dumps` | Lists the dumps, which are numbered as they arrive. As in an upload's reply, each has the `version` that it made, and whether it's `withdrawn` now |
 | `GET /trucks/T/dumps/N` | Sends a dump as it arrived |
 | `GET /trucks/T/dumps/N/stretch` | Sends the stretch that holds the dump in the latest version, with the etag and file name that its `url` gives. It gets 409 `withdrawn` while the dump is withdrawn |
@@ -63,10 +63,14 @@ restored one counts in full, also with dumps that arrived meanwhile.
 | `GET /trucks/T/versions` | Lists the log from version 1 up. Each entry has `version`, `at` and `kind`. An `upload` has `dump`, and a `ruling` has `reason`, `withdraw` and `restore` |
 | `GET /healthz` | Answers 200 while the service is ready |
 
+Only an upload and a list of uncertain joins take names in their queries. Every route under `/trucks`
+refuses any other with 400 `unknown_name`, whose `field` is the first such name, and stores nothing. That
+comes before the 404 for an unknown truck.
+
 A ruling or a preview gets the first of these refusals that applies:
 
-1. 400 `unknown_name` for an unknown field, or else 400 `bad_request` for a bad body, including one that
-   names no dump, or names one twice.
+1. 400 `unknown_name` for a name in its query or an unknown field, or else 400 `bad_request` for a bad
+   body, including one that names no dump, or names one twice.
 2. 404 for an unknown truck.
 3. 409 `stale_version` if `if_version` isn't the latest.
 4. 400 `unknown_dump` for a number that isn't one of the truck's dumps.
@@ -211,7 +215,8 @@ Only tested:
 - That a dump's link gives the same stretch, etag and file name as the latest version's `url`, which
   refusal it gets, and that resuming there needs the etag. Drawn downloads are resumed at every byte,
   after the stretch grows or shrinks. That the link saves nothing is checked by the compiler.
-- That an upload with an unknown name in its query is refused.
+- That a request with an unknown name in its query is refused. The test asks the server for its routes, and
+  tries them all.
 - That valid uploads are accepted and repeats recognized, uploads and rulings at the same time, and
   crashes, power failures and a full disk. The scripts in test/ run the largest dumps and the full quotas
   through the built program. slow/longest_log.py, which is run by hand, times the longest log.

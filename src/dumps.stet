@@ -3,7 +3,6 @@ import codec
 import error
 import json { Json }
 import sha256
-import url
 import server/http { Anyone, Created, NoLimit, Reply, Request, Response }
 import server/rules
 import server/verbs { Verbs }
@@ -11,6 +10,7 @@ import ./compare { Comparison }
 import ./download
 import ./fingerprints { Fingerprints }
 import ./pages
+import ./query { Names, NoNames, Takes }
 import ./ring { Ring }
 import ./roster { Roster }
 import ./state { database, max_recorder_bytes, Dump, State, Truck }
@@ -61,23 +61,7 @@ fn describe_stored(number: Int, dump: Dump, roster: Roster) -> DumpJson {
 }
 
 data Upload is http.Query { write_position: Int, wrapped: Bool = true }
-
-// The library ignores a name that it doesn't know, which would keep a dump for good with the wrong
-// `wrapped`. The names are checked first, so that a misspelled one isn't just reported as missing.
-fn read_upload(request: Request, query: http.Later<Upload>) -> Upload {
-  claim if succeeds {
-    any http.Later<Upload>.read(_) returned given { result == given }
-  }
-
-  for param in url.parse_query(request.target().cut('?').1 else "") {
-    if param.name is not ("write_position" | "wrapped") {
-      refusal = error.bad_request("an upload doesn't take this name", code: "unknown_name")
-      fail error.with_field(refusal, param.name)
-    }
-  }
-
-  query.read()
-}
+Upload is Names { names = ["write_position", "wrapped"] }
 
 // A dump that was cut short would unroll into bytes that were never next to each other.
 fn check_ring(truck: Truck, upload: Upload, size: Size) -> Ring {
@@ -98,9 +82,10 @@ fn check_ring(truck: Truck, upload: Upload, size: Size) -> Ring {
 
 fn upload(
   _: Anyone<NoLimit>,
+  _: Takes<Upload>,
   request: Request,
   truck: Str,
-  query: http.Later<Upload>,
+  given: Upload,
   body: http.Body,
 ) -> Response {
   // What's saved is the request's whole body, with its write position, for its truck.
@@ -108,10 +93,8 @@ fn upload(
     name == truck
       and bytes == body.bytes
       and saved.ring.size == bytes.size
-      and any read_upload(_, _) returned given {
-        saved.ring.write_position == given.write_position
-          and saved.ring.has_wrapped == given.wrapped
-      }
+      and saved.ring.write_position == given.write_position
+      and saved.ring.has_wrapped == given.wrapped
   }
 
   // What's compared is that body unrolled, with that truck's dumps.
@@ -124,7 +107,6 @@ fn upload(
     any Comparison.caught_up(_, _, _, _) returned found { identical(saved, found) }
   }
 
-  given = read_upload(request, query)
   settings = database.read(request, state => state.truck(truck))
   ring = check_ring(settings, given, body.bytes.size)
   digest = request.compute(() => codec.hex(sha256.sha256(body.bytes)))
@@ -176,7 +158,7 @@ fn next_step(
 
 data DumpList is Json { dumps: List<DumpJson> }
 
-fn list(_: Anyone, request: Request, truck: Str) -> DumpList {
+fn list(_: Anyone, _: Takes<NoNames>, request: Request, truck: Str) -> DumpList {
   database.read(request, state => {
     roster = state.roster(truck)
     DumpList {
@@ -188,7 +170,14 @@ fn list(_: Anyone, request: Request, truck: Str) -> DumpList {
   })
 }
 
-fn send_original(_: Anyone, edit out: http.Stream, request: Request, truck: Str, number: Int) {
+fn send_original(
+  _: Anyone,
+  edit out: http.Stream,
+  _: Takes<NoNames>,
+  request: Request,
+  truck: Str,
+  number: Int,
+) {
   dump = database.read(request, state => {
     _ = state.truck(truck)
     error.found(state.dumps.get((truck, number)))

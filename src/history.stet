@@ -15,6 +15,7 @@ import ./filler {
 }
 import ./fits { Fits, allows_each_fit, finds_the_only_fit, fits_only_at, never_fit }
 import ./lengths { Lengths }
+import ./query { Names, NoNames, Takes }
 import ./roster { Roster }
 import ./state { Link, database, State }
 import ./stitch { Evidence, Piece, times_placed }
@@ -367,21 +368,24 @@ fn describe_roster(state: State, truck: Str, roster: Roster, version: Int?) -> H
   }
 }
 
-fn show_latest(_: Anyone, request: Request, truck: Str) -> HistoryJson {
+fn show_latest(_: Anyone, _: Takes<NoNames>, request: Request, truck: Str) -> HistoryJson {
   database.read(request, state => describe(state, truck, state.latest_version(truck)))
 }
 
-fn show(_: Anyone, request: Request, truck: Str, version: Int) -> HistoryJson {
+fn show(_: Anyone, _: Takes<NoNames>, request: Request, truck: Str, version: Int) -> HistoryJson {
   database.read(request, state => describe(state, truck, version))
 }
 
 type PageSize = Int where 1 <= it <= 10_000
 data Wanted is http.Query { stretch: Int?, skip: u32 = 0, limit: PageSize = 1000 }
+Wanted is Names { names = ["stretch", "skip", "limit"] }
+
 data JoinList is Json { total: Int, uncertain_joins: List<UncertainJoin> }
 
 // This comes in pages, since every dump that ends in filler may fit every one that starts in it.
 fn list_uncertain_joins(
   _: Anyone,
+  _: Takes<Wanted>,
   request: Request,
   truck: Str,
   version: Int,
@@ -503,6 +507,7 @@ fn read_stretch(state: State, truck: Str, stretch: Stretch, start: Size, end: Si
 fn send_stretch(
   _: Anyone,
   edit out: http.Stream,
+  _: Takes<NoNames>,
   request: Request,
   truck: Str,
   version: Int,
@@ -512,7 +517,14 @@ fn send_stretch(
   send_located(edit out, request, truck, located)
 }
 
-fn send_stretch_holding(_: Anyone, edit out: http.Stream, request: Request, truck: Str, dump: Int) {
+fn send_stretch_holding(
+  _: Anyone,
+  edit out: http.Stream,
+  _: Takes<NoNames>,
+  request: Request,
+  truck: Str,
+  dump: Int,
+) {
   // What's read for the download is from this truck, and from a stretch that holds the dump.
   claim before read_stretch(_, name, stretch, _, _) {
     name == truck and any place in stretch.places { place.dump == dump }

@@ -1150,3 +1150,10 @@ test "every route refuses each name that it doesn't take, and changes nothing" (
     expect (anonymous().get("/trucks").body, log().body) == before
   })
 }
+
+test "a body that's too large is refused before its query is looked at" {
+  with_server(() => {
+    body = List.filled((1 << 20) + 1, u8(' '))
+    expect anonymous().call_with_bytes("POST", "/trucks/T1/rulings?x=1", body).status() == 413
+  })
+}

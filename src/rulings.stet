@@ -5,6 +5,7 @@ import server/http { Anyone, Created, NoLimit, Request }
 import server/rules
 import server/verbs { Verbs }
 import ./history { HistoryJson }
+import ./query { NoNames, Takes }
 import ./roster { Reason, Roster, Ruling }
 import ./state { database, State }
 
@@ -90,6 +91,7 @@ fn entry_of(version: Int, ruling: Ruling) -> Entry {
 
 fn make_ruling(
   _: Anyone<NoLimit>,
+  _: Takes<NoNames>,
   truck: Str,
   fields: json.Doc,
   body: http.Later<Proposal>,
@@ -105,6 +107,7 @@ fn make_ruling(
 
 fn preview(
   _: Anyone,
+  _: Takes<NoNames>,
   request: Request,
   truck: Str,
   fields: json.Doc,
@@ -122,7 +125,7 @@ fn preview(
 
 data VersionList is Json { versions: List<Entry> }
 
-fn list_versions(_: Anyone, request: Request, truck: Str) -> VersionList {
+fn list_versions(_: Anyone, _: Takes<NoNames>, request: Request, truck: Str) -> VersionList {
   database.read(request, state => {
     roster = state.roster(truck)
     var versions = state.rulings.all().under(truck).map(row => entry_of(row.key().1, row.value()))

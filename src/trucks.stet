@@ -4,6 +4,7 @@ import json { Json }
 import server/http { Anyone, Created, NoLimit, Reply, Request, Response }
 import server/rules
 import server/verbs { Verbs }
+import ./query { NoNames, Takes }
 import ./state { database, ByteCount, Truck, TruckName }
 
 const max_trucks = 10_000
@@ -15,7 +16,7 @@ pub fn add_routes(edit router: http.Router<()>) {
 
 data TruckJson is Json { name: TruckName, recorder_bytes: ByteCount, min_overlap: ByteCount = 64 }
 
-fn register(_: Anyone<NoLimit>, request: Request, new: TruckJson) -> Response {
+fn register(_: Anyone<NoLimit>, _: Takes<NoNames>, request: Request, new: TruckJson) -> Response {
   if new.min_overlap > new.recorder_bytes {
     fail error.with_field(error.bad_request("it has to fit in the recorder"), "min_overlap")
   }
@@ -40,7 +41,7 @@ fn register(_: Anyone<NoLimit>, request: Request, new: TruckJson) -> Response {
 
 data TruckList is Json { trucks: List<TruckJson> }
 
-fn list(_: Anyone, request: Request) -> TruckList {
+fn list(_: Anyone, _: Takes<NoNames>, request: Request) -> TruckList {
   database.read(request, state => TruckList {
     trucks: state.trucks.all().to_list().map(((name, truck)) => {
       TruckJson { name, recorder_bytes: truck.recorder_bytes, min_overlap: truck.min_overlap }
