@@ -77,6 +77,8 @@ None.
 - On a dump's link, a range from byte 0 counts as the start of a new download, so it needs no etag. A
   later range names the etag in `If-Range`, or alone in `If-Match`. A withdrawn dump's link gets 409
   whatever the headers say.
+- An upload that fits no stored dump takes at most about three times as long as one with no idle,
+  wherever either dump idles, in any pattern up to half the required length.
 - A truck's settings never change, so a recorder of another size needs a new name. A name has 1 to 64
   letters, digits, `-` or `_`, and its case matters.
 - There's no sign-in, so anyone who can reach the service may upload and download.

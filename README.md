@@ -117,6 +117,10 @@ trucks. A ruling's body may take 1 MiB, which is ample to name every dump.
 An upload takes time for each dump that it overlaps: 55 ms for 1 MiB that overlaps four, and about 4 s
 for 32 MiB that overlaps ten, or 2 minutes if it overlaps 260. It's given 10 minutes.
 
+Idle adds little to an upload that fits nothing, wherever it is in either dump, if its pattern is at most
+half the required length. **Dumps that were stored by a release from before that can still be slow.** If
+one starts or ends in long idle, each upload with long idle reads it, which takes up to 0.3 s at 32 MiB.
+
 A history is worked out for each request, including each download of a stretch, and is given 30 s. It
 takes time for each pair of dumps that fit: 25 ms for 5,000 dumps in a row, and 3 s for 2,000 that each
 overlap the next 1,000, even if some are damaged. If 5,000 all began and ended in the same filler, it

@@ -5,7 +5,12 @@
 // doubling of it. If an overlap with a new dump has from W to 2W - 1 bytes, then it contains the
 // old dump's W bytes, and so a rolling hash finds them in the new dump's first or last 2W - 1. A
 // false match only costs time, since the bytes are then compared.
+//
+// But idle matches any idle, and would have every dump read. So a dump also keeps where the idle
+// near each end is, and more hashes just past it. Those have to be found in the right places too.
+import ./ends { End }
 import ./filler { filler_lengths, filler_limit, lists_filler, start_is_enough }
+import ./idle { Edge, Idle, survey }
 import ./lengths { Lengths }
 import ./overlap { is_overlap }
 
@@ -19,6 +24,34 @@ pub data Fingerprints {
   // The lengths, up to `filler_limit`, at which the dump's start is filler. They spare a history
   // from reading its bytes. Dumps that were stored before filler was refused have none.
   filler: Lengths? = none,
+
+  // Dumps that were stored before idle was looked for have none of these.
+  size: Size? = none,
+  near_head: Landmarks = Landmarks {},
+  near_tail: Landmarks = Landmarks {},
+}
+
+// What tells one end of a dump from others that have the same idle.
+pub data Landmarks { idles: List<Idle> = [], marks: List<Mark> = [] }
+
+// The hash of the `width` bytes that come before `depth`.
+pub data Mark { depth: Size, width: Size, hash: u64 }
+
+// The mark of the bytes at the very end, for a level's width.
+fn Fingerprints.first_mark(self, end: End, level: Int, width: Size) -> Mark? {
+  hash = match end {
+    :head => try @heads.get(level)
+    :tail => try @tails.get(level)
+  }
+
+  Mark { depth: width, width, hash }
+}
+
+fn Fingerprints.near(self, end: End) -> read Landmarks {
+  match end {
+    :head => @near_head
+    :tail => @near_tail
+  }
 }
 
 const base: u64 = 0x9e37_79b9_7f4a_7c15
@@ -94,24 +127,16 @@ pub fn Fingerprints.of(recorded: [u8], min_overlap: Size) -> Fingerprints {
     heads: all.map(width => hash_of(recorded.first_items(width))),
     tails: all.map(width => hash_of(recorded.last_items(width))),
     filler: lengths,
+    size: recorded.size,
+    near_head: Landmarks.of(recorded, :head, min_overlap),
+    near_tail: Landmarks.of(recorded, :tail, min_overlap),
   }
 }
 
-// `found` has each of `wanted` that is the hash of some `width` bytes in `bytes[..end]`.
-spec fn has_hashes(found: Set<u64>, bytes: [u8], end: Int, width: Size, wanted: Set<u64>) -> Bool {
-  every at in width..min(end, bytes.size) + 1 {
-    every hash in wanted { hash != hashed(bytes[at - width..at]) or found.has(hash) }
-  }
-}
+// What the oldest byte has been multiplied by when it leaves a window of `width` bytes.
+fn weight_at(width: Size) -> u64 {
+  claim result == Int(base).power(width) % (1 << 64)
 
-// Returns those of `wanted` that are the hash of some `width` bytes in `bytes`.
-fn find_hashes(bytes: [u8], width: Size, wanted: Set<u64>) -> Set<u64> {
-  claim has_hashes(result, bytes, bytes.size, width, wanted)
-
-  var found = Set<u64>()
-  if wanted.is_empty() { return found }
-
-  // What the oldest byte has been multiplied by when it leaves the window.
   var weight: u64 = 1
   for count in 0..width {
     invariant weight == Int(base).power(count) % (1 << 64)
@@ -119,18 +144,72 @@ fn find_hashes(bytes: [u8], width: Size, wanted: Set<u64>) -> Set<u64> {
     weight = weight *% base
   }
 
-  var hash = hash_of(bytes[..width])
-  if wanted.has(hash) { found.add(hash) }
-  for at in width..bytes.size {
-    invariant hash == hashed(bytes[at - width..at])
-    invariant has_hashes(found, bytes, at, width, wanted)
+  weight
+}
 
-    proof hash_rolls(bytes, at, width, hash, weight)
-    hash = hash *% base +% u64(bytes[at]) -% weight *% u64(bytes[at - width])
-    if wanted.has(hash) { found.add(hash) }
+// Given the hash of the `width` bytes before `at`, returns that of those one byte further on.
+fn rolled(hash: u64, bytes: [u8], at: Size, width: Size, weight: u64) -> u64 {
+  hash *% base +% u64(bytes[at]) -% weight *% u64(bytes[at - width])
+}
+
+fn Landmarks.of(recorded: [u8], end: End, min_overlap: Size) -> Landmarks {
+  found = survey(recorded, end, min_overlap)
+  var marks = List<Mark>()
+  for width in widths(recorded.size, min_overlap) {
+    depths = found.depths.filter(depth => width < depth < 2 * width)
+    if depths.max() is some(deepest) {
+      marks.append(marks_at(end.cut(recorded, deepest), end, width, Set.of(depths)))
+    }
+  }
+
+  Landmarks { idles: found.idles, marks }
+}
+
+// It's one pass, since each mark may be half of the dump wide.
+fn marks_at(bytes: [u8], end: End, width: Size, depths: Set<Size>) -> List<Mark> {
+  weight = weight_at(width)
+  var marks = List<Mark>(), hash = hash_of(bytes[..width])
+  for at in width..bytes.size + 1 {
+    depth = end.depth_past(at - width, at, bytes.size)
+    if depths.has(depth) { marks.push(Mark { depth, width, hash }) }
+    if at < bytes.size { hash = rolled(hash, bytes, at, width, weight) }
+  }
+
+  marks
+}
+
+// The least and the greatest depth that a hash's bytes come before.
+data Sighting { nearest: Size, farthest: Size }
+
+// Returns where each of `wanted` is the hash of some `width` bytes in `bytes`.
+fn find_hashes(bytes: [u8], end: End, width: Size, wanted: Set<u64>) -> Map<u64, Sighting> {
+  var found = Map<u64, Sighting>()
+  if wanted.is_empty() { return found }
+
+  weight = weight_at(width)
+  var hash = hash_of(bytes[..width])
+  for at in width..bytes.size + 1 {
+    if wanted.has(hash) {
+      depth = end.depth_past(at - width, at, bytes.size)
+      edit seen = found.get_or_insert(hash, Sighting { nearest: depth, farthest: depth })
+      seen = Sighting { nearest: min(seen.nearest, depth), farthest: max(seen.farthest, depth) }
+    }
+
+    if at < bytes.size { hash = rolled(hash, bytes, at, width, weight) }
   }
 
   found
+}
+
+// Returns the longest overlap, up to `limit`, that would put the mark's bytes where the new dump
+// has them, or that's too short to reach its depth.
+fn Mark.lowered(self, limit: Int, found: Map<u64, Sighting>) -> Int {
+  skipped = @depth - @width
+  if found.get(@hash) is some(seen) and limit >= seen.nearest + skipped {
+    min(limit, seen.farthest + skipped)
+  } else {
+    min(limit, @depth - 1)
+  }
 }
 
 // No overlap is longer than this: `forward` if the old dump is the earlier, and else `backward`.
@@ -170,41 +249,63 @@ pub fn overlap_limits(others: [Fingerprints], recorded: [u8], min_overlap: Size)
     result[i].is_safe(other, recorded, min_overlap, recorded.size)
   }
 
-  var limits = List.filled(others.size, Limits {})
+  forward = limits_at(:tail, others, recorded, min_overlap)
+  backward = limits_at(:head, others, recorded, min_overlap)
+  List.filled_by(others.size, i => Limits { forward: forward[i], backward: backward[i] })
+}
+
+// Returns the longest overlap that the new dump may have with this end of each old one.
+fn limits_at(end: End, others: [Fingerprints], recorded: [u8], min_overlap: Size) -> List<Size> {
+  var limits = List<Size>.filled(others.size, 0), edge = Edge.new(recorded, end.facing())
   for level, width in widths(recorded.size, min_overlap) {
-    // The overlaps that are shorter than this width are already within the limits.
-    invariant limits.size == others.size and every i, other in others {
-      limits[i].is_safe(other, recorded, min_overlap, width_at(level, min_overlap) - 1)
-    }
-
     longest = min(2 * width - 1, recorded.size)
-    wanted_tails = Set.of(others.filter_map(other => other.tails.get(level)))
-    wanted_heads = Set.of(others.filter_map(other => other.heads.get(level)))
-    tails = find_hashes(recorded.first_items(longest), width, wanted_tails)
-    heads = find_hashes(recorded.last_items(longest), width, wanted_heads)
-    proof overlaps_show_their_tails(recorded, width, longest, wanted_tails, tails)
-    proof overlaps_show_their_heads(recorded, width, longest, wanted_heads, heads)
+    wanted = wanted_hashes(end, others, level, width)
+    found = find_hashes(end.facing().cut(recorded, longest), end.facing(), width, wanted)
     for index, other in others {
-      invariant every i in 0..others.size {
-        limits[i].is_safe(
-          others[i],
-          recorded,
-          min_overlap,
-          if i < index { longest } else { width - 1 },
-        )
-      }
+      first = other.first_mark(end, level, width) else continue
+      var limit = first.lowered(min(longest, other.size else longest), found)
 
-      prove if other.tails.get(level) is some(tail) { wanted_tails.has(tail) }
-      prove if other.heads.get(level) is some(head) { wanted_heads.has(head) }
-      if other.tails.get(level) is some(tail) and tails.has(tail) {
-        limits[index].forward = longest
-      }
+      // Each rule may lower the limit to a length that another rules out.
+      while limit >= width {
+        lower = first.lowered(other.near(end).lowered(limit, width, found, edit edge), found)
+        if lower == limit {
+          limits[index] = limit
+          break
+        }
 
-      if other.heads.get(level) is some(head) and heads.has(head) {
-        limits[index].backward = longest
+        limit = lower
       }
     }
   }
 
   limits
+}
+
+fn wanted_hashes(end: End, others: [Fingerprints], level: Int, width: Size) -> Set<u64> {
+  var wanted = Set<u64>()
+  for other in others {
+    if other.first_mark(end, level, width) is some(mark) { wanted.add(mark.hash) }
+    for mark in other.near(end).marks {
+      if mark.width == width { wanted.add(mark.hash) }
+    }
+  }
+
+  wanted
+}
+
+// Lowers the limit by each idle, and by each mark of the width that `found` is for.
+fn Landmarks.lowered(
+  self,
+  limit: Int,
+  width: Size,
+  found: Map<u64, Sighting>,
+  edit edge: Edge,
+) -> Int {
+  var lowest = limit
+  for mark in @marks {
+    if mark.width == width { lowest = mark.lowered(lowest, found) }
+  }
+
+  for idle in @idles { lowest = idle.lowered(lowest, edit edge) }
+  lowest
 }

@@ -20,6 +20,7 @@ test "a stored fingerprint keeps its meaning" {
     heads: [0x9e37_79b9_7f4a_7c17],
     tails: [0x3c6e_f372_fe94_f82d],
     filler: Lengths.empty(),
+    size: 3,
   }
 
   expect Fingerprints.of("0000000", 3).filler == filler_lengths("000000")
@@ -71,4 +72,21 @@ test "idle doesn't make an upload read more of a dump than it overlaps" (seed: u
       }
     }
   }
+}
+
+test "a dump that was stored without its idle still has all its overlaps within its limits" (
+  seed: u64,
+) {
+  var rng = random.new(seed)
+  patterns = [drawn_bytes(edit rng, 12, 1 + rng.below(4))]
+  recording = drawn_dump(edit rng, 0, patterns)
+  (earlier, later) = (recording[..800], recording[rng.below(600)..][..800])
+  stored = [earlier, later].map(dump => {
+    Fingerprints { heads, tails, filler, .. } = Fingerprints.of(dump, 8)
+    Fingerprints { heads, tails, filler }
+  })
+
+  longest = longest_overlap(earlier, later, 8)
+  expect overlap_limits(stored, later, 8)[0].forward >= longest
+  expect overlap_limits(stored, earlier, 8)[1].backward >= longest
 }
