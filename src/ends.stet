@@ -1,5 +1,6 @@
 // The two ends of a dump. A depth counts bytes in from one of them, so that what's true of both is
 // written once.
+import ./overlap { is_overlap }
 
 pub type End = head | tail
 
@@ -8,6 +9,23 @@ pub fn End.facing(self) -> End {
   match self {
     :head => :tail
     :tail => :head
+  }
+}
+
+// The `length` bytes at this end of `stored` are those at the facing end of `new`.
+pub spec fn End.overlaps(self, stored: [u8], new: [u8], length: Int) -> Bool {
+  match self {
+    :head => is_overlap(new, stored, length)
+    :tail => is_overlap(stored, new, length)
+  }
+}
+
+// The `width` bytes that come before `depth`, in the order that they were recorded.
+pub spec fn End.window(self, bytes: [u8], depth: Int, width: Int) -> [u8] {
+  if not (0 <= width <= depth <= bytes.size) { return [] }
+  match self {
+    :head => bytes[depth - width..depth]
+    :tail => bytes[bytes.size - depth..bytes.size - depth + width]
   }
 }
 
@@ -26,10 +44,10 @@ pub fn End.cut(self, bytes: [u8], depth: Size) -> [u8] {
   }
 }
 
-// The depth just past the offsets from `start` up to `stop`, in a dump of `size` bytes.
-pub fn End.depth_past(self, start: Size, stop: Size, size: Size) -> Size {
+// The depth of the nearest of the offsets from `start` up to `stop`, in a dump of `size` bytes.
+pub fn End.depth_of(self, start: Size, stop: Size, size: Size) -> Size {
   match self {
-    :head => stop
-    :tail => size - start
+    :head => start
+    :tail => size - stop
   }
 }

@@ -71,7 +71,7 @@ spec fn width_at(level: Int, min_overlap: Int) -> Int {
 }
 
 // These are the hashes of both ends of `recorded`, at every width that it has room for. Any filler
-// lengths are those of its start.
+// lengths are those of its start, and any size and landmarks are its own.
 pub spec fn Fingerprints.describes(self, recorded: [u8], min_overlap: Int) -> Bool {
   has_true_filler = if @filler is some(lengths) {
     lists_filler(lengths, recorded, min_overlap)
@@ -79,7 +79,11 @@ pub spec fn Fingerprints.describes(self, recorded: [u8], min_overlap: Int) -> Bo
     true
   }
 
-  has_true_filler and every level: Size {
+  has_true_landmarks = (@size is none or @size == some(recorded.size))
+    and @near_head.describes(recorded, :head)
+    and @near_tail.describes(recorded, :tail)
+
+  has_true_filler and has_true_landmarks and every level: Size {
     width = width_at(level, min_overlap)
     if 0 <= width <= recorded.size {
       level < @heads.size
@@ -88,6 +92,15 @@ pub spec fn Fingerprints.describes(self, recorded: [u8], min_overlap: Int) -> Bo
         and @tails[level] == hashed(recorded[recorded.size - width..])
     }
   }
+}
+
+spec fn Landmarks.describes(self, recorded: [u8], end: End) -> Bool {
+  (every idle in @idles { idle.describes(recorded, end) })
+    and every mark in @marks { mark.describes(recorded, end) }
+}
+
+spec fn Mark.describes(self, recorded: [u8], end: End) -> Bool {
+  @width <= @depth <= recorded.size and @hash == hashed(end.window(recorded, @depth, @width))
 }
 
 fn hash_of(bytes: [u8]) -> u64 {
@@ -149,16 +162,27 @@ fn weight_at(width: Size) -> u64 {
 
 // Given the hash of the `width` bytes before `at`, returns that of those one byte further on.
 fn rolled(hash: u64, bytes: [u8], at: Size, width: Size, weight: u64) -> u64 {
+  proved require width <= at < bytes.size
+  proved require hash == hashed(bytes[at - width..at]), weight == Int(base).power(width) % (1 << 64)
+  claim result == hashed(bytes[at + 1 - width..at + 1])
+
+  proof hash_rolls(bytes, at, width, hash, weight)
   hash *% base +% u64(bytes[at]) -% weight *% u64(bytes[at - width])
 }
 
 fn Landmarks.of(recorded: [u8], end: End, min_overlap: Size) -> Landmarks {
+  claim result.describes(recorded, end)
+
   found = survey(recorded, end, min_overlap)
   var marks = List<Mark>()
   for width in widths(recorded.size, min_overlap) {
+    invariant every mark in marks { mark.describes(recorded, end) }
+
     depths = found.depths.filter(depth => width < depth < 2 * width)
     if depths.max() is some(deepest) {
-      marks.append(marks_at(end.cut(recorded, deepest), end, width, Set.of(depths)))
+      near = end.cut(recorded, deepest)
+      proof cut_has_windows(recorded, end, deepest, near)
+      marks.append(marks_at(near, end, width, Set.of(depths)))
     }
   }
 
@@ -167,10 +191,15 @@ fn Landmarks.of(recorded: [u8], end: End, min_overlap: Size) -> Landmarks {
 
 // It's one pass, since each mark may be half of the dump wide.
 fn marks_at(bytes: [u8], end: End, width: Size, depths: Set<Size>) -> List<Mark> {
+  claim every mark in result { mark.describes(bytes, end) }
+
   weight = weight_at(width)
   var marks = List<Mark>(), hash = hash_of(bytes[..width])
   for at in width..bytes.size + 1 {
-    depth = end.depth_past(at - width, at, bytes.size)
+    invariant at > bytes.size or hash == hashed(bytes[at - width..at])
+    invariant every mark in marks { mark.describes(bytes, end) }
+
+    depth = end.depth_of(at - width, at, bytes.size) + width
     if depths.has(depth) { marks.push(Mark { depth, width, hash }) }
     if at < bytes.size { hash = rolled(hash, bytes, at, width, weight) }
   }
@@ -178,19 +207,27 @@ fn marks_at(bytes: [u8], end: End, width: Size, depths: Set<Size>) -> List<Mark>
   marks
 }
 
-// The least and the greatest depth that a hash's bytes come before.
+// The least and the greatest depth at which a hash's bytes begin.
 data Sighting { nearest: Size, farthest: Size }
 
 // Returns where each of `wanted` is the hash of some `width` bytes in `bytes`.
 fn find_hashes(bytes: [u8], end: End, width: Size, wanted: Set<u64>) -> Map<u64, Sighting> {
+  claim has_sightings(result, wanted, bytes, end, width, bytes.size)
+
   var found = Map<u64, Sighting>()
   if wanted.is_empty() { return found }
 
   weight = weight_at(width)
   var hash = hash_of(bytes[..width])
   for at in width..bytes.size + 1 {
+    invariant at > bytes.size or hash == hashed(bytes[at - width..at])
+    invariant every depth in width..bytes.size + 1 {
+      (if end is :head { depth } else { bytes.size - depth + width }) >= at
+        or is_sighted(found, wanted, hashed(end.window(bytes, depth, width)), depth - width)
+    }
+
     if wanted.has(hash) {
-      depth = end.depth_past(at - width, at, bytes.size)
+      depth = end.depth_of(at - width, at, bytes.size)
       edit seen = found.get_or_insert(hash, Sighting { nearest: depth, farthest: depth })
       seen = Sighting { nearest: min(seen.nearest, depth), farthest: max(seen.farthest, depth) }
     }
@@ -204,9 +241,10 @@ fn find_hashes(bytes: [u8], end: End, width: Size, wanted: Set<u64>) -> Map<u64,
 // Returns the longest overlap, up to `limit`, that would put the mark's bytes where the new dump
 // has them, or that's too short to reach its depth.
 fn Mark.lowered(self, limit: Int, found: Map<u64, Sighting>) -> Int {
-  skipped = @depth - @width
-  if found.get(@hash) is some(seen) and limit >= seen.nearest + skipped {
-    min(limit, seen.farthest + skipped)
+  claim every n in result + 1..limit + 1 { not @admits(found, n) }
+
+  if found.get(@hash) is some(seen) and limit >= seen.nearest + @depth {
+    min(limit, seen.farthest + @depth)
   } else {
     min(limit, @depth - 1)
   }
@@ -256,24 +294,41 @@ pub fn overlap_limits(others: [Fingerprints], recorded: [u8], min_overlap: Size)
 
 // Returns the longest overlap that the new dump may have with this end of each old one.
 fn limits_at(end: End, others: [Fingerprints], recorded: [u8], min_overlap: Size) -> List<Size> {
+  claim result.size == others.size
+  claim every i, other in others {
+    every n in min_overlap..recorded.size + 1 {
+      n <= result[i] or not other.may_overlap(end, recorded, min_overlap, n)
+    }
+  }
+
   var limits = List<Size>.filled(others.size, 0), edge = Edge.new(recorded, end.facing())
   for level, width in widths(recorded.size, min_overlap) {
+    // The overlaps that are shorter than this width are already within the limits.
+    invariant edge.bytes == recorded and edge.end == end.facing()
+    invariant limits.size == others.size and every i, other in others {
+      every n in min_overlap..width_at(level, min_overlap) {
+        n <= limits[i] or not other.may_overlap(end, recorded, min_overlap, n)
+      }
+    }
+
     longest = min(2 * width - 1, recorded.size)
     wanted = wanted_hashes(end, others, level, width)
-    found = find_hashes(end.facing().cut(recorded, longest), end.facing(), width, wanted)
+    near = end.facing().cut(recorded, longest)
+    found = find_hashes(near, end.facing(), width, wanted)
+    proof cut_has_windows(recorded, end.facing(), longest, near)
     for index, other in others {
-      first = other.first_mark(end, level, width) else continue
-      var limit = first.lowered(min(longest, other.size else longest), found)
-
-      // Each rule may lower the limit to a length that another rules out.
-      while limit >= width {
-        lower = first.lowered(other.near(end).lowered(limit, width, found, edit edge), found)
-        if lower == limit {
-          limits[index] = limit
-          break
+      invariant edge.bytes == recorded and edge.end == end.facing()
+      invariant limits.size == others.size and every i in 0..others.size {
+        every n in min_overlap..if i < index { 2 * width } else { width } {
+          n <= limits[i] or not others[i].may_overlap(end, recorded, min_overlap, n)
         }
+      }
 
-        limit = lower
+      proof overlaps_are_admitted(
+        other, end, recorded, min_overlap, level, width, longest, wanted, found,
+      )
+      if other.longest_admitted(end, level, width, longest, found, edit edge) is some(limit) {
+        limits[index] = limit
       }
     }
   }
@@ -281,11 +336,55 @@ fn limits_at(end: End, others: [Fingerprints], recorded: [u8], min_overlap: Size
   limits
 }
 
+// Returns the longest overlap from `width` to `longest` that the fingerprints don't rule out.
+fn Fingerprints.longest_admitted(
+  self,
+  end: End,
+  level: Int,
+  width: Size,
+  longest: Size,
+  found: Map<u64, Sighting>,
+  edit edge: Edge,
+) -> Size? {
+  proved require edge.end == end.facing()
+  claim if result is some(length) { length >= width }
+  claim every n in width..longest + 1 {
+    n <= (result else -1) or not @admits(end, level, width, found, edge.bytes, n)
+  }
+
+  first = try @first_mark(end, level, width)
+  var limit = first.lowered(min(longest, @size else longest), found)
+
+  // Each rule may lower the limit to a length that another rules out.
+  while limit >= width {
+    invariant edge.bytes == old edge.bytes and edge.end == end.facing()
+    invariant every n in limit + 1..longest + 1 {
+      not @admits(end, level, width, found, edge.bytes, n)
+    }
+
+    lower = first.lowered(@near(end).lowered(limit, width, found, edit edge), found)
+    if lower == limit { return limit }
+    limit = lower
+  }
+
+  none
+}
+
 fn wanted_hashes(end: End, others: [Fingerprints], level: Int, width: Size) -> Set<u64> {
+  claim every other in others { other.is_among(result, end, level, width) }
+
   var wanted = Set<u64>()
-  for other in others {
+  for index, other in others {
+    invariant every i in 0..index { others[i].is_among(wanted, end, level, width) }
+
     if other.first_mark(end, level, width) is some(mark) { wanted.add(mark.hash) }
-    for mark in other.near(end).marks {
+    spec before = wanted
+    for at, mark in other.near(end).marks {
+      invariant every hash in before { wanted.has(hash) }
+      invariant every each in other.near(end).marks[..at] {
+        each.width != width or wanted.has(each.hash)
+      }
+
       if mark.width == width { wanted.add(mark.hash) }
     }
   }
@@ -301,6 +400,8 @@ fn Landmarks.lowered(
   found: Map<u64, Sighting>,
   edit edge: Edge,
 ) -> Int {
+  claim every n in result + 1..limit + 1 { not @admits(width, found, edge.bytes, edge.end, n) }
+
   var lowest = limit
   for mark in @marks {
     if mark.width == width { lowest = mark.lowered(lowest, found) }

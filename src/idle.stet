@@ -5,8 +5,32 @@ import ./overlap { repeats_of }
 // From depth `near` up to `far`, the dump repeats a pattern of `period` bytes.
 pub data Idle { near: Size, far: Size, period: Size }
 
+// From depth `near` up to `far`, each byte after the first `period` equals the one that far before.
+pub spec fn repeats(bytes: [u8], end: End, near: Int, far: Int, period: Int) -> Bool {
+  0 <= near and 0 <= period and far <= bytes.size and every depth in near + period..far {
+    match end {
+      :head => bytes[depth] == bytes[depth - period]
+      :tail => bytes[bytes.size - 1 - depth] == bytes[bytes.size - 1 - depth + period]
+    }
+  }
+}
+
+pub spec fn Idle.describes(self, bytes: [u8], end: End) -> Bool {
+  repeats(bytes, end, @near, @far, @period)
+}
+
+// The idle doesn't rule out an overlap of `length` bytes at the `facing` end of a new dump.
+pub spec fn Idle.admits(self, new: [u8], facing: End, length: Int) -> Bool {
+  not (@near < length <= @far) or repeats(new, facing, 0, length - @near, @period)
+}
+
 // Returns the depth at which the bytes from `near` on stop repeating their first `period`.
 fn pattern_end(bytes: [u8], end: End, near: Size, period: Size) -> Size {
+  claim repeats(bytes, end, near, result, period)
+  claim every depth: Int {
+    depth <= result or not repeats(bytes, end, near, depth, period)
+  }
+
   var far = min(near + period, bytes.size)
   while far < bytes.size and end.byte(bytes, far) == end.byte(bytes, far - period) { far += 1 }
   far
@@ -14,10 +38,12 @@ fn pattern_end(bytes: [u8], end: End, near: Size, period: Size) -> Size {
 
 // Returns the idle that has the `min_overlap` bytes before `depth`, if those are filler.
 fn idle_before(bytes: [u8], end: End, depth: Size, min_overlap: Size) -> Idle? {
+  claim if result is some(idle) { idle.describes(bytes, end) }
+
   var near = depth - min_overlap
-  repeats = repeats_of(end.facing().cut(end.cut(bytes, depth), min_overlap))
+  matched = repeats_of(end.facing().cut(end.cut(bytes, depth), min_overlap))
   var period = 1
-  while 2 * period <= min_overlap and period + repeats[period] < min_overlap { period += 1 }
+  while 2 * period <= min_overlap and period + matched[period] < min_overlap { period += 1 }
   if 2 * period > min_overlap { return none }
 
   while near > 0 and end.byte(bytes, near - 1) == end.byte(bytes, near - 1 + period) { near -= 1 }
@@ -30,6 +56,8 @@ pub data Survey { idles: List<Idle> = [], depths: List<Size> = [] }
 // Goes in from the end by doubling steps, which start again at one byte past each idle. So the last
 // depth before any point has at least half of the bytes since the idle.
 pub fn survey(bytes: [u8], end: End, min_overlap: Size) -> Survey {
+  claim every idle in result.idles { idle.describes(bytes, end) }
+
   var found = Survey {}, edge: Int = 0, step: Int = min_overlap, shortest: Int = min_overlap
   while edge + step <= bytes.size {
     // Further on, the usual fingerprints are as close together.
@@ -52,11 +80,20 @@ pub fn survey(bytes: [u8], end: End, min_overlap: Size) -> Survey {
 
 // One end of a new dump. `reaches` remembers how far in it keeps to each period, since thousands of
 // stored dumps may ask.
-pub type Edge { bytes: [u8], end: End, reaches: Map<Size, Size> }
+pub type Edge { pub readonly bytes: [u8], pub readonly end: End, reaches: Map<Size, Size> }
+  claim every period, reach in @reaches {
+    every depth: Int {
+      depth <= reach or not repeats(@bytes, @end, 0, depth, period)
+    }
+  }
 
 pub fn Edge.new(bytes: [u8], end: End) -> Edge { Edge { bytes, end, reaches: Map() } }
 
 fn Edge.reach(edit self, period: Size) -> Size {
+  claim every depth: Int {
+    depth <= result or not repeats(@bytes, @end, 0, depth, period)
+  }
+
   if @reaches.get(period) is some(known) { return known }
   reach = pattern_end(@bytes, @end, 0, period)
   @reaches[period] = reach
@@ -66,5 +103,7 @@ fn Edge.reach(edit self, period: Size) -> Size {
 // Lowers a limit on an overlap's length. One that stops inside the idle needs the new dump to have
 // as much of that pattern at its own edge.
 pub fn Idle.lowered(self, limit: Int, edit edge: Edge) -> Int {
+  claim every n in result + 1..limit + 1 { not @admits(edge.bytes, edge.end, n) }
+
   if @near < limit <= @far { min(limit, @near + edge.reach(@period)) } else { limit }
 }

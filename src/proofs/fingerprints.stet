@@ -19,3 +19,146 @@ proof fn hash_rolls(bytes: [u8], at: Int, width: Int, hash: u64, weight: u64) {
   prove (weight * bytes[at - width]) % (1 << 64)
     == (Int(base).power(width) * bytes[at - width]) % (1 << 64)
 }
+
+// If `hash` is wanted, then `found` says that it was seen at `depth`.
+spec fn is_sighted(found: Map<u64, Sighting>, wanted: Set<u64>, hash: Int, depth: Int) -> Bool {
+  every each in wanted {
+    each != hash or (found.get(each) is some(seen) and seen.nearest <= depth <= seen.farthest)
+  }
+}
+
+// That's so of every `width` bytes, among the `longest` at this end.
+spec fn has_sightings(
+  found: Map<u64, Sighting>,
+  wanted: Set<u64>,
+  bytes: [u8],
+  end: End,
+  width: Int,
+  longest: Int,
+) -> Bool {
+  every depth in width..longest + 1 {
+    is_sighted(found, wanted, hashed(end.window(bytes, depth, width)), depth - width)
+  }
+}
+
+// The mark doesn't rule out an overlap of `length` bytes, given where its bytes were seen.
+spec fn Mark.admits(self, found: Map<u64, Sighting>, length: Int) -> Bool {
+  length < @depth
+    or (found.get(@hash) is some(seen) and seen.nearest <= length - @depth <= seen.farthest)
+}
+
+spec fn Landmarks.admits(
+  self,
+  width: Size,
+  found: Map<u64, Sighting>,
+  new: [u8],
+  facing: End,
+  length: Int,
+) -> Bool {
+  (every mark in @marks { mark.width != width or mark.admits(found, length) })
+    and every idle in @idles { idle.admits(new, facing, length) }
+}
+
+// Nothing in the fingerprints rules out an overlap of `length` bytes at this end.
+spec fn Fingerprints.admits(
+  self,
+  end: End,
+  level: Int,
+  width: Size,
+  found: Map<u64, Sighting>,
+  new: [u8],
+  length: Int,
+) -> Bool {
+  length <= (@size else length)
+    and @first_mark(end, level, width) is some(first)
+    and first.admits(found, length)
+    and @near(end).admits(width, found, new, end.facing(), length)
+}
+
+// Some dump with these fingerprints has an overlap of `length` bytes with the new one, at this end.
+spec fn Fingerprints.may_overlap(self, end: End, new: [u8], min_overlap: Int, length: Int) -> Bool {
+  any stored: List<u8> {
+    @describes(stored, min_overlap) and end.overlaps(stored, new, length)
+  }
+}
+
+// `wanted` has the hash of each of the marks of one width at this end.
+spec fn Fingerprints.is_among(self, wanted: Set<u64>, end: End, level: Int, width: Size) -> Bool {
+  (if @first_mark(end, level, width) is some(first) { wanted.has(first.hash) } else { true })
+    and every mark in @near(end).marks { mark.width != width or wanted.has(mark.hash) }
+}
+
+// The bytes up to a depth have the same windows as the whole dump, as far as they go.
+proof fn cut_has_windows(bytes: [u8], end: End, longest: Int, cut: [u8]) {
+  require 0 <= longest <= bytes.size, cut == end.window(bytes, longest, longest)
+  claim every depth in 0..longest + 1 {
+    every width in 0..depth + 1 {
+      end.window(cut, depth, width) == end.window(bytes, depth, width)
+    }
+  }
+}
+
+// An overlap that reaches a mark's depth puts the mark's bytes in the new dump, where they're seen.
+proof fn mark_is_seen(
+  mark: Mark,
+  stored: [u8],
+  end: End,
+  new: [u8],
+  n: Int,
+  longest: Int,
+  wanted: Set<u64>,
+  found: Map<u64, Sighting>,
+) {
+  require mark.describes(stored, end), end.overlaps(stored, new, n), n <= longest
+  require wanted.has(mark.hash),
+    has_sightings(found, wanted, new, end.facing(), mark.width, longest)
+  claim mark.admits(found, n)
+
+  if n >= mark.depth {
+    prove end.window(stored, mark.depth, mark.width)
+      == end.facing().window(new, n - mark.depth + mark.width, mark.width)
+  }
+}
+
+// An overlap that stops inside an idle has that idle at the new dump's edge.
+proof fn idle_is_at_edge(idle: Idle, stored: [u8], end: End, new: [u8], n: Int) {
+  require idle.describes(stored, end), end.overlaps(stored, new, n)
+  claim idle.admits(new, end.facing(), n)
+}
+
+// So true fingerprints never rule out a real overlap.
+proof fn overlaps_are_admitted(
+  other: Fingerprints,
+  end: End,
+  new: [u8],
+  min_overlap: Int,
+  level: Size,
+  width: Size,
+  longest: Int,
+  wanted: Set<u64>,
+  found: Map<u64, Sighting>,
+) {
+  require width == width_at(level, min_overlap), other.is_among(wanted, end, level, width)
+  require has_sightings(found, wanted, new, end.facing(), width, longest)
+  claim every stored: List<u8> {
+    every n in width..longest + 1 {
+      if other.describes(stored, min_overlap) and end.overlaps(stored, new, n) {
+        other.admits(end, level, width, found, new, n)
+      }
+    }
+  } by {
+    if other.first_mark(end, level, width) is some(first) {
+      mark_is_seen(first, stored, end, new, n, longest, wanted, found)
+    }
+
+    prove every mark in other.near(end).marks {
+      if mark.width == width { mark.admits(found, n) }
+    } by {
+      mark_is_seen(mark, stored, end, new, n, longest, wanted, found)
+    }
+
+    prove every idle in other.near(end).idles { idle.admits(new, end.facing(), n) } by {
+      idle_is_at_edge(idle, stored, end, new, n)
+    }
+  }
+}
