@@ -5,11 +5,13 @@ import json { Json }
 import sha256
 import server/http { Anyone, Created, NoLimit, Reply, Request, Response }
 import server/rules
+import server/saved_state
 import server/verbs { Verbs }
 import ./compare { Comparison }
 import ./download
 import ./fingerprints { Fingerprints }
 import ./pages
+import ./patient
 import ./query { Names, NoNames, Takes }
 import ./ring { Ring }
 import ./roster { Roster }
@@ -106,6 +108,11 @@ fn upload(
   claim before State.add_dump(_, _, _, _, _, saved) {
     any Comparison.caught_up(_, _, _, _) returned found { identical(saved, found) }
   }
+
+  // The store may end any read, and a busy server may put off any work. Neither fails an upload that
+  // still has time.
+  claim never uses saved_state.Database.read except [patient.read]
+  claim never uses Request.compute except [patient.compute]
 
   settings = database.read(request, state => state.truck(truck))
   ring = check_ring(settings, given, body.bytes.size)
