@@ -33,6 +33,8 @@ None.
 14. Using a dump's link changes nothing, and makes no version.
 15. A download that's resumed at a link without the etag is never told that it's complete.
 16. A request with a query name that its route doesn't take is refused, and changes nothing.
+17. A valid upload that needs less than its 10 minutes is stored, whenever it's sent, so long as the
+    disk is sound and has room.
 
 ## Other rules
 - Two dumps fit only where the end of one is the start of the other, or the whole of one is.

@@ -6,6 +6,7 @@ import sha256
 import server/http { Anyone, Created, NoLimit, Reply, Request, Response }
 import server/rules
 import server/saved_state
+import server/store
 import server/verbs { Verbs }
 import ./compare { Comparison }
 import ./download
@@ -21,14 +22,13 @@ const max_dumps_per_truck = 5_000
 
 pub fn add_routes(edit router: http.Router<()>) {
   // Comparing takes several bytes of memory for each byte of the dump.
-  options = http.Options {
-    max_body: max_recorder_bytes,
-    memory: 1 << 30,
-    cpu: 60s,
-    time_limit: 10m,
-  }
+  options = http.Options { max_body: max_recorder_bytes, memory: 1 << 30, time_limit: 10m }
 
-  router.with(options, group => { group.write("POST /trucks/:truck/dumps", upload) })
+  // A CPU limit can be a minute at most, so only its time limit ends an upload. Its long work all
+  // goes through `patient`, which lets other requests run.
+  router.any_cpu(unlimited => {
+    unlimited.with(options, group => group.write("POST /trucks/:truck/dumps", upload))
+  })
 
   router.read("GET /trucks/:truck/dumps", list)
   router.stream("GET /trucks/:truck/dumps/:number", send_original)
@@ -109,23 +109,24 @@ fn upload(
     any Comparison.caught_up(_, _, _, _) returned found { identical(saved, found) }
   }
 
-  // The store may end any read, and a busy server may put off any work. Neither fails an upload that
-  // still has time.
-  claim never uses saved_state.Database.read except [patient.read]
+  // The store may end any read, and a busy server may put off any work. Neither fails an upload
+  // that still has time.
+  claim never uses saved_state.Database.read
+  claim never uses store.read_state except [patient.read]
   claim never uses Request.compute except [patient.compute]
 
-  settings = database.read(request, state => state.truck(truck))
+  settings = patient.read(state => state.truck(truck))
   ring = check_ring(settings, given, body.bytes.size)
-  digest = request.compute(() => codec.hex(sha256.sha256(body.bytes)))
+  digest = patient.compute(request, () => codec.hex(sha256.sha256(body.bytes)))
   recorded = ring.unroll(body.bytes)
-  fingerprints = request.compute(() => Fingerprints.of(recorded, settings.min_overlap))
+  fingerprints = patient.compute(request, () => Fingerprints.of(recorded, settings.min_overlap))
   dump = Dump { ring, sha256: digest, received_at: Clock.now() }
 
   // Comparing is too slow to do in a change. So if other dumps are saved meanwhile, this one is
   // compared with those too before it's saved.
   var comparison = Comparison.empty()
   loop {
-    match database.read(request, state => next_step(state, truck, dump, comparison, recorded)) {
+    match patient.read(state => next_step(state, truck, dump, comparison, recorded)) {
       :repeat(same) => return http.json_of(200, same)
       :compared(so_far) => comparison = so_far
     }
