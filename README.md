@@ -115,7 +115,8 @@ A recorder may hold 32 MiB, a truck may have 5,000 dumps, withdrawn or not, and 
 trucks. A ruling's body may take 1 MiB, which is ample to name every dump.
 
 An upload takes time for each dump that it overlaps: 55 ms for 1 MiB that overlaps four, and about 4 s
-for 32 MiB that overlaps ten, or 2 minutes if it overlaps 260. It's given 10 minutes.
+for 32 MiB that overlaps ten, or 2 minutes if it overlaps 260. It's given 10 minutes. If the store
+ends one of its reads meanwhile, as it may when it compacts its files, only that step is done again.
 
 Idle adds little to an upload that fits nothing, wherever it is in either dump, if its pattern is at most
 half the required length. **Dumps that were stored by a release from before that can still be slow.** If

@@ -4,6 +4,22 @@ import ./helpers { plain_offsets, spelled }
 import ./ring { Ring }
 import ./state { Dump, Truck }
 
+// Takes steps until every one of the truck's dumps has been compared.
+fn Comparison.caught_up(
+  self,
+  state: State,
+  truck: Str,
+  recorded: [u8],
+  budget: Size = step_bytes,
+) -> Comparison {
+  var comparison = self
+  while not comparison.is_complete(state, truck) {
+    comparison = comparison.advanced(state, truck, recorded, budget)
+  }
+
+  comparison
+}
+
 test "the links have every fit that sliding the whole dumps finds" (seed: u64) {
   var rng = random.new(seed), state = State.empty(), earlier = List<Text>()
   min_overlap = 1 + rng.below(4)
@@ -16,7 +32,8 @@ test "the links have every fit that sliding the whole dumps finds" (seed: u64) {
     recorded = if ring.has_wrapped { oldest + newest } else { copy newest }
 
     after = rng.below(2) * rng.below(number)
-    links = find_links(state, "T1", after, recorded)
+    budget = 1 + rng.below(4 * page_bytes)
+    links = Comparison { count: after }.caught_up(state, "T1", recorded, budget).links
     for index, other in earlier {
       link = links.first_where(link => link.dump == index + 1)
       expected = if index < after { [] } else { plain_offsets(other, recorded, min_overlap) }
@@ -50,4 +67,19 @@ test "a comparison catches up with the dumps that were saved meanwhile" {
 
   comparison = comparison.caught_up(state, "T1", "cdef")
   expect comparison.count == 3 and comparison.links.map(link => link.dump) == [1, 3]
+}
+
+test "a step compares only its budget, and dumps that are saved between steps aren't missed" {
+  var state = State.empty()
+  state.trucks.insert("T1", Truck { recorder_bytes: 4, min_overlap: 2 })
+  for bytes in ["abcd", "WXYZ", "bcde", "defg", "efgh"] { add_unrolled(edit state, bytes) }
+
+  var comparison = Comparison.empty(), progress = List<Text>()
+  for step in 0..5 {
+    if step == 2 { add_unrolled(edit state, "xxcd") }
+    comparison = comparison.advanced(state, "T1", "cdef", budget: 2 * page_bytes)
+    progress.push("{comparison.links.map(link => link.dump)} {comparison.candidates.size}")
+  }
+
+  expect progress == ["[] 4", "[1, 3] 2", "[1, 3, 4, 5] 0", "[1, 3, 4, 5] 1", "[1, 3, 4, 5, 6] 0"]
 }

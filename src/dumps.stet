@@ -100,13 +100,13 @@ fn upload(
   }
 
   // What's compared is that body unrolled, with that truck's dumps.
-  claim before Comparison.caught_up(_, _, name, bytes) {
+  claim before Comparison.advanced(_, _, name, bytes, _) {
     name == truck and any check_ring(_, _, _) returned found { bytes == found.unroll(body.bytes) }
   }
 
   // The links that are saved come from that comparison.
   claim before State.add_dump(_, _, _, _, _, saved) {
-    any Comparison.caught_up(_, _, _, _) returned found { identical(saved, found) }
+    any Comparison.advanced(_, _, _, _, _) returned found { identical(saved, found) }
   }
 
   // The store may end any read, and a busy server may put off any work. Neither fails an upload
@@ -131,8 +131,10 @@ fn upload(
       :compared(so_far) => comparison = so_far
     }
 
+    // A change waits for other writes, so none is begun while there's more to compare.
+    if not comparison.candidates.is_empty() { continue }
     saved_as = database.change(rules.no_caller(), (state, _) => {
-      if state.dump_count(truck) != comparison.count { return none }
+      if not comparison.is_complete(state, truck) { return none }
       state.add_dump(truck, dump, body.bytes, fingerprints, comparison)
       some(state.latest_version(truck))
     })
@@ -143,7 +145,7 @@ fn upload(
   }
 }
 
-// The dump is one that the truck already has, or else it has now been compared with them all.
+// The dump is one that the truck already has, or else its comparison has gone a step further.
 type Progress = repeat(DumpJson) | compared(Comparison)
 
 fn next_step(
@@ -161,7 +163,7 @@ fn next_step(
     fail error.forbidden("the truck has too many dumps", code: "over_quota")
   }
 
-  :compared(comparison.caught_up(state, truck, recorded))
+  :compared(comparison.advanced(state, truck, recorded))
 }
 
 data DumpList is Json { dumps: List<DumpJson> }

@@ -83,8 +83,15 @@ fn add_sample(edit state: State, truck: Truck, sample: Sample, is_old: Bool) {
   digest = codec.hex(sha256.sha256(sample.memory))
   dump = Dump { ring: sample.ring, sha256: digest, received_at: Moment.epoch() }
   var fingerprints = Fingerprints.of(sample.recorded, truck.min_overlap)
-  if is_old { fingerprints.filler = none }
-  comparison = Comparison.empty().caught_up(state, "T1", sample.recorded)
+  if is_old {
+    fingerprints = Fingerprints { heads: fingerprints.heads, tails: fingerprints.tails }
+  }
+
+  var comparison = Comparison.empty()
+  while not comparison.is_complete(state, "T1") {
+    comparison = comparison.advanced(state, "T1", sample.recorded)
+  }
+
   state.add_dump("T1", dump, sample.memory, fingerprints, comparison)
 }
 

@@ -90,7 +90,7 @@ pub fn State.add_dump(
   comparison: Comparison,
 ) {
   // It has been compared with every dump before it.
-  proved require comparison.count == @count_of(truck)
+  proved require comparison.count == @count_of(truck) and comparison.candidates.is_empty()
   require dump.ring.size == bytes.size
   require @trucks.get(truck) is some(settings) and settings.recorder_bytes == bytes.size
 
