@@ -44,6 +44,31 @@ Each new dump and each ruling makes its truck's next version, which is worked ou
 then in use. A withdrawn dump can still be downloaded, and stays withdrawn if it's uploaded again. A
 restored one counts in full, also with dumps that arrived meanwhile.
 
+## When one sound dump undoes most joins
+
+**One sound dump can undo most of the joins of a truck that's dumped while it idles.** It only has to start
+on the last byte of a record before idling, if records end in the same byte. Every dump that ends in as much
+idle then fits it, and that's a rival to each one's real join. In a season of 60 dumps, one such dump turned
+14 stretches into 57. A dump that ends on the first byte after idling can do the same.
+
+The sign is many new stretches whose ends are `uncertain`. To find the dump, count how often each dump's
+start, and each one's end, is in a `conflict` join of the latest version. Here that's version 6:
+
+    curl -s '127.0.0.1:8080/trucks/T17/history/6/uncertain-joins?limit=10000' |
+      jq -r '.uncertain_joins[] | select(.reason == "conflict")
+        | "start of \(.later_start.dump)", "end of \(.earlier_end.dump)"' |
+      sort | uniq -c | sort -rn | head
+
+The first line names the likeliest dump, as in `3 start of 6`. In that season it was in 55 of the 100
+`conflict` joins. If the reply's `total` is over 10,000, count the other pages too, by `skip`, or count just
+a few of the broken stretches' joins, by `stretch`. Then preview withdrawing that dump:
+
+    curl 127.0.0.1:8080/trucks/T17/rulings/preview --json '{"withdraw": [6], "reason": "rival after idle"}'
+
+If the preview has far fewer stretches, send the same body to `rulings`. There may be several such dumps, and
+the joins may only come back once all are withdrawn, so try the first few together. Bytes that only a
+withdrawn dump has leave the history, but the dump can still be downloaded.
+
 ## Routes
 
 | Route | What it does |

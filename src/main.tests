@@ -1157,3 +1157,20 @@ test "a body that's too large is refused before its query is looked at" {
     expect anonymous().call_with_bytes("POST", "/trucks/T1/rulings?x=1", body).status() == 413
   })
 }
+
+// This follows README.md's steps for finding such a dump.
+test "a sound dump that undoes other joins starts the most conflicts, and can be withdrawn" {
+  with_server(() => {
+    _ = register("T1", 12, 3)
+    for bytes in ["cd;..efgh;..", "gh;..ijkl;..", "kl;..mnop;..", "op;..qrst;..", "st;..uvwx;.."] {
+      _ = upload(bytes)
+    }
+
+    expect shown(5).size == 1
+    _ = upload(";..efgh;..ij")
+    expect shown(6).size == 4
+    expect doubts(6).filter(join => join.ends_with("conflict"))
+      == ["3>4 conflict", "3>6 conflict", "4>5 conflict", "4>6 conflict", "5>6 conflict"]
+    expect rule(`"withdraw":[6]`, "T1/rulings/preview").int_at("stretches.size") == 1
+  })
+}
