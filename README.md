@@ -116,7 +116,8 @@ stretch has changed, `If-Range` gets the whole new one, and `If-Match` gets 412.
 Stretches are listed longest first, since nothing says which was recorded first. Each has a `before`
 and an `after`:
 
-- `gap`: no other stretch goes on from here. The data was lost, or hasn't been uploaded yet.
+- `gap`: no other stretch goes on from here. The data was lost, or hasn't been uploaded yet. Or else the
+  next dump's overlap is shorter than `min_overlap`, or one of the two is damaged or mistyped.
 - `uncertain`: another stretch may go on from here. The join's `reason` is `ambiguous` if the two
   dumps fit in several ways, and `filler` if their one overlap is only a pattern that comes at least
   twice. Otherwise it's `conflict`: they fit in one way, but other dumps contradict it, or one of the
@@ -130,9 +131,15 @@ position or `wrapped`, and nothing is put before one that hadn't wrapped. Those 
 
 - Filler only shows once its pattern has come twice. So a truck's required length, `min_overlap`,
   should be at least twice its idle pattern.
-- A banner that the recorder writes again and again can still make a wrong join. So can a lone bad dump
-  that nothing contradicts, such as one that's damaged, or was mistyped and never corrected.
-- Two sound dumps with the same bytes are kept apart too, if their positions or `wrapped` differ.
+- A banner that the recorder writes again and again can still make a wrong join. So can filler with one
+  more byte in common, such as the first byte of a record after idling. Neither shows as uncertain.
+- So can a lone bad dump that nothing contradicts, such as one that's damaged, or was mistyped and never
+  corrected.
+- **Forgetting `wrapped=false` puts unwritten memory in the history,** ahead of the recorder's first byte,
+  with no warning. Withdraw that dump, and upload it again with `wrapped=false`.
+- Sound dumps can be kept apart too: if they have the same bytes and their positions or `wrapped` differ,
+  if they also fit by filler at their other ends, or if a chance fit closes a loop, which undoes all of that
+  group's joins. These show as `uncertain`. A join can't be confirmed by hand, but a dump can be withdrawn.
 
 ## Limits
 
@@ -144,14 +151,25 @@ for 32 MiB that overlaps ten, or 2 minutes if it overlaps 260. It's given 10 min
 ends one of its reads meanwhile, as it may when it compacts its files, only that step is done again.
 
 Idle adds little to an upload that fits nothing, wherever it is in either dump, if its pattern is at most
-half the required length. **Dumps that were stored by a release from before that can still be slow.** If
-one starts or ends in long idle, each upload with long idle reads it, which takes up to 0.3 s at 32 MiB.
+half the required length. An upload spends about 2 µs on each stored dump, or 8 µs if the truck pauses after
+every record. It may still read one that it nearly fits, as when it starts just before a banner that comes
+ahead of the idle in both.
 
-A history is worked out for each request, including each download of a stretch, and is given 30 s. It
-takes time for each pair of dumps that fit: 25 ms for 5,000 dumps in a row, and 3 s for 2,000 that each
-overlap the next 1,000, even if some are damaged. If 5,000 all began and ended in the same filler, it
-would take 12 s and 2 GB, and the last pages of its 25 million uncertain joins could only be listed by
-`stretch`. Allow disk for three times the dumps.
+**Dumps that were stored before idle was looked for stay slow.** If one has long idle at or near an end,
+each upload with long idle reads it, which takes up to 0.3 s at 32 MiB. A release from before that change
+won't start on the data once this one has used it.
+
+A history is worked out for each request, including each download of a stretch. It's given 30 s, but a
+download has no time limit. It takes time for each pair of dumps that fit: 25 ms for 5,000 dumps in a row,
+and 3 s for 2,000 that each overlap the next 1,000, even if some are damaged. If 5,000 all overlap, or all
+begin and end in the same filler, it takes 13 to 25 s and 2 GB. Six of those at once took 8 GB, and all got
+504. The last pages of such a truck's 25 million uncertain joins can only be listed by `stretch`. Allow disk
+for three times the dumps.
+
+**A slow history can get 503 before its time is up,** and so can a preview, a list of uncertain joins or the
+start of a stretch's download. The store compacts its files about a minute after a start, and then about
+every 8 hours, and may end one that's still being worked out 10 s later. During a compaction or a large
+merge, it may also end one that takes over a second. Nothing is lost, so ask again.
 
 A truck's rulings are read again for each history, ruling, list of dumps and repeated upload. The quotas
 allow 15,000, which take 25 ms, and other writes wait while a ruling reads them. With that many, the log
@@ -170,8 +188,8 @@ The proofs take the store's library on trust. They're about calls that finish, s
 a panic, or a request that runs out of time or memory.
 
 Here, two dumps *fit* where the end of one is exactly the start of the other, for at least the required
-length. Each dump is saved with *fingerprints*, which are hashes of its ends and a note of where its
-start is filler, and with a list of its fits with earlier dumps. Histories are worked out from those.
+length. Each dump is saved with *fingerprints*, which are hashes of its ends and notes of where it has
+filler or idle there, and with a list of its fits with earlier dumps. Histories are worked out from those.
 
 Proved for every route, and also checked on every change:
 
@@ -185,7 +203,8 @@ Proved of an upload:
 - The request's whole body is stored, and reading any part of it from the store gives those bytes.
 - Unrolling a dump, or any part of one, puts its recorded bytes in order, from the oldest.
 - No route saves a dump until it has been compared with every earlier dump of its truck.
-- The comparison finds every fit and no others, if the stored fingerprints are right.
+- Each step of the comparison records only true fits and rules out none, if the stored fingerprints are
+  right. So one that's finished has every fit and no others.
 - Saving a dump with the right fingerprints and fits leaves all the stored ones right.
 
 Proved of a ruling:
@@ -235,6 +254,11 @@ Only tested:
   that hadn't wrapped and would lie after its stretch's start.
 - That a join isn't made if another dump shares as many bytes there, and goes on differently. The drawn
   dumps are checked for that too.
+- That idle doesn't slow an upload. Drawn dumps with idle anywhere are checked for how much of each would be
+  read, and test/idle_dumps.py times 1 MiB uploads against 200 stored dumps.
+- That an upload outlasts a compaction. The compiler checks that its reads and long computations all go
+  through the code that tries them again. slow/upload_during_compaction.py, which is run by hand, sends one
+  at that moment.
 - That bad dumps don't make a history much slower, for 400 dumps that each overlap hundreds.
 - That the order of the uploads makes no difference, and that an old version stays as it was.
 - That each version has the stretches, etags, ends and uncertain joins of a truck that was sent only the
