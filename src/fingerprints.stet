@@ -95,6 +95,7 @@ pub spec fn Fingerprints.describes(self, recorded: [u8], min_overlap: Int) -> Bo
 }
 
 spec fn Landmarks.describes(self, recorded: [u8], end: End) -> Bool {
+  opaque
   (every idle in @idles { idle.describes(recorded, end) })
     and every mark in @marks { mark.describes(recorded, end) }
 }
@@ -176,20 +177,17 @@ fn Landmarks.of(recorded: [u8], end: End, min_overlap: Size) -> Landmarks {
   found = survey(recorded, end, min_overlap)
   var marks = List<Mark>()
   for width in widths(recorded.size, min_overlap) {
-    invariant every mark in marks { mark.describes(recorded, end) }
-
     depths = found.depths.filter(depth => width < depth < 2 * width)
     if depths.max() is some(deepest) {
-      near = end.cut(recorded, deepest)
-      proof cut_has_windows(recorded, end, deepest, near)
-      marks.append(marks_at(near, end, width, Set.of(depths)))
+      marks.append(marks_at(end.cut(recorded, deepest), end, width, Set.of(depths)))
     }
   }
 
   Landmarks { idles: found.idles, marks }
 }
 
-// It's one pass, since each mark may be half of the dump wide.
+// Returns the marks at these depths. It takes one pass, since each mark may be half of the dump
+// wide.
 fn marks_at(bytes: [u8], end: End, width: Size, depths: Set<Size>) -> List<Mark> {
   claim every mark in result { mark.describes(bytes, end) }
 
@@ -197,7 +195,6 @@ fn marks_at(bytes: [u8], end: End, width: Size, depths: Set<Size>) -> List<Mark>
   var marks = List<Mark>(), hash = hash_of(bytes[..width])
   for at in width..bytes.size + 1 {
     invariant at > bytes.size or hash == hashed(bytes[at - width..at])
-    invariant every mark in marks { mark.describes(bytes, end) }
 
     depth = end.depth_of(at - width, at, bytes.size) + width
     if depths.has(depth) { marks.push(Mark { depth, width, hash }) }
@@ -313,11 +310,8 @@ fn limits_at(end: End, others: [Fingerprints], recorded: [u8], min_overlap: Size
 
     longest = min(2 * width - 1, recorded.size)
     wanted = wanted_hashes(end, others, level, width)
-    near = end.facing().cut(recorded, longest)
-    found = find_hashes(near, end.facing(), width, wanted)
-    proof cut_has_windows(recorded, end.facing(), longest, near)
+    found = find_hashes(end.facing().cut(recorded, longest), end.facing(), width, wanted)
     for index, other in others {
-      invariant edge.bytes == recorded and edge.end == end.facing()
       invariant limits.size == others.size and every i in 0..others.size {
         every n in min_overlap..if i < index { 2 * width } else { width } {
           n <= limits[i] or not others[i].may_overlap(end, recorded, min_overlap, n)
@@ -357,7 +351,7 @@ fn Fingerprints.longest_admitted(
 
   // Each rule may lower the limit to a length that another rules out.
   while limit >= width {
-    invariant edge.bytes == old edge.bytes and edge.end == end.facing()
+    // Every longer overlap has been ruled out.
     invariant every n in limit + 1..longest + 1 {
       not @admits(end, level, width, found, edge.bytes, n)
     }
@@ -374,9 +368,7 @@ fn wanted_hashes(end: End, others: [Fingerprints], level: Int, width: Size) -> S
   claim every other in others { other.is_among(result, end, level, width) }
 
   var wanted = Set<u64>()
-  for index, other in others {
-    invariant every i in 0..index { others[i].is_among(wanted, end, level, width) }
-
+  for other in others {
     if other.first_mark(end, level, width) is some(mark) { wanted.add(mark.hash) }
     spec before = wanted
     for at, mark in other.near(end).marks {

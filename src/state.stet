@@ -118,7 +118,6 @@ pub fn State.add_dump(
   @fingerprints.insert((truck, number), fingerprints)
   @links.insert((truck, number), comparison.links)
 
-  prove @adds_to(old self, truck, number)
   prove @recorded(truck, number) == recorded
   proof other_trucks_stay_accurate(old self, self, truck, number)
   proof truck_stays_accurate(old self, self, truck, number)

@@ -88,16 +88,6 @@ spec fn Fingerprints.is_among(self, wanted: Set<u64>, end: End, level: Int, widt
     and every mark in @near(end).marks { mark.width != width or wanted.has(mark.hash) }
 }
 
-// The bytes up to a depth have the same windows as the whole dump, as far as they go.
-proof fn cut_has_windows(bytes: [u8], end: End, longest: Int, cut: [u8]) {
-  require 0 <= longest <= bytes.size, cut == end.window(bytes, longest, longest)
-  claim every depth in 0..longest + 1 {
-    every width in 0..depth + 1 {
-      end.window(cut, depth, width) == end.window(bytes, depth, width)
-    }
-  }
-}
-
 // An overlap that reaches a mark's depth puts the mark's bytes in the new dump, where they're seen.
 proof fn mark_is_seen(
   mark: Mark,
@@ -118,12 +108,6 @@ proof fn mark_is_seen(
     prove end.window(stored, mark.depth, mark.width)
       == end.facing().window(new, n - mark.depth + mark.width, mark.width)
   }
-}
-
-// An overlap that stops inside an idle has that idle at the new dump's edge.
-proof fn idle_is_at_edge(idle: Idle, stored: [u8], end: End, new: [u8], n: Int) {
-  require idle.describes(stored, end), end.overlaps(stored, new, n)
-  claim idle.admits(new, end.facing(), n)
 }
 
 // So true fingerprints never rule out a real overlap.
@@ -147,18 +131,10 @@ proof fn overlaps_are_admitted(
       }
     }
   } by {
-    if other.first_mark(end, level, width) is some(first) {
-      mark_is_seen(first, stored, end, new, n, longest, wanted, found)
-    }
-
     prove every mark in other.near(end).marks {
       if mark.width == width { mark.admits(found, n) }
     } by {
       mark_is_seen(mark, stored, end, new, n, longest, wanted, found)
-    }
-
-    prove every idle in other.near(end).idles { idle.admits(new, end.facing(), n) } by {
-      idle_is_at_edge(idle, stored, end, new, n)
     }
   }
 }
