@@ -83,6 +83,7 @@ None.
   wherever either dump idles, in any pattern up to half the required length.
 - An upload waits out a store that's compacting or slow, and gets 503 only once its 10 minutes are up.
   Other routes get 503 at once if the store ends their read.
+- When the server is full, a request waits up to 10 minutes for its turn, and its own time starts then.
 - A truck's settings never change, so a recorder of another size needs a new name. A name has 1 to 64
   letters, digits, `-` or `_`, and its case matters.
 - There's no sign-in, so anyone who can reach the service may upload and download.

@@ -148,7 +148,10 @@ trucks. A ruling's body may take 1 MiB, which is ample to name every dump.
 
 An upload takes time for each dump that it overlaps: 55 ms for 1 MiB that overlaps four, and about 4 s
 for 32 MiB that overlaps ten, or 2 minutes if it overlaps 260. It's given 10 minutes. If the store
-ends one of its reads meanwhile, as it may when it compacts its files, only that step is done again.
+ends one of its reads meanwhile, as it may when it compacts its files, only that step is done again. When
+more dumps arrive than fit in memory, each may first wait up to 10 minutes for its turn: 300 of 32 MiB, for
+300 trucks, took 70 s in all. Dumps that arrive together for one truck are also compared with each other,
+so 16 of 32 MiB took 20 s, and the time grows with the square of their number.
 
 Idle adds little to an upload that fits nothing, wherever it is in either dump, if its pattern is at most
 half the required length. An upload spends about 2 µs on each stored dump, or 8 µs if the truck pauses after
@@ -258,7 +261,7 @@ Only tested:
   read, and test/idle_dumps.py times 1 MiB uploads against 200 stored dumps.
 - That an upload outlasts a compaction. The compiler checks that its reads and long computations all go
   through the code that tries them again. slow/upload_during_compaction.py, which is run by hand, sends one
-  at that moment.
+  at that moment, and slow/many_uploads.py sends 300 at once.
 - That bad dumps don't make a history much slower, for 400 dumps that each overlap hundreds.
 - That the order of the uploads makes no difference, and that an old version stays as it was.
 - That each version has the stretches, etags, ends and uncertain joins of a truck that was sent only the

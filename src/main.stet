@@ -28,7 +28,9 @@ fn main() {
   system.private_file_modes()  // so that this machine's other users can't read what it saves
   host = settings.host("HOST") else "127.0.0.1"
   port = settings.port("PORT") else 8080
-  http_config = http.Config { max_body: 65_536 }
+
+  // When many trucks upload at once, a dump may wait minutes for room in memory.
+  http_config = http.Config { max_body: 65_536, queue_timeout: 10m }
 
   // Check the settings first, since opening the data may upgrade it, and that can't be undone.
   http_config.validate(host)
