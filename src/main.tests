@@ -44,6 +44,22 @@ test "a truck needs a plain name, and an overlap that fits in its recorder" {
   })
 }
 
+test "trucks are listed by the bytes of their names, and the default overlap has to fit too" {
+  with_server(() => {
+    for name in ["b", "a_1", "B", "a-1"] {
+      truck = json.object().put("name", name).put("recorder_bytes", 64)
+      expect anonymous().post("/trucks", truck.finish()).status() == 201
+    }
+
+    small = anonymous().post("/trucks", `{"name":"c","recorder_bytes":63}`)
+    expect refusal(small) == "400 bad_request" and small.text_at("field") == "min_overlap"
+
+    listed = anonymous().get("/trucks")
+    expect List.filled_by(listed.int_at("trucks.size"), i => listed.text_at("trucks.{i}.name"))
+      == ["B", "a-1", "a_1", "b"]
+  })
+}
+
 fn upload(bytes: [u8], query: Str = "write_position=0", truck: Str = "T1") -> Reply {
   anonymous().call_with_bytes("POST", "/trucks/{truck}/dumps?{query}", bytes)
 }
@@ -102,6 +118,28 @@ test "a dump must be whole, and have a write position inside it" {
     expect anonymous().get("/trucks/T1/dumps").int_at("dumps.size") == 0
     for path in ["/trucks/T2/dumps", "/trucks/T1/dumps/1", "/trucks/T1/dumps/-1"] {
       expect anonymous().get(path).status() == 404
+    }
+  })
+}
+
+test "an upload gets the first refusal that applies" {
+  with_server(() => {
+    _ = register("T1", 8, 3)
+    expect refusal(upload("abc", "", truck: "T2")) == "400 bad_request"
+    expect upload("abc", "write_position=9", truck: "T2").status() == 404
+    expect refusal(upload("abc", "write_position=9")) == "400 wrong_size"
+    expect refusal(upload("abcdefgh", "write_position=9")) == "400 bad_position"
+    expect refusal(upload("abcdefgh", "write_position=0&wrapped=false")) == "400 empty_dump"
+  })
+}
+
+test "two dumps that are sent under one idempotency key are both stored" {
+  with_server(() => {
+    _ = register("T1", 8, 3)
+    client = anonymous().with_header("idempotency-key", "6f1c0e52-the-same-key")
+    for index, bytes in ["abcdefgh", "efghijkl"] {
+      added = client.call_with_bytes("POST", "/trucks/T1/dumps?write_position=0", bytes)
+      expect added.status() == 201 and added.int_at("dump") == index + 1
     }
   })
 }
@@ -240,6 +278,27 @@ test "any range of a stretch has each byte once, from before the recorder first 
   })
 }
 
+// A client may keep an etag across a release, so the same bytes have to keep the same one.
+test "a stretch's etag comes from its dumps, and a dump's is its SHA-256" {
+  with_server(() => {
+    _ = register("T1", 8, 3)
+    _ = upload("abcdefgh")
+    _ = upload("ijklefgh", "write_position=4")
+    for path in ["/trucks/T1/history/2/stretches/1", link_of(1)] {
+      stretch = anonymous().get(path)
+      expect stretch.body == "abcdefghijkl"
+      expect stretch.header("etag")
+        == `"7a9a236134013a0efd083ab7ecc7290fc857cf459efb626da3a807c7377aa9a8"`
+    }
+
+    dump = anonymous().get("/trucks/T1/dumps/2")
+    expect dump.body == "ijklefgh"
+    expect dump.header("content-disposition").contains(`"T1-dump-2.bin"`)
+    expect dump.header("etag")
+      == `"f11e269086c756d6056e8334c0932ae1f98e3d63981713bbbebaed3ed5a409f8"`
+  })
+}
+
 test "a download by ranges isn't shifted by a dump that arrives meanwhile" {
   with_server(() => {
     _ = register("T1", 8, 3)
@@ -311,6 +370,43 @@ test "a rival dump makes a join uncertain, and both branches can be downloaded" 
     expect anonymous().get("{path}?stretch={branch}").int_at("total") == 1
     expect anonymous().get("{path}?stretch=4").status() == 404
     expect anonymous().get("{path}?skip=-1").status() == 400
+  })
+}
+
+test "stretches of one length are listed by their dumps' SHA-256, in any order of upload" {
+  var dumps = ["abcdefgh", "QRSTUVWX", "01234567"]
+  if each(false, true) { dumps.reverse() }
+  with_server(() => {
+    _ = register("T1", 8, 3)
+    for bytes in dumps { _ = upload(bytes) }
+    expect stretches_of("T1").map(((_, body, _)) => body) == ["QRSTUVWX", "01234567", "abcdefgh"]
+  })
+}
+
+test "uncertain joins are listed by overlap and then by arrival, in pages of 1 to 10,000" {
+  with_server(() => {
+    _ = register("T1", 8, 3)
+    for bytes in ["fghWXYZ1", "abcdefgh", "fghijklm", "efghQRST"] { _ = upload(bytes) }
+    expect doubts(4) == ["2>1 conflict", "2>3 conflict", "2>4 conflict"]
+
+    path = "/trucks/T1/history/4/uncertain-joins"
+    all = anonymous().get(path)
+    for i, (later, longest) in [(4, 4), (1, 3), (3, 3)] {
+      expect all.int_at("uncertain_joins.{i}.later_start.dump") == later
+      expect all.int_at("uncertain_joins.{i}.overlaps.longest") == longest
+    }
+
+    expect anonymous().get("{path}?limit=10000").body == all.body
+    page = anonymous().get("{path}?skip=1&limit=1")
+    expect page.int_at("total") == 3
+    expect page.json_at("uncertain_joins") == "[{all.json_at("uncertain_joins.1")}]"
+
+    for limit in [0, 10_001] {
+      refused = anonymous().get("{path}?limit={limit}")
+      expect refusal(refused) == "400 bad_request" and refused.text_at("field") == "limit"
+    }
+
+    expect anonymous().get("{path}?stretch=0").status() == 404
   })
 }
 
@@ -404,6 +500,20 @@ test "filler doesn't undo a longer overlap" {
     for bytes in ["abcde000", "cde000fg", "000vwxyz"] { _ = upload(bytes) }
     expect shown(3) == ["000vwxyz uncertain/gap", "abcde000fg gap/gap"]
     expect doubts(3) == ["1>3 filler"]
+  })
+}
+
+test "dumps with idle in the same places are told apart by the bytes between" {
+  with_server(() => {
+    _ = register("T1", 32, 4)
+    _ = upload("ABCDEFGHIJKLab........cd......ef")
+    _ = upload("ab........XY......efmnopqrstuvwx")
+    _ = upload("ab........cd......efMNOPQRSTUVWX")
+    expect shown(3) == [
+      "ABCDEFGHIJKLab........cd......efMNOPQRSTUVWX gap/gap",
+      "ab........XY......efmnopqrstuvwx gap/gap",
+    ]
+    expect doubts(3).is_empty()
   })
 }
 
@@ -960,6 +1070,20 @@ test "a link sends any range of the stretch whose etag comes with it" {
   })
 }
 
+test "a link needs no etag for a range that starts at byte 0, or that's ignored" {
+  with_server(() => {
+    _ = register("T1", 8, 3)
+    _ = upload("abcdefgh")
+    _ = upload("ijklefgh", "write_position=4")
+    for (range, status) in [("-12", 206), ("-99", 206), ("0-1,4-5", 200), ("x", 200)] {
+      whole = get_range(link_of(1), range)
+      expect whole.status() == status and whole.body == "abcdefghijkl"
+    }
+
+    expect refusal(get_range(link_of(1), "-11")) == "428 etag_required"
+  })
+}
+
 test "a download that's resumed at a link never mixes two versions" {
   with_server(() => {
     _ = register("T1", 8, 3)
@@ -1148,6 +1272,15 @@ test "every route refuses each name that it doesn't take, and changes nothing" (
     }
 
     expect (anonymous().get("/trucks").body, log().body) == before
+  })
+}
+
+test "a method or a path that no route has is refused before its query is looked at" {
+  with_server(() => {
+    _ = register("T1", 8, 3)
+    _ = upload("abcdefgh")
+    expect anonymous().delete("/trucks/T1/dumps/1?x=1").status() == 405
+    expect refusal(anonymous().get("/trucks/T1/nothing?x=1")) == "404 no_route"
   })
 }
 
