@@ -1,6 +1,8 @@
 // Takes drawn dumps of up to 200 bytes from the store to their history, and judges that by plain
 // models which look only at the bytes.
+import codec
 import random
+import sha256
 import tasks
 import ./compare { Comparison }
 import ./fingerprints { Fingerprints }

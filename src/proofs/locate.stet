@@ -1,4 +1,4 @@
-part of history
+part of locate
 
 proof fn fitting_dumps_agree(
   state: State,
@@ -38,7 +38,7 @@ proof fn agreement_carries(state: State, truck: Str, stretch: Stretch, i: Int, j
   if i < j { agreement_carries(state, truck, stretch, i, j - 1) }
 }
 
-pub proof fn chained_dumps_agree(
+proof fn chained_dumps_agree(
   state: State,
   truck: Str,
   roster: Roster,
