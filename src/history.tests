@@ -1,14 +1,18 @@
 // Takes drawn dumps of up to 200 bytes from the store to their history, and judges that by plain
 // models which look only at the bytes.
 import codec
+import error
 import random
 import sha256
 import tasks
+import ./breaks { Beyond, UncertainJoin }
 import ./compare { Comparison }
+import ./evidence { evidence_at }
 import ./fingerprints { Fingerprints }
 import ./helpers { Unrolled, has_rival, is_before_first, plain_offsets, ruling_of, shares_filler }
+import ./report { PlaceJson, StretchJson, describe }
 import ./ring { Ring }
-import ./state { Dump, Truck }
+import ./state { Dump, State, Truck }
 
 // An upload, and what it says was recorded, oldest byte first.
 data Sample { memory: List<u8>, ring: Ring, recorded: List<u8> }

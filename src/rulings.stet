@@ -4,8 +4,9 @@ import json { Json }
 import server/http { Anyone, Created, NoLimit, Request }
 import server/rules
 import server/verbs { Verbs }
-import ./history { HistoryJson }
+import ./history
 import ./query { NoNames, Takes }
+import ./report { HistoryJson }
 import ./roster { Reason, Roster, Ruling }
 import ./state { database, State }
 
@@ -119,7 +120,7 @@ fn preview(
     (ruling, latest) = proposal.check(state, truck, now)
     var roster = latest
     roster.apply(ruling)
-    history.preview(state, truck, roster)
+    report.preview(state, truck, roster)
   })
 }
 

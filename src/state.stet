@@ -40,7 +40,8 @@ DumpIndexes is store.Indexes<DumpKey, Dump> {
 // Two uploads for a truck are the same dump if this is the same.
 pub fn Dump.identity(self) -> Text { "{@sha256} {@ring.write_position} {@ring.has_wrapped}" }
 
-// How a dump fits with `dump`, which arrived before it and is the first in `fits`.
+// How a dump fits with `dump`, which arrived before it and is the first in `fits`. It has
+// nothing to do with the URL that README.md calls a dump's link.
 pub data Link { dump: Int, fits: Fits }
 
 // Other modules can only save a dump by `add_dump`, and a ruling by `add_ruling`.
