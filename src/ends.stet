@@ -44,10 +44,10 @@ pub fn End.cut(self, bytes: [u8], depth: Size) -> [u8] {
   }
 }
 
-// The depth of the nearest of the offsets from `start` up to `stop`, in a dump of `size` bytes.
+// The depth of the far side of the bytes from `start` up to `stop`, in a dump of `size` bytes.
 pub fn End.depth_of(self, start: Size, stop: Size, size: Size) -> Size {
   match self {
-    :head => start
-    :tail => size - stop
+    :head => stop
+    :tail => size - start
   }
 }

@@ -10,13 +10,13 @@
 // near each end is, and more hashes just past it. Those have to be found in the right places too.
 import ./ends { End }
 import ./filler { filler_lengths, filler_limit, lists_filler, start_is_enough }
+import ./hashes { Window, hash_of, hashed, windows }
 import ./idle { Edge, Idle, survey }
 import ./lengths { Lengths }
 import ./overlap { is_overlap }
 
 part proofs/fingerprints
 
-// These are stored, so `base` and `hash_of` can't change without computing them again.
 pub data Fingerprints {
   heads: List<u64>,
   tails: List<u64>,
@@ -53,18 +53,6 @@ fn Fingerprints.near(self, end: End) -> read Landmarks {
     :tail => @near_tail
   }
 }
-
-const base: u64 = 0x9e37_79b9_7f4a_7c15
-
-// The number that has these bytes as its digits in `base`.
-spec fn number_of(bytes: [u8]) -> Int {
-  claim result >= 0
-
-  last = bytes.last() else return 0
-  number_of(bytes[..bytes.size - 1]) * base + last
-}
-
-spec fn hashed(bytes: [u8]) -> Int { number_of(bytes) % (1 << 64) }
 
 spec fn width_at(level: Int, min_overlap: Int) -> Int {
   if level <= 0 { min_overlap } else { 2 * width_at(level - 1, min_overlap) }
@@ -104,19 +92,6 @@ spec fn Mark.describes(self, recorded: [u8], end: End) -> Bool {
   @width <= @depth <= recorded.size and @hash == hashed(end.window(recorded, @depth, @width))
 }
 
-fn hash_of(bytes: [u8]) -> u64 {
-  claim result == hashed(bytes)
-
-  var hash: u64 = 0
-  for at, byte in bytes {
-    invariant hash == hashed(bytes[..at])
-
-    hash = hash *% base +% u64(byte)
-  }
-
-  hash
-}
-
 fn widths(size: Size, min_overlap: Size) -> List<Int> {
   require min_overlap > 0
   claim every level, width in result { width == width_at(level, min_overlap) and 0 < width <= size }
@@ -147,30 +122,6 @@ pub fn Fingerprints.of(recorded: [u8], min_overlap: Size) -> Fingerprints {
   }
 }
 
-// What the oldest byte has been multiplied by when it leaves a window of `width` bytes.
-fn weight_at(width: Size) -> u64 {
-  claim result == Int(base).power(width) % (1 << 64)
-
-  var weight: u64 = 1
-  for count in 0..width {
-    invariant weight == Int(base).power(count) % (1 << 64)
-
-    weight = weight *% base
-  }
-
-  weight
-}
-
-// Given the hash of the `width` bytes before `at`, returns that of those one byte further on.
-fn rolled(hash: u64, bytes: [u8], at: Size, width: Size, weight: u64) -> u64 {
-  proved require width <= at < bytes.size
-  proved require hash == hashed(bytes[at - width..at]), weight == Int(base).power(width) % (1 << 64)
-  claim result == hashed(bytes[at + 1 - width..at + 1])
-
-  proof hash_rolls(bytes, at, width, hash, weight)
-  hash *% base +% u64(bytes[at]) -% weight *% u64(bytes[at - width])
-}
-
 fn Landmarks.of(recorded: [u8], end: End, min_overlap: Size) -> Landmarks {
   claim result.describes(recorded, end)
 
@@ -191,20 +142,15 @@ fn Landmarks.of(recorded: [u8], end: End, min_overlap: Size) -> Landmarks {
 fn marks_at(bytes: [u8], end: End, width: Size, depths: Set<Size>) -> List<Mark> {
   claim every mark in result { mark.describes(bytes, end) }
 
-  weight = weight_at(width)
-  var marks = List<Mark>(), hash = hash_of(bytes[..width])
-  for at in width..bytes.size + 1 {
-    invariant at > bytes.size or hash == hashed(bytes[at - width..at])
-
-    depth = end.depth_of(at - width, at, bytes.size) + width
+  var marks = List<Mark>()
+  for Window { depth, hash } in windows(bytes, end, width) {
     if depths.has(depth) { marks.push(Mark { depth, width, hash }) }
-    if at < bytes.size { hash = rolled(hash, bytes, at, width, weight) }
   }
 
   marks
 }
 
-// The least and the greatest depth at which a hash's bytes begin.
+// The least and the greatest depth of the new dump's windows that have some hash.
 data Sighting { nearest: Size, farthest: Size }
 
 // Returns where each of `wanted` is the hash of some `width` bytes in `bytes`.
@@ -214,37 +160,33 @@ fn find_hashes(bytes: [u8], end: End, width: Size, wanted: Set<u64>) -> Map<u64,
   var found = Map<u64, Sighting>()
   if wanted.is_empty() { return found }
 
-  weight = weight_at(width)
-  var hash = hash_of(bytes[..width])
-  for at in width..bytes.size + 1 {
-    invariant at > bytes.size or hash == hashed(bytes[at - width..at])
-    invariant every depth in width..bytes.size + 1 {
-      (if end is :head { depth } else { bytes.size - depth + width }) >= at
-        or is_sighted(found, wanted, hashed(end.window(bytes, depth, width)), depth - width)
+  for Window { depth, hash } in windows(bytes, end, width) {
+    invariant every each in width..bytes.size + 1 {
+      _rest.has(each) or is_sighted(found, wanted, hashed(end.window(bytes, each, width)), each)
     }
 
     if wanted.has(hash) {
-      depth = end.depth_of(at - width, at, bytes.size)
       edit seen = found.get_or_insert(hash, Sighting { nearest: depth, farthest: depth })
       seen = Sighting { nearest: min(seen.nearest, depth), farthest: max(seen.farthest, depth) }
     }
-
-    if at < bytes.size { hash = rolled(hash, bytes, at, width, weight) }
   }
 
   found
 }
+
+// The length of the overlap that lays the mark's window on the new dump's window at `depth`. Each
+// depth reaches across that window from its own end of the overlap, so the width is in both.
+fn Mark.overlap_at(self, depth: Size) -> Int { @depth + depth - @width }
 
 // Returns the longest overlap, up to `limit`, that would put the mark's bytes where the new dump
 // has them, or that's too short to reach its depth.
 fn Mark.lowered(self, limit: Int, found: Map<u64, Sighting>) -> Int {
   claim every n in result + 1..limit + 1 { not @admits(found, n) }
 
-  if found.get(@hash) is some(seen) and limit >= seen.nearest + @depth {
-    min(limit, seen.farthest + @depth)
-  } else {
-    min(limit, @depth - 1)
-  }
+  too_short = min(limit, @depth - 1)
+  seen = found.get(@hash) else return too_short
+  if limit < @overlap_at(seen.nearest) { return too_short }
+  max(too_short, min(limit, @overlap_at(seen.farthest)))
 }
 
 // No overlap is longer than this: `forward` if the old dump is the earlier, and else `backward`.

@@ -1,25 +1,5 @@
 part of fingerprints
 
-proof fn first_digit(bytes: [u8]) {
-  require bytes.size > 0
-  claim number_of(bytes) == bytes[0] * Int(base).power(bytes.size - 1) + number_of(bytes[1..])
-
-  if bytes.size > 1 { first_digit(bytes[..bytes.size - 1]) }
-}
-
-// Moving the window on by a byte gives the hash of the new window.
-proof fn hash_rolls(bytes: [u8], at: Int, width: Int, hash: u64, weight: u64) {
-  require 0 <= width <= at < bytes.size
-  require hash == hashed(bytes[at - width..at]), weight == Int(base).power(width) % (1 << 64)
-  claim hash *% base +% u64(bytes[at]) -% weight *% u64(bytes[at - width])
-    == hashed(bytes[at + 1 - width..at + 1])
-
-  both = bytes[at - width..at + 1]
-  first_digit(both)
-  prove (weight * bytes[at - width]) % (1 << 64)
-    == (Int(base).power(width) * bytes[at - width]) % (1 << 64)
-}
-
 // If `hash` is wanted, then `found` says that it was seen at `depth`.
 spec fn is_sighted(found: Map<u64, Sighting>, wanted: Set<u64>, hash: Int, depth: Int) -> Bool {
   every each in wanted {
@@ -37,14 +17,15 @@ spec fn has_sightings(
   longest: Int,
 ) -> Bool {
   every depth in width..longest + 1 {
-    is_sighted(found, wanted, hashed(end.window(bytes, depth, width)), depth - width)
+    is_sighted(found, wanted, hashed(end.window(bytes, depth, width)), depth)
   }
 }
 
 // The mark doesn't rule out an overlap of `length` bytes, given where its bytes were seen.
 spec fn Mark.admits(self, found: Map<u64, Sighting>, length: Int) -> Bool {
   length < @depth
-    or (found.get(@hash) is some(seen) and seen.nearest <= length - @depth <= seen.farthest)
+    or (found.get(@hash) is some(seen)
+      and seen.nearest <= length - @depth + @width <= seen.farthest)
 }
 
 spec fn Landmarks.admits(
