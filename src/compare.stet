@@ -1,6 +1,7 @@
 // Compares a new dump with those that its truck already has.
-import ./fingerprints { Fingerprints, Limits, overlap_limits }
+import ./fingerprints { Fingerprints }
 import ./fits { Fits, never_fit }
+import ./limits { Limits, overlap_limits }
 import ./overlap { is_overlap, overlap_lengths }
 import ./pages { page_bytes }
 import ./state { Link, State }

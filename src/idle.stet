@@ -19,13 +19,8 @@ pub spec fn Idle.describes(self, bytes: [u8], end: End) -> Bool {
   repeats(bytes, end, @near, @far, @period)
 }
 
-// The idle doesn't rule out an overlap of `length` bytes at the `facing` end of a new dump.
-pub spec fn Idle.admits(self, new: [u8], facing: End, length: Int) -> Bool {
-  not (@near < length <= @far) or repeats(new, facing, 0, length - @near, @period)
-}
-
 // Returns the depth at which the bytes from `near` on stop repeating their first `period`.
-fn pattern_end(bytes: [u8], end: End, near: Size, period: Size) -> Size {
+pub fn pattern_end(bytes: [u8], end: End, near: Size, period: Size) -> Size {
   claim repeats(bytes, end, near, result, period)
   claim every depth: Int {
     depth <= result or not repeats(bytes, end, near, depth, period)
@@ -76,34 +71,4 @@ pub fn survey(bytes: [u8], end: End, min_overlap: Size) -> Survey {
   }
 
   found
-}
-
-// One end of a new dump. `reaches` remembers how far in it keeps to each period, since thousands of
-// stored dumps may ask.
-pub type Edge { pub readonly bytes: [u8], pub readonly end: End, reaches: Map<Size, Size> }
-  claim every period, reach in @reaches {
-    every depth: Int {
-      depth <= reach or not repeats(@bytes, @end, 0, depth, period)
-    }
-  }
-
-pub fn Edge.new(bytes: [u8], end: End) -> Edge { Edge { bytes, end, reaches: Map() } }
-
-fn Edge.reach(edit self, period: Size) -> Size {
-  claim every depth: Int {
-    depth <= result or not repeats(@bytes, @end, 0, depth, period)
-  }
-
-  if @reaches.get(period) is some(known) { return known }
-  reach = pattern_end(@bytes, @end, 0, period)
-  @reaches[period] = reach
-  reach
-}
-
-// Lowers a limit on an overlap's length. One that stops inside the idle needs the new dump to have
-// as much of that pattern at its own edge.
-pub fn Idle.lowered(self, limit: Int, edit edge: Edge) -> Int {
-  claim every n in result + 1..limit + 1 { not @admits(edge.bytes, edge.end, n) }
-
-  if @near < limit <= @far { min(limit, @near + edge.reach(@period)) } else { limit }
 }
