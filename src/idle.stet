@@ -1,4 +1,5 @@
 // Finds the idle near one end of a dump, which any other idle of the same pattern looks like.
+// Idle is a run of filler, as a recorder writes while its truck stands still.
 import ./ends { End }
 import ./overlap { repeats_of }
 
@@ -31,16 +32,27 @@ pub fn pattern_end(bytes: [u8], end: End, near: Size, period: Size) -> Size {
   far
 }
 
+// Returns the length of the shortest pattern that `bytes` is made of, if that comes at least twice.
+fn shortest_period(bytes: [u8]) -> Size? {
+  // The bytes have a period if their own start comes again there, and goes on to their end.
+  matched = repeats_of(bytes)
+  for period in 1..=bytes.size / 2 {
+    if period + matched[period] == bytes.size { return period }
+  }
+
+  none
+}
+
 // Returns the idle that has the `min_overlap` bytes before `depth`, if those are filler.
 fn idle_before(bytes: [u8], end: End, depth: Size, min_overlap: Size) -> Idle? {
   claim if result is some(idle) { idle.describes(bytes, end) }
 
-  var near = depth - min_overlap
-  matched = repeats_of(end.facing().cut(end.cut(bytes, depth), min_overlap))
-  var period = 1
-  while 2 * period <= min_overlap and period + matched[period] < min_overlap { period += 1 }
-  if 2 * period > min_overlap { return none }
+  // The first cut drops the bytes past `depth`, and the second keeps the deepest of the rest.
+  window = end.facing().cut(end.cut(bytes, depth), min_overlap)
+  period = try shortest_period(window)
 
+  // The idle may go on past the window, on either side.
+  var near = depth - min_overlap
   while near > 0 and end.byte(bytes, near - 1) == end.byte(bytes, near - 1 + period) { near -= 1 }
   Idle { near, far: pattern_end(bytes, end, near, period), period }
 }
@@ -53,15 +65,16 @@ pub data Survey { idles: List<Idle> = [], depths: List<Size> = [] }
 pub fn survey(bytes: [u8], end: End, min_overlap: Size) -> Survey {
   claim every idle in result.idles { idle.describes(bytes, end) }
 
-  var found = Survey {}, edge: Int = 0, step: Int = min_overlap, shortest: Int = min_overlap
-  while edge + step <= bytes.size {
+  // The steps count from `origin`, which is the far side of the last idle that was listed.
+  var found = Survey {}, origin: Int = 0, step: Int = min_overlap, shortest: Int = min_overlap
+  while origin + step <= bytes.size {
     // Further on, the usual fingerprints are as close together.
-    if step <= edge { found.depths.push(edge + step) }
+    if step <= origin { found.depths.push(origin + step) }
     if step >= min_overlap
-        and idle_before(bytes, end, edge + step, min_overlap) is some(idle)
+        and idle_before(bytes, end, origin + step, min_overlap) is some(idle)
         and idle.far - idle.near >= shortest {
       found.idles.push(idle)
-      (edge, step) = (idle.far, 1)
+      (origin, step) = (idle.far, 1)
 
       // A truck may pause after every record, and this keeps the list short.
       shortest *= 2
