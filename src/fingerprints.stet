@@ -108,7 +108,8 @@ fn marks_at(bytes: [u8], end: End, width: Size, depths: Set<Size>) -> List<Mark>
   claim every mark in result { mark.describes(bytes, end) }
 
   var marks = List<Mark>()
-  for Window { depth, hash } in windows(bytes, end, width) {
+  for Window { start, stop, hash } in windows(bytes, width) {
+    depth = end.depth_of(start, stop, bytes.size)
     if depths.has(depth) { marks.push(Mark { depth, width, hash }) }
   }
 

@@ -2,7 +2,6 @@
 // a byte further on, however wide they are.
 //
 // Fingerprints are stored, so `base` and `hash_of` can't change without computing them again.
-import ./ends { End }
 
 part proofs/hashes
 
@@ -31,60 +30,39 @@ pub fn hash_of(bytes: [u8]) -> u64 {
   hash
 }
 
-// `depth` is that of the window's far side, so the window at the very end has its width as its
-// depth.
-pub data Window { depth: Size, hash: u64 }
+// The hash of the bytes from `start` up to `stop`.
+pub data Window { start: Size, stop: Size, hash: u64 }
 
-// Slides over `bytes` in the order that they were recorded. The next window stops at offset `stop`.
+// Slides over `bytes` a byte at a time. `stop` and `hash` are those of the next window.
 pub type Windows {
   pub readonly bytes: [u8],
-  pub readonly end: End,
   pub readonly width: Size,
-  stop: Size,
+  pub readonly stop: Size,
   hash: u64,
   weight: u64,
-}
-  claim @width <= @stop and @weight == Int(base).power(@width) % (1 << 64)
+} where width <= stop
+  claim @weight == Int(base).power(@width) % (1 << 64)
   claim @stop > @bytes.size or @hash == hashed(@bytes[@stop - @width..@stop])
 
-// The window at this depth is still to come.
-pub spec fn Windows.has(self, depth: Int) -> Bool {
-  @width <= depth <= @bytes.size and match @end {
-    :head => depth >= @stop
-    :tail => @bytes.size - depth + @width >= @stop
-  }
-}
+// Goes through each window of `width` bytes, from the first to the last.
+pub fn windows(bytes: [u8], width: Size) -> Windows {
+  claim result.bytes == bytes and result.width == width and result.stop == width
 
-// Returns each window of `width` bytes, with its depth from `end`.
-pub fn windows(bytes: [u8], end: End, width: Size) -> Windows {
-  claim result.bytes == bytes and result.end == end and result.width == width
-  claim every depth in width..bytes.size + 1 { result.has(depth) }
-
-  Windows {
-    bytes,
-    end,
-    width,
-    stop: width,
-    hash: hash_of(bytes[..width]),
-    weight: weight_at(width),
-  }
+  Windows { bytes, width, stop: width, hash: hash_of(bytes[..width]), weight: weight_at(width) }
 }
 
 pub Windows is Iterator {
   inline fn next(edit self) -> Window? {
+    claim (result is none) == (old @stop > @bytes.size)
     claim if result is some(window) {
-      (old self).has(window.depth)
-        and window.hash == hashed(@end.window(@bytes, window.depth, @width))
+      window.stop == old @stop
+        and window.start == window.stop - @width
+        and window.hash == hashed(@bytes[window.start..window.stop])
+        and @stop == window.stop + 1
     }
-
-    claim every depth: Int {
-      @has(depth) == ((old self).has(depth) and result?.depth != depth)
-    }
-
-    claim result is not none or every depth: Int { not @has(depth) }
 
     if @stop > @bytes.size { return none }
-    window = Window { depth: @end.depth_of(@stop - @width, @stop, @bytes.size), hash: @hash }
+    window = Window { start: @stop - @width, stop: @stop, hash: @hash }
     if @stop < @bytes.size { @hash = rolled(@hash, @bytes, @stop, @width, @weight) }
     @stop += 1
     window

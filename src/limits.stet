@@ -137,12 +137,14 @@ fn find_hashes(bytes: [u8], end: End, width: Size, wanted: Set<u64>) -> Map<u64,
   var found = Map<u64, Sighting>()
   if wanted.is_empty() { return found }
 
-  for Window { depth, hash } in windows(bytes, end, width) {
-    invariant every each in width..bytes.size + 1 {
-      _rest.has(each) or is_sighted(found, wanted, hashed(end.window(bytes, each, width)), each)
+  for Window { start, stop, hash } in windows(bytes, width) {
+    invariant every depth in width..bytes.size + 1 {
+      (if end is :head { depth } else { bytes.size - depth + width }) >= _rest.stop
+        or is_sighted(found, wanted, hashed(end.window(bytes, depth, width)), depth)
     }
 
     if wanted.has(hash) {
+      depth = end.depth_of(start, stop, bytes.size)
       edit seen = found.get_or_insert(hash, Sighting { nearest: depth, farthest: depth })
       seen = Sighting { nearest: min(seen.nearest, depth), farthest: max(seen.farthest, depth) }
     }
