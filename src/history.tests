@@ -1,30 +1,14 @@
 // Takes drawn dumps of up to 200 bytes from the store to their history, and judges that by plain
 // models which look only at the bytes.
-import codec
 import error
 import random
-import sha256
 import tasks
 import ./breaks { Beyond, UncertainJoin }
-import ./compare { Comparison }
 import ./evidence { evidence_at }
-import ./fingerprints { Fingerprints }
 import ./helpers { Unrolled, has_rival, is_before_first, plain_offsets, ruling_of, shares_filler }
 import ./report { PlaceJson, StretchJson, describe }
-import ./ring { Ring }
-import ./state { Dump, State, Truck }
-
-// An upload, and what it says was recorded, oldest byte first.
-data Sample { memory: List<u8>, ring: Ring, recorded: List<u8> }
-
-fn sample_of(memory: [u8], write_position: Size, has_wrapped: Bool) -> Sample {
-  (newest, oldest) = (memory[..write_position], memory[write_position..])
-  Sample {
-    memory: copy memory,
-    ring: Ring { size: memory.size, write_position, has_wrapped },
-    recorded: if has_wrapped { concat([oldest, newest]) } else { copy newest },
-  }
-}
+import ./samples { Sample, add_sample, memory_after, sample_of, stored }
+import ./state { State, Truck }
 
 fn Sample.unrolled(self) -> Unrolled {
   Unrolled { bytes: @recorded, is_first: not @ring.has_wrapped }
@@ -64,8 +48,7 @@ fn draw_samples(edit rng: random.Rng, truck: Truck) -> List<Sample> {
   var samples = List<Sample>(), written = 1 + rng.below(size)
   longest_step = if rng.below(3) == 0 { size / 8 } else { size * 2 / 3 }
   while written <= recording.size and samples.size < 12 {
-    var memory = List.filled(size, u8(0))
-    for at in max(written - size, 0)..written { memory[at % size] = recording[at] }
+    var memory = memory_after(recording[..written], size)
     if rng.below(10) == 0 { memory[rng.below(min(written, size))] ^= 1 }
     sample = sample_of(memory, written % size, written >= size)
     samples.push_unique(sample)
@@ -83,33 +66,6 @@ fn draw_samples(edit rng: random.Rng, truck: Truck) -> List<Sample> {
   }
 
   samples
-}
-
-fn add_sample(edit state: State, truck: Truck, sample: Sample, is_old: Bool) {
-  digest = codec.hex(sha256.sha256(sample.memory))
-  dump = Dump { ring: sample.ring, sha256: digest, received_at: Moment.epoch() }
-  var fingerprints = Fingerprints.of(sample.recorded, truck.min_overlap)
-  if is_old {
-    fingerprints = Fingerprints { heads: fingerprints.heads, tails: fingerprints.tails }
-  }
-
-  var comparison = Comparison.empty()
-  while not comparison.is_complete(state, "T1") {
-    comparison = comparison.advanced(state, "T1", sample.recorded)
-  }
-
-  state.add_dump("T1", dump, sample.memory, fingerprints, comparison)
-}
-
-// The first `old_count` are stored as they were before filler was refused.
-fn stored(truck: Truck, samples: [Sample], old_count: Int = 0) -> State {
-  var state = State.empty()
-  state.trucks.insert("T1", truck)
-  for index, sample in samples {
-    add_sample(edit state, truck, sample, is_old: index < old_count)
-  }
-
-  state
 }
 
 // `offsets[(a, b)]` is each way that dump b fits dump a, as found by sliding it along. `joins` has
@@ -344,7 +300,7 @@ test "each version is that of a truck that was sent only the dumps then in use" 
   var state = stored(truck, []), in_use = List<Int>(), withdrawn = List<Int>()
   var versions: List<(List<Int>, List<Int>)> = [([], [])]
   for index, sample in samples {
-    add_sample(edit state, truck, sample, is_old: index < 2)
+    add_sample(edit state, sample, is_old: index < 2)
     in_use.push(index + 1)
     versions.push((in_use, withdrawn))
     while rng.below(3) == 0 {
@@ -395,7 +351,7 @@ test "a dump's link finds the latest stretch that holds it, unless it's withdraw
 
 test "dumps that an earlier release stored have their filler refused too" {
   words = ["abcxyxyx", "xyxyxfgh", "xfghijkl", "mnop0000", "0000qrst"]
-  var samples = words.map(word => sample_of(word, 0, true))
+  var samples = words.map(word => sample_of(word))
   if each(false, true) { samples.reverse() }
   state = stored(Truck { recorder_bytes: 8, min_overlap: 4 }, samples, old_count: each(0..=5))
   history = describe(state, "T1", 5)
@@ -407,7 +363,7 @@ test "dumps that an earlier release stored have their filler refused too" {
 test "a long required overlap doesn't make a history slower" {
   var rng = random.new(1)
   recording = List.filled_by(200_000, _ => u8(rng.below(256)))
-  samples = [0, 40_000, 80_000].map(start => sample_of(recording[start..start + 120_000], 0, true))
+  samples = [0, 40_000, 80_000].map(start => sample_of(recording[start..start + 120_000]))
   state = stored(Truck { recorder_bytes: 120_000, min_overlap: 60_000 }, samples)
   history =
     tasks.isolated(limits: tasks.Limits { cpu: :total(100us) }, () => describe(state, "T1", 3))

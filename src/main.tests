@@ -6,6 +6,7 @@ import server/scenarios { Reply, anonymous, fill_in_path, kill, power_loss, serv
 import ./download { chunk_bytes }
 import ./helpers { spelled }
 import ./pages { page_bytes }
+import ./samples { memory_after }
 
 with scenarios
 
@@ -194,8 +195,7 @@ const alphabet = "abcdefghijklmnopqrstuvwxyz"
 
 // Uploads what an 8-byte recorder holds once `written` has been written to it.
 fn upload_after(written: Str, truck: Str = "T1") -> Reply {
-  var memory = List.filled(8, u8('.'))
-  for at, byte in written.bytes { memory[at % 8] = byte }
+  memory = memory_after(written, 8, unwritten: '.')
   upload(memory, "write_position={written.size % 8}&wrapped={written.size >= 8}", truck)
 }
 
@@ -611,8 +611,7 @@ test "ranges of a large stretch are right where pages, chunks, seams and joins m
     var order = copy ends
     rng.shuffle(edit order)
     for end in order {
-      var memory = List.filled(size, u8(0))
-      for at in max(end - size, 0)..end { memory[at % size] = recorded[at] }
+      memory = memory_after(recorded[..end], size)
       added = upload(memory, "write_position={end % size}&wrapped={end >= size}")
       check_ranges_at(edit rng, "/trucks/T1/dumps/{added.int_at("dump")}", memory, chunk_bytes + 1)
     }
