@@ -149,9 +149,7 @@ test "an upload with a misspelled name is refused, and stores nothing" {
   with_server(() => {
     _ = register("T1", 8, 3)
     for name in ["wraped", "Wrapped"] {
-      refused = upload("abcde...", "write_position=5&{name}=false")
-      expect refused.status() == 400
-      expect refused.text_at("error") == "unknown_name" and refused.text_at("field") == name
+      check_unknown_name(upload("abcde...", "write_position=5&{name}=false"), name)
     }
 
     expect anonymous().get("/trucks/T1/dumps").int_at("dumps.size") == 0
@@ -178,9 +176,7 @@ test "an upload is stored only if every name in its query was understood" (seed:
       name = misspelled(edit rng)
       parts.push(name.percent_encode() + ["=false", "=5", "=", ""][rng.below(4)])
       rng.shuffle(edit parts)
-      refused = upload("abcde...", parts.join("&"))
-      expect refused.status() == 400
-      expect refused.text_at("error") == "unknown_name" and refused.text_at("field") == name
+      check_unknown_name(upload("abcde...", parts.join("&")), name)
     }
 
     expect anonymous().get("/trucks/T1/dumps").int_at("dumps.size") == 0
@@ -199,7 +195,7 @@ fn upload_after(written: Str, truck: Str = "T1") -> Reply {
   upload(memory, "write_position={written.size % 8}&wrapped={written.size >= 8}", truck)
 }
 
-fn history() -> Reply { anonymous().get("/trucks/T1/history") }
+fn history(truck: Str = "T1") -> Reply { anonymous().get("/trucks/{truck}/history") }
 
 test "a late dump joins two stretches, and the earlier version stays as it was" {
   with_server(() => {
@@ -328,19 +324,14 @@ test "a download that resumes on other bytes starts again" {
   })
 }
 
-fn ends_of(stretch: Int) -> (Text, Text) {
-  listed = history()
-  (
-    listed.text_at("stretches.{stretch - 1}.before"),
-    listed.text_at("stretches.{stretch - 1}.after"),
-  )
-}
-
 test "bytes that were overwritten before any dump show as a gap" {
   with_server(() => {
     _ = register("T1", 8, 3)
     for end in [20, 5, 10] { _ = upload_after(alphabet[..end]) }
-    expect ends_of(1) == ("recorder_start", "gap") and ends_of(2) == ("gap", "gap")
+    expect stretches_in(history()) == [
+      Listed { before: "recorder_start", bytes: "abcdefghij", after: "gap" },
+      Listed { before: "gap", bytes: "mnopqrst", after: "gap" },
+    ]
     expect history().int_at("uncertain_join_count") == 0
   })
 }
@@ -352,10 +343,9 @@ test "a rival dump makes a join uncertain, and both branches can be downloaded" 
     expect history().int_at("stretches.size") == 1
 
     _ = upload("efghWXYZ")
-    listed = history()
-    bodies = [0, 1, 2].map(i => anonymous().get(listed.text_at("stretches.{i}.url")).body)
-    expect bodies.sorted().join(" ") == "abcdefgh efghWXYZ fghijklm"
-    expect listed.int_at("uncertain_join_count") == 2
+    stretches = stretches_in(history())
+    expect stretches.map(it => it.bytes).sorted() == ["abcdefgh", "efghWXYZ", "fghijklm"]
+    expect history().int_at("uncertain_join_count") == 2
 
     path = "/trucks/T1/history/3/uncertain-joins"
     page = anonymous().get("{path}?skip=1&limit=1")
@@ -363,7 +353,8 @@ test "a rival dump makes a join uncertain, and both branches can be downloaded" 
     expect page.text_at("uncertain_joins.0.reason") == "conflict"
     expect page.int_at("uncertain_joins.0.later_start.dump") == 2
     expect page.json_at("uncertain_joins.0.overlaps") == `{"ways":1,"shortest":3,"longest":3}`
-    expect ends_of(page.int_at("uncertain_joins.0.earlier_end.stretch")) == ("gap", "uncertain")
+    expect stretches[page.int_at("uncertain_joins.0.earlier_end.stretch") - 1]
+      == Listed { before: "gap", bytes: "abcdefgh", after: "uncertain" }
     expect anonymous().get("{path}?limit=1").int_at("uncertain_joins.size") == 1
     expect anonymous().get("{path}?skip=9").int_at("uncertain_joins.size") == 0
     branch = page.int_at("uncertain_joins.0.later_start.stretch")
@@ -379,7 +370,7 @@ test "stretches of one length are listed by their dumps' SHA-256, in any order o
   with_server(() => {
     _ = register("T1", 8, 3)
     for bytes in dumps { _ = upload(bytes) }
-    expect stretches_of("T1").map(((_, body, _)) => body) == ["QRSTUVWX", "01234567", "abcdefgh"]
+    expect stretches_in(history()).map(it => it.bytes) == ["QRSTUVWX", "01234567", "abcdefgh"]
   })
 }
 
@@ -410,31 +401,27 @@ test "uncertain joins are listed by overlap and then by arrival, in pages of 1 t
   })
 }
 
-fn stretches_of(truck: Str) -> List<(Text, Text, Text)> {
-  listed = anonymous().get("/trucks/{truck}/history")
-  List.filled_by(listed.int_at("stretches.size"), i => {
-    body = anonymous().get(listed.text_at("stretches.{i}.url")).body
-    (listed.text_at("stretches.{i}.before"), body, listed.text_at("stretches.{i}.after"))
+// A stretch as it's downloaded, and its two ends.
+data Listed { before: Text, bytes: Text, after: Text }
+
+// Reads a history's reply, and downloads its stretches in the order that they're listed.
+fn stretches_in(listed: Reply) -> List<Listed> {
+  List.filled_by(listed.int_at("stretches.size"), i => Listed {
+    before: listed.text_at("stretches.{i}.before"),
+    bytes: anonymous().get(listed.text_at("stretches.{i}.url")).body,
+    after: listed.text_at("stretches.{i}.after"),
   })
 }
 
 // A version's stretches, each as its bytes and its two ends, in the order of their bytes.
-fn shown(version: Int, truck: Str = "T1") -> List<Text> {
-  listed = anonymous().get("/trucks/{truck}/history/{version}")
-  stretches = List.filled_by(listed.int_at("stretches.size"), i => {
-    at = "stretches.{i}"
-    body = anonymous().get(listed.text_at("{at}.url")).body
-    "{body} {listed.text_at("{at}.before")}/{listed.text_at("{at}.after")}"
-  })
-
-  stretches.sorted()
+fn shown(version: Int) -> List<Text> {
+  stretches_in(history_at(version)).map(it => "{it.bytes} {it.before}/{it.after}").sorted()
 }
 
 // A version's uncertain joins, each as its two dumps and its reason, in the order of their dumps.
-fn doubts(version: Int, truck: Str = "T1") -> List<Text> {
-  path = "/trucks/{truck}/history/{version}"
-  listed = anonymous().get("{path}/uncertain-joins")
-  joins = List.filled_by(anonymous().get(path).int_at("uncertain_join_count"), i => {
+fn doubts(version: Int) -> List<Text> {
+  listed = anonymous().get("/trucks/T1/history/{version}/uncertain-joins")
+  joins = List.filled_by(history_at(version).int_at("uncertain_join_count"), i => {
     at = "uncertain_joins.{i}"
     pair = "{listed.int_at("{at}.earlier_end.dump")}>{listed.int_at("{at}.later_start.dump")}"
     "{pair} {listed.text_at("{at}.reason")}"
@@ -565,10 +552,10 @@ test "the same dumps give the same history in any order, across a crash" (seed: 
       }
     }
 
-    stretches = stretches_of("T1")
-    expect stretches == stretches_of("T2")
+    stretches = stretches_in(history("T1"))
+    expect stretches == stretches_in(history("T2"))
     for end in ends {
-      expect stretches.any(((_, body, _)) => body.contains(recorded[max(end - 8, 0)..end]))
+      expect stretches.any(it => it.bytes.contains(recorded[max(end - 8, 0)..end]))
     }
   })
 }
@@ -774,8 +761,7 @@ test "a ruling or a preview gets the first refusal that applies, and changes not
         `{"restor":[4]}`,
         `{"reason":"","withdraw":"x","restor":null}`,
       ] {
-        refused = anonymous().post("/trucks/{to}", body)
-        expect refusal(refused) == "400 unknown_name" and refused.text_at("field") == "restor"
+        check_unknown_name(anonymous().post("/trucks/{to}", body), "restor")
       }
     }
 
