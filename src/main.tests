@@ -7,67 +7,13 @@ import ./download { chunk_bytes }
 import ./helpers { spelled }
 import ./pages { page_bytes }
 import ./samples { memory_after }
+import ./scenes/client {
+  Listed, alphabet, check_unknown_name, doubts, get_range, history, history_at, link_of, log,
+  logged, refusal, register, rule, shown, stretches_in, upload, upload_after, upload_the_four,
+  with_server,
+}
 
 with scenarios
-
-fn with_server(scenario: fn()) { scenarios.run(main, scenario) }
-
-fn register(name: Str, recorder_bytes: Int, min_overlap: Int) -> Reply {
-  truck = json.object()
-    .put("name", name)
-    .put("recorder_bytes", recorder_bytes)
-    .put("min_overlap", min_overlap)
-  anonymous().post("/trucks", truck.finish())
-}
-
-test "a truck survives a crash, and its name can't be used again" {
-  with_server(() => {
-    added = anonymous().post("/trucks", `{"name":"T1","recorder_bytes":4096}`)
-    expect added.status() == 201 and added.int_at("min_overlap") == 64
-    kill()
-    start([])
-    expect register("T1", 8, 3).status() == 409
-    expect anonymous().get("/trucks").body == "\{\"trucks\":[{added.body}]}"
-  })
-}
-
-test "a truck needs a plain name, and an overlap that fits in its recorder" {
-  with_server(() => {
-    for name in ["", "a/b", "..", "é", "x".repeat(65)] {
-      expect register(name, 8, 3).status() == 400
-    }
-
-    for (recorder_bytes, min_overlap) in [(0, 1), (8, 0), (8, 9), ((32 << 20) + 1, 64)] {
-      expect register("T1", recorder_bytes, min_overlap).status() == 400
-    }
-
-    expect register("x".repeat(64), 32 << 20, 32 << 20).status() == 201
-  })
-}
-
-test "trucks are listed by the bytes of their names, and the default overlap has to fit too" {
-  with_server(() => {
-    for name in ["b", "a_1", "B", "a-1"] {
-      truck = json.object().put("name", name).put("recorder_bytes", 64)
-      expect anonymous().post("/trucks", truck.finish()).status() == 201
-    }
-
-    small = anonymous().post("/trucks", `{"name":"c","recorder_bytes":63}`)
-    expect refusal(small) == "400 bad_request" and small.text_at("field") == "min_overlap"
-
-    listed = anonymous().get("/trucks")
-    expect List.filled_by(listed.int_at("trucks.size"), i => listed.text_at("trucks.{i}.name"))
-      == ["B", "a-1", "a_1", "b"]
-  })
-}
-
-fn upload(bytes: [u8], query: Str = "write_position=0", truck: Str = "T1") -> Reply {
-  anonymous().call_with_bytes("POST", "/trucks/{truck}/dumps?{query}", bytes)
-}
-
-fn get_range(path: Str, range: Str) -> Reply {
-  anonymous().with_header("range", "bytes={range}").get(path)
-}
 
 test "a dump comes back exactly as it arrived, even after a power failure" {
   with_server(() => {
@@ -186,16 +132,6 @@ test "an upload is stored only if every name in its query was understood" (seed:
     expect added.status() == 201 and added.json_at("wrapped") == "false"
   })
 }
-
-const alphabet = "abcdefghijklmnopqrstuvwxyz"
-
-// Uploads what an 8-byte recorder holds once `written` has been written to it.
-fn upload_after(written: Str, truck: Str = "T1") -> Reply {
-  memory = memory_after(written, 8, unwritten: '.')
-  upload(memory, "write_position={written.size % 8}&wrapped={written.size >= 8}", truck)
-}
-
-fn history(truck: Str = "T1") -> Reply { anonymous().get("/trucks/{truck}/history") }
 
 test "a late dump joins two stretches, and the earlier version stays as it was" {
   with_server(() => {
@@ -401,36 +337,6 @@ test "uncertain joins are listed by overlap and then by arrival, in pages of 1 t
   })
 }
 
-// A stretch as it's downloaded, and its two ends.
-data Listed { before: Text, bytes: Text, after: Text }
-
-// Reads a history's reply, and downloads its stretches in the order that they're listed.
-fn stretches_in(listed: Reply) -> List<Listed> {
-  List.filled_by(listed.int_at("stretches.size"), i => Listed {
-    before: listed.text_at("stretches.{i}.before"),
-    bytes: anonymous().get(listed.text_at("stretches.{i}.url")).body,
-    after: listed.text_at("stretches.{i}.after"),
-  })
-}
-
-// A version's stretches, each as its bytes and its two ends, in the order of their bytes.
-fn shown(version: Int) -> List<Text> {
-  stretches_in(history_at(version)).map(it => "{it.bytes} {it.before}/{it.after}").sorted()
-}
-
-// A version's uncertain joins, each as its two dumps and its reason, in the order of their dumps.
-fn doubts(version: Int) -> List<Text> {
-  listed = anonymous().get("/trucks/T1/history/{version}/uncertain-joins")
-  joins = List.filled_by(history_at(version).int_at("uncertain_join_count"), i => {
-    at = "uncertain_joins.{i}"
-    pair = "{listed.int_at("{at}.earlier_end.dump")}>{listed.int_at("{at}.later_start.dump")}"
-    "{pair} {listed.text_at("{at}.reason")}"
-  })
-
-  expect listed.int_at("total") == joins.size
-  joins.sorted()
-}
-
 test "a dump that's uploaded with two write positions is joined to nothing" {
   with_server(() => {
     upload_the_four()
@@ -616,23 +522,6 @@ test "ranges of a large stretch are right where pages, chunks, seams and joins m
   })
 }
 
-// Dump 4 is dump 2 again, with a mistyped write position.
-fn upload_the_four() {
-  _ = register("T1", 8, 3)
-  for (bytes, position) in [("abcdefgh", 0), ("ijklefgh", 4), ("ijklmnop", 0), ("ijklefgh", 5)] {
-    _ = upload(bytes, "write_position={position}")
-  }
-}
-
-// `fields` is all of a ruling but its braces and its reason.
-fn rule(fields: Str, path: Str = "T1/rulings") -> Reply {
-  anonymous().post("/trucks/{path}", "\{{fields},\"reason\":\"typo\"}")
-}
-
-fn refusal(reply: Reply) -> Text { "{reply.status()} {reply.text_at("error")}" }
-
-fn history_at(version: Int) -> Reply { anonymous().get("/trucks/T1/history/{version}") }
-
 test "withdrawing a mistyped dump mends the history, and leaves what came before" {
   with_server(() => {
     upload_the_four()
@@ -779,19 +668,6 @@ test "a ruling that's sent twice is recorded once, even under one idempotency ke
   })
 }
 
-fn log() -> Reply { anonymous().get("/trucks/T1/versions") }
-
-// What made each version, from version 1 up.
-fn logged() -> List<Text> {
-  listed = log()
-  List.filled_by(listed.int_at("versions.size"), i => {
-    at = "versions.{i}"
-    expect listed.int_at("{at}.version") == i + 1
-    if listed.text_at("{at}.kind") == "upload" { return "dump {listed.int_at("{at}.dump")}" }
-    "withdraw {listed.json_at("{at}.withdraw")} restore {listed.json_at("{at}.restore")}"
-  })
-}
-
 test "of two rulings that are based on one version, just one is made" {
   with_server(() => {
     upload_the_four()
@@ -914,8 +790,6 @@ test "a preview shows the history that a ruling would give, and stores nothing" 
     expect previewed.body == expected
   })
 }
-
-fn link_of(dump: Int) -> Text { "/trucks/T1/dumps/{dump}/stretch" }
 
 // Checks that a dump's link sends these bytes, as the download of this version's stretch.
 fn check_link(dump: Int, bytes: Str, version: Int, stretch: Int) {
@@ -1170,10 +1044,6 @@ test "a download that's resumed at a link is complete only if it's the stretch" 
       }
     }
   })
-}
-
-fn check_unknown_name(reply: Reply, name: Str) {
-  expect refusal(reply) == "400 unknown_name" and reply.text_at("field") == name
 }
 
 test "a ruling or a truck with a name in its query is refused, and stores nothing" {
