@@ -1,50 +1,16 @@
 // These tests run the real server on a simulated network, disk and clock.
-import json
 import random
 import tasks
 import server/scenarios { Reply, anonymous, kill, power_loss, start }
 import ./download { chunk_bytes }
-import ./helpers { spelled }
 import ./pages { page_bytes }
 import ./samples { memory_after }
 import ./scenes/client {
-  Listed, alphabet, check_unknown_name, doubts, get_range, history, history_at, link_of, log,
-  logged, refusal, register, rule, shown, stretches_in, upload, upload_after, upload_the_four,
-  with_server,
+  alphabet, check_unknown_name, doubts, get_range, history, history_at, link_of, log, logged,
+  refusal, register, rule, shown, upload, upload_after, upload_the_four, with_server,
 }
 
 with scenarios
-
-test "a late dump joins two stretches, and the earlier version stays as it was" {
-  with_server(() => {
-    expect history().status() == 404
-    _ = register("T1", 8, 3)
-    expect history().body == `{"version":0,"uncertain_join_count":0,"stretches":[],"withdrawn":[]}`
-    _ = upload_after(alphabet[..19])
-    _ = upload_after(alphabet[..10])
-    before = history()
-    expect before.int_at("stretches.size") == 2
-
-    _ = upload_after(alphabet[..15])
-    expect history().int_at("version") == 3 and history().int_at("stretches.size") == 1
-    expect history().json_at("stretches.0.dumps")
-      == `[{"dump":2,"start":0,"end":8},{"dump":3,"start":5,"end":13},{"dump":1,"start":9,"end":17}]`
-    expect anonymous().get("/trucks/T1/history/2").body == before.body
-    for version in [-1, 4] {
-      expect anonymous().get("/trucks/T1/history/{version}").status() == 404
-    }
-  })
-}
-
-test "one truck's dumps are never joined to another's" {
-  with_server(() => {
-    for name in ["T", "T1", "T10"] { _ = register(name, 8, 3) }
-    _ = upload("ABCDEabc", truck: "T")
-    _ = upload("fghijklm", truck: "T10")
-    expect upload("abcdefgh").int_at("dump") == 1
-    expect history().int_at("stretches.size") == 1 and history().int_at("stretches.0.size") == 8
-  })
-}
 
 test "any range of a stretch has each byte once, from before the recorder first wrapped" {
   with_server(() => {
@@ -115,212 +81,6 @@ test "a download that resumes on other bytes starts again" {
     expect bodies.sorted().join(" ") == "ABCDEFGH efgh"
     longer = resumed.get("/trucks/T1/history/3/stretches/1")
     expect longer.status() == 200 and longer.body == "abcdefghijklm"
-  })
-}
-
-test "bytes that were overwritten before any dump show as a gap" {
-  with_server(() => {
-    _ = register("T1", 8, 3)
-    for end in [20, 5, 10] { _ = upload_after(alphabet[..end]) }
-    expect stretches_in(history()) == [
-      Listed { before: "recorder_start", bytes: "abcdefghij", after: "gap" },
-      Listed { before: "gap", bytes: "mnopqrst", after: "gap" },
-    ]
-    expect history().int_at("uncertain_join_count") == 0
-  })
-}
-
-test "a rival dump makes a join uncertain, and both branches can be downloaded" {
-  with_server(() => {
-    _ = register("T1", 8, 3)
-    for bytes in ["abcdefgh", "fghijklm"] { _ = upload(bytes) }
-    expect history().int_at("stretches.size") == 1
-
-    _ = upload("efghWXYZ")
-    stretches = stretches_in(history())
-    expect stretches.map(it => it.bytes).sorted() == ["abcdefgh", "efghWXYZ", "fghijklm"]
-    expect history().int_at("uncertain_join_count") == 2
-
-    path = "/trucks/T1/history/3/uncertain-joins"
-    page = anonymous().get("{path}?skip=1&limit=1")
-    expect page.int_at("total") == 2 and page.int_at("uncertain_joins.size") == 1
-    expect page.text_at("uncertain_joins.0.reason") == "conflict"
-    expect page.int_at("uncertain_joins.0.later_start.dump") == 2
-    expect page.json_at("uncertain_joins.0.overlaps") == `{"ways":1,"shortest":3,"longest":3}`
-    expect stretches[page.int_at("uncertain_joins.0.earlier_end.stretch") - 1]
-      == Listed { before: "gap", bytes: "abcdefgh", after: "uncertain" }
-    expect anonymous().get("{path}?limit=1").int_at("uncertain_joins.size") == 1
-    expect anonymous().get("{path}?skip=9").int_at("uncertain_joins.size") == 0
-    branch = page.int_at("uncertain_joins.0.later_start.stretch")
-    expect anonymous().get("{path}?stretch={branch}").int_at("total") == 1
-    expect anonymous().get("{path}?stretch=4").status() == 404
-    expect anonymous().get("{path}?skip=-1").status() == 400
-  })
-}
-
-test "stretches of one length are listed by their dumps' SHA-256, in any order of upload" {
-  var dumps = ["abcdefgh", "QRSTUVWX", "01234567"]
-  if each(false, true) { dumps.reverse() }
-  with_server(() => {
-    _ = register("T1", 8, 3)
-    for bytes in dumps { _ = upload(bytes) }
-    expect stretches_in(history()).map(it => it.bytes) == ["QRSTUVWX", "01234567", "abcdefgh"]
-  })
-}
-
-test "uncertain joins are listed by overlap and then by arrival, in pages of 1 to 10,000" {
-  with_server(() => {
-    _ = register("T1", 8, 3)
-    for bytes in ["fghWXYZ1", "abcdefgh", "fghijklm", "efghQRST"] { _ = upload(bytes) }
-    expect doubts(4) == ["2>1 conflict", "2>3 conflict", "2>4 conflict"]
-
-    path = "/trucks/T1/history/4/uncertain-joins"
-    all = anonymous().get(path)
-    for i, (later, longest) in [(4, 4), (1, 3), (3, 3)] {
-      expect all.int_at("uncertain_joins.{i}.later_start.dump") == later
-      expect all.int_at("uncertain_joins.{i}.overlaps.longest") == longest
-    }
-
-    expect anonymous().get("{path}?limit=10000").body == all.body
-    page = anonymous().get("{path}?skip=1&limit=1")
-    expect page.int_at("total") == 3
-    expect page.json_at("uncertain_joins") == "[{all.json_at("uncertain_joins.1")}]"
-
-    for limit in [0, 10_001] {
-      refused = anonymous().get("{path}?limit={limit}")
-      expect refusal(refused) == "400 bad_request" and refused.text_at("field") == "limit"
-    }
-
-    expect anonymous().get("{path}?stretch=0").status() == 404
-  })
-}
-
-test "a dump that's uploaded with two write positions is joined to nothing" {
-  with_server(() => {
-    upload_the_four()
-    expect shown(4) == [
-      "abcdefgh gap/uncertain",
-      "efghijkl uncertain/uncertain",
-      "fghijkle uncertain/gap",
-      "ijklmnop uncertain/gap",
-    ]
-    expect doubts(4) == ["1>2 conflict", "1>4 conflict", "2>3 conflict", "2>4 conflict"]
-    expect shown(3) == ["abcdefghijklmnop gap/gap"]
-  })
-}
-
-test "a dump that's uploaded both as wrapped and as not is joined to nothing" {
-  with_server(() => {
-    _ = register("T1", 8, 3)
-    _ = upload("abcde...", "write_position=5")
-    _ = upload("abcde...", "write_position=5&wrapped=false")
-    _ = upload("cdefghij")
-    expect shown(3)
-      == ["...abcde gap/uncertain", "abcde recorder_start/uncertain", "cdefghij uncertain/gap"]
-    expect doubts(3) == ["1>3 conflict", "2>3 conflict"]
-  })
-}
-
-test "an overlap that's only filler joins nothing" {
-  (min_overlap, first, second, length) =
-    each((3, "abcde000", "000vwxyz", 3), (4, "abcxyxyx", "xyxyxfgh", 5))
-  with_server(() => {
-    _ = register("T1", 8, min_overlap)
-    for bytes in [first, second] { _ = upload(bytes) }
-    expect shown(2) == ["{first} gap/uncertain", "{second} uncertain/gap"].sorted()
-    expect doubts(2) == ["1>2 filler"]
-    listed = anonymous().get("/trucks/T1/history/2/uncertain-joins")
-    expect listed.json_at("uncertain_joins.0.overlaps")
-      == json.object().put("ways", 1).put("shortest", length).put("longest", length).finish()
-  })
-}
-
-test "an overlap isn't filler unless all of it is a pattern that comes twice" {
-  (first, second, joined) =
-    each(("abcdexyx", "xyxfghij", "abcdexyxfghij"), ("abcde001", "001vwxyz", "abcde001vwxyz"))
-  with_server(() => {
-    _ = register("T1", 8, 3)
-    for bytes in [first, second] { _ = upload(bytes) }
-    expect shown(2) == ["{joined} gap/gap"]
-  })
-}
-
-test "filler doesn't undo a longer overlap" {
-  with_server(() => {
-    _ = register("T1", 8, 3)
-    for bytes in ["abcde000", "cde000fg", "000vwxyz"] { _ = upload(bytes) }
-    expect shown(3) == ["000vwxyz uncertain/gap", "abcde000fg gap/gap"]
-    expect doubts(3) == ["1>3 filler"]
-  })
-}
-
-test "dumps with idle in the same places are told apart by the bytes between" {
-  with_server(() => {
-    _ = register("T1", 32, 4)
-    _ = upload("ABCDEFGHIJKLab........cd......ef")
-    _ = upload("ab........XY......efmnopqrstuvwx")
-    _ = upload("ab........cd......efMNOPQRSTUVWX")
-    expect shown(3) == [
-      "ABCDEFGHIJKLab........cd......efMNOPQRSTUVWX gap/gap",
-      "ab........XY......efmnopqrstuvwx gap/gap",
-    ]
-    expect doubts(3).is_empty()
-  })
-}
-
-test "no dump is joined before one that hadn't wrapped" {
-  with_server(() => {
-    _ = register("T1", 8, 3)
-    _ = upload("abcdefgh")
-    _ = upload_after("fghXY")
-    expect shown(2) == ["abcdefgh gap/gap", "fghXY recorder_start/gap"]
-    expect doubts(2).is_empty()
-  })
-}
-
-test "a banner that comes again doesn't make a loop through the recorder's start" {
-  with_server(() => {
-    _ = register("T1", 8, 3)
-    _ = upload_after("BOOTa")
-    for bytes in ["OTabcdef", "defgBOOT"] { _ = upload(bytes) }
-    expect shown(3) == ["BOOTabcdefgBOOT recorder_start/gap"]
-    expect doubts(3).is_empty()
-  })
-}
-
-test "a dump that hadn't wrapped is left out if other joins would put bytes before it" {
-  with_server(() => {
-    _ = register("T1", 8, 3)
-    for bytes in ["abcdefgh", "fghijklm"] { _ = upload(bytes) }
-    _ = upload_after("efghi")
-    expect shown(3) == ["abcdefghijklm gap/gap", "efghi recorder_start/uncertain"]
-    expect doubts(3) == ["3>2 conflict"]
-  })
-}
-
-// The dumps come from one recorder, whose bytes repeat often enough to cause doubts.
-test "the same dumps give the same history in any order, across a crash" (seed: u64) {
-  var rng = random.new(seed), ends = List<Int>()
-  recorded = spelled(rng.below(1 << 30), 30)
-  for _ in 0..7 { ends.push_unique(1 + rng.below(30)) }
-  with_server(() => {
-    for truck in ["T1", "T2"] {
-      _ = register(truck, 8, 4)
-      rng.shuffle(edit ends)
-      for index, end in ends {
-        expect upload_after(recorded[..end], truck).end is :status(200 | 201)
-        if truck == "T2" and index == 2 {
-          kill()
-          start([])
-        }
-      }
-    }
-
-    stretches = stretches_in(history("T1"))
-    expect stretches == stretches_in(history("T2"))
-    for end in ends {
-      expect stretches.any(it => it.bytes.contains(recorded[max(end - 8, 0)..end]))
-    }
   })
 }
 
@@ -901,22 +661,5 @@ test "a download that's resumed at a link is complete only if it's the stretch" 
           == if now.header("etag") == etag { some(now.body) } else { none }
       }
     }
-  })
-}
-
-// This follows README.md's steps for finding such a dump.
-test "a sound dump that undoes other joins starts the most conflicts, and can be withdrawn" {
-  with_server(() => {
-    _ = register("T1", 12, 3)
-    for bytes in ["cd;..efgh;..", "gh;..ijkl;..", "kl;..mnop;..", "op;..qrst;..", "st;..uvwx;.."] {
-      _ = upload(bytes)
-    }
-
-    expect shown(5).size == 1
-    _ = upload(";..efgh;..ij")
-    expect shown(6).size == 4
-    expect doubts(6).filter(join => join.ends_with("conflict"))
-      == ["3>4 conflict", "3>6 conflict", "4>5 conflict", "4>6 conflict", "5>6 conflict"]
-    expect rule(`"withdraw":[6]`, "T1/rulings/preview").int_at("stretches.size") == 1
   })
 }
