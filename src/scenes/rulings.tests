@@ -1,12 +1,17 @@
-// These tests run the real server on a simulated network, disk and clock.
+// Withdrawing and restoring dumps, previewing that, and the log of versions.
 import tasks
 import server/scenarios { Reply, anonymous, power_loss, start }
-import ./scenes/client {
+import ./client {
   check_unknown_name, doubts, get_range, history, history_at, log, logged, refusal, register, rule,
   shown, upload, upload_the_four, with_server,
 }
 
 with scenarios
+
+// A dump's number, its version and whether it's withdrawn.
+fn standing(reply: Reply, at: Str = "") -> Text {
+  "{reply.int_at("{at}dump")} {reply.int_at("{at}version")} {reply.json_at("{at}withdrawn")}"
+}
 
 test "withdrawing a mistyped dump mends the history, and leaves what came before" {
   with_server(() => {
@@ -85,6 +90,54 @@ test "filler doesn't hold a stretch together once the dump that bridged it is wi
   })
 }
 
+test "a withdrawn dump that's sent again stays withdrawn, and the next dump takes the next number" {
+  with_server(() => {
+    upload_the_four()
+    _ = rule(`"withdraw":[4]`)
+    again = upload("ijklefgh", "write_position=5")
+    expect again.status() == 200 and standing(again) == "4 4 true"
+
+    added = upload("mnopqrst")
+    expect added.status() == 201 and standing(added) == "5 6 false"
+    expect upload("mnopqrst").body == added.body
+    expect shown(6) == ["abcdefghijklmnopqrst gap/gap"] and history_at(7).status() == 404
+
+    _ = rule(`"withdraw":[1],"restore":[4]`)
+    listed = anonymous().get("/trucks/T1/dumps")
+    expect List.filled_by(5, i => standing(listed, "dumps.{i}."))
+      == ["1 1 true", "2 2 false", "3 3 false", "4 4 false", "5 6 false"]
+  })
+}
+
+test "a preview shows the history that a ruling would give, and stores nothing" {
+  with_server(() => {
+    _ = register("T1", 8, 3)
+    for bytes in ["abcdefgh", "efghijkl", "efghiXkl", "ijklmnop"] { _ = upload(bytes) }
+    wrong = rule(`"withdraw":[2]`, "T1/rulings/preview")
+    expect wrong.status() == 200 and wrong.int_at("based_on") == 4
+    expect wrong.json_at("withdrawn") == "[2]" and wrong.int_at("stretches.size") == 2
+    expect wrong.int_at("stretches.0.size") == 12 and wrong.int_at("stretches.1.size") == 8
+    right = rule(`"withdraw":[3]`, "T1/rulings/preview")
+    expect right.int_at("stretches.size") == 1 and right.int_at("stretches.0.size") == 16
+    expect history().int_at("version") == 4 and history().int_at("stretches.size") == 3
+
+    _ = upload("mnopqrst")
+    expect refusal(rule(`"withdraw":[3],"if_version":4`)) == "409 stale_version"
+    expect rule(`"withdraw":[3],"if_version":5`).status() == 201
+    expect shown(6) == ["abcdefghijklmnopqrst gap/gap"]
+
+    // It differs from the version that follows only in `based_on`, `version` and the URLs.
+    previewed = rule(`"withdraw":[5],"restore":[3]`, "T1/rulings/preview")
+    _ = rule(`"withdraw":[5],"restore":[3]`)
+    var expected = history().body.replace(`"version":7`, `"based_on":6`)
+    for number in 1..=3 {
+      expected = expected.replace("\"url\":\"/trucks/T1/history/7/stretches/{number}\",", "")
+    }
+
+    expect previewed.body == expected
+  })
+}
+
 test "a ruling or a preview gets the first refusal that applies, and changes nothing" {
   route = each("rulings", "rulings/preview")
   (path, elsewhere) = ("T1/{route}", "T2/{route}")
@@ -154,42 +207,6 @@ test "a ruling that's sent twice is recorded once, even under one idempotency ke
   })
 }
 
-test "of two rulings that are based on one version, just one is made" {
-  with_server(() => {
-    upload_the_four()
-    replies = simulate(only: [], () => {
-      tasks.map_index(2, i => rule("\"withdraw\":[{[2, 4][i]}],\"if_version\":4"))
-    })
-
-    expect replies.filter(reply => reply.status() != 201).map(refusal) == ["409 stale_version"]
-    expect history().int_at("version") == 5 and logged().size == 5
-  })
-}
-
-// A dump's number, its version and whether it's withdrawn.
-fn standing(reply: Reply, at: Str = "") -> Text {
-  "{reply.int_at("{at}dump")} {reply.int_at("{at}version")} {reply.json_at("{at}withdrawn")}"
-}
-
-test "a withdrawn dump that's sent again stays withdrawn, and the next dump takes the next number" {
-  with_server(() => {
-    upload_the_four()
-    _ = rule(`"withdraw":[4]`)
-    again = upload("ijklefgh", "write_position=5")
-    expect again.status() == 200 and standing(again) == "4 4 true"
-
-    added = upload("mnopqrst")
-    expect added.status() == 201 and standing(added) == "5 6 false"
-    expect upload("mnopqrst").body == added.body
-    expect shown(6) == ["abcdefghijklmnopqrst gap/gap"] and history_at(7).status() == 404
-
-    _ = rule(`"withdraw":[1],"restore":[4]`)
-    listed = anonymous().get("/trucks/T1/dumps")
-    expect List.filled_by(5, i => standing(listed, "dumps.{i}."))
-      == ["1 1 true", "2 2 false", "3 3 false", "4 4 false", "5 6 false"]
-  })
-}
-
 test "the log has what made each version, and all of them read the same after a power failure" {
   with_server(() => {
     expect log().status() == 404
@@ -209,6 +226,18 @@ test "the log has what made each version, and all of them read the same after a 
     power_loss()
     start([])
     expect (log().body, List.filled_by(7, v => (history_at(v).body, shown(v), doubts(v)))) == before
+  })
+}
+
+test "of two rulings that are based on one version, just one is made" {
+  with_server(() => {
+    upload_the_four()
+    replies = simulate(only: [], () => {
+      tasks.map_index(2, i => rule("\"withdraw\":[{[2, 4][i]}],\"if_version\":4"))
+    })
+
+    expect replies.filter(reply => reply.status() != 201).map(refusal) == ["409 stale_version"]
+    expect history().int_at("version") == 5 and logged().size == 5
   })
 }
 
@@ -245,34 +274,5 @@ test "whatever fails, an acknowledged ruling is kept, and a retry leaves it whol
     if first_try.end is :status(201) { expect refusal(retry) == "409 no_change" }
     expect logged()[4..] == ["withdraw [2] restore []", "withdraw [4] restore [2]"]
     expect shown(6) == ["abcdefghijklmnop gap/gap"]
-  })
-}
-
-test "a preview shows the history that a ruling would give, and stores nothing" {
-  with_server(() => {
-    _ = register("T1", 8, 3)
-    for bytes in ["abcdefgh", "efghijkl", "efghiXkl", "ijklmnop"] { _ = upload(bytes) }
-    wrong = rule(`"withdraw":[2]`, "T1/rulings/preview")
-    expect wrong.status() == 200 and wrong.int_at("based_on") == 4
-    expect wrong.json_at("withdrawn") == "[2]" and wrong.int_at("stretches.size") == 2
-    expect wrong.int_at("stretches.0.size") == 12 and wrong.int_at("stretches.1.size") == 8
-    right = rule(`"withdraw":[3]`, "T1/rulings/preview")
-    expect right.int_at("stretches.size") == 1 and right.int_at("stretches.0.size") == 16
-    expect history().int_at("version") == 4 and history().int_at("stretches.size") == 3
-
-    _ = upload("mnopqrst")
-    expect refusal(rule(`"withdraw":[3],"if_version":4`)) == "409 stale_version"
-    expect rule(`"withdraw":[3],"if_version":5`).status() == 201
-    expect shown(6) == ["abcdefghijklmnopqrst gap/gap"]
-
-    // It differs from the version that follows only in `based_on`, `version` and the URLs.
-    previewed = rule(`"withdraw":[5],"restore":[3]`, "T1/rulings/preview")
-    _ = rule(`"withdraw":[5],"restore":[3]`)
-    var expected = history().body.replace(`"version":7`, `"based_on":6`)
-    for number in 1..=3 {
-      expected = expected.replace("\"url\":\"/trucks/T1/history/7/stretches/{number}\",", "")
-    }
-
-    expect previewed.body == expected
   })
 }
