@@ -2,7 +2,7 @@
 import ./filler {
   filler_lengths, filler_limit, lists_filler, only_filler_is_short, share_filler, start_is_enough,
 }
-import ./fits { Fits, finds_the_only_fit, fits_only_at, never_fit }
+import ./fits { Fits, finds_the_only_fit, fits_only_at, later_of, never_fit }
 import ./lengths { Lengths }
 import ./roster { Roster }
 import ./state { Link, State }
@@ -240,7 +240,7 @@ fn filler_among(state: State, truck: Str, pairs: Map<(Int, Int), Fits>) -> Map<I
     }
 
     offset = fits.only_offset() else continue
-    later = if offset < 0 { first } else { second }
+    later = later_of(first, second, offset)
     if fits.shared_at(offset) >= filler_limit(min_overlap) or found.has(later) { continue }
     found[later] = filler_of(state, truck, later, min_overlap)
   }

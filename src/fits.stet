@@ -46,9 +46,17 @@ pub fn Fits.allows(self, offset: Int) -> Bool {
   @forward.has(@first_size - offset) or @backward.has(@second_size + offset)
 }
 
-// How many bytes the dumps share at an offset. They're the first of the dump that starts later.
-pub fn Fits.shared_at(self, offset: Int) -> Int {
-  min(@first_size, offset + @second_size) - max(0, offset)
+pub fn Fits.shared_at(self, offset: Int) -> Int { shared_size(@first_size, @second_size, offset) }
+
+// How many bytes two dumps share, if the second starts `offset` bytes after the first.
+pub fn shared_size(first_size: Size, second_size: Size, offset: Int) -> Int {
+  min(first_size, offset + second_size) - max(0, offset)
+}
+
+// Returns the dump that starts later at an offset, or `second` if they start together. What the two
+// share is the start of that one.
+pub fn later_of(first: Int, second: Int, offset: Int) -> Int {
+  if offset < 0 { first } else { second }
 }
 
 // Returns the offset at which the dumps fit, unless they also fit at another, in either order.

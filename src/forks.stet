@@ -25,7 +25,7 @@ fn Evidence.drop_forks(self, edit joins: Joins) {
 }
 
 fn Evidence.shared(self, dump: Int, other: Position) -> Int {
-  min(@pieces[dump].size, @end_of(other)) - max(0, other.offset)
+  shared_size(@pieces[dump].size, @pieces[other.dump].size, other.offset)
 }
 
 // Returns the dumps that fit each dump but can't be joined to it, at their longest overlap with

@@ -3,7 +3,7 @@
 // Two dumps that fit in just one way are joined, unless that fit is refused or other dumps
 // contradict it. The evidence is weighed all at once, and no tie is settled by a dump's number, so
 // the order in which the dumps arrived makes no difference.
-import ./fits { Fits }
+import ./fits { Fits, later_of, shared_size }
 import ./lengths { Lengths, Summary }
 import ./stretch { Place, Stretch }
 
@@ -140,7 +140,7 @@ pub fn Evidence.stitch(self) -> List<Stretch> {
 
 // Whether all that two dumps share is filler, if `offset` is their only fit.
 pub fn Evidence.is_filler(self, first: Int, second: Int, fits: Fits, offset: Int) -> Bool {
-  later = if offset < 0 { first } else { second }
+  later = later_of(first, second, offset)
   @filler.get(later) is some(lengths) and lengths.has(fits.shared_at(offset))
 }
 
@@ -150,7 +150,7 @@ fn Evidence.join_offset(self, first: Int, second: Int, fits: Fits) -> Int? {
   offset = try fits.only_offset()
   if @disputed.has(first) or @disputed.has(second) { return none }
   if @is_filler(first, second, fits, offset) { return none }
-  if offset != 0 and @pieces[if offset < 0 { first } else { second }].is_first { return none }
+  if offset != 0 and @pieces[later_of(first, second, offset)].is_first { return none }
   offset
 }
 
