@@ -130,9 +130,12 @@ fn mark_pair(
 ) -> Int {
   claim marks_just(old ends, ends, evidence, first, second, fits)
 
-  forward = mark(edit ends, evidence, first, second, fits.forward)
-  backward = mark(edit ends, evidence, second, first, fits.backward)
-  forward + backward
+  var count = 0
+  fits.each_direction(first, second, (earlier, later, lengths) => {
+    count += mark(edit ends, evidence, earlier, later, lengths)
+  })
+
+  count
 }
 
 fn mark(
@@ -223,19 +226,17 @@ fn reason_for(evidence: Evidence, first: Int, second: Int, fits: Fits) -> Reason
 fn each_uncertain_join(evidence: Evidence, stretches: [Stretch], visit: fn(UncertainJoin)) {
   homes = homes_of(stretches)
   for (first, second), fits in evidence.fits {
-    (a, b) = (homes[first], homes[second])
     reason = reason_for(evidence, first, second, fits)
-    for (earlier, later, summary) in [
-      (a, b, evidence.possible_overlaps(first, second, fits.forward)),
-      (b, a, evidence.possible_overlaps(second, first, fits.backward)),
-    ] {
-      if not is_reported(earlier, later) { continue }
+    fits.each_direction(homes[first], homes[second], (earlier, later, lengths) => {
+      if not is_reported(earlier, later) { return }
+      overlaps =
+        evidence.possible_overlaps(earlier.place.dump, later.place.dump, lengths) else return
       visit(UncertainJoin {
         earlier_end: earlier.spot(earlier.place.end),
         later_start: later.spot(later.place.start),
         reason,
-        overlaps: summary else continue,
+        overlaps,
       })
-    }
+    })
   }
 }

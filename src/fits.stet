@@ -41,6 +41,13 @@ pub spec fn Fits.describes(self, first: [u8], second: [u8], min_overlap: Int) ->
 
 pub fn Fits.is_empty(self) -> Bool { @forward.is_empty() and @backward.is_empty() }
 
+// Visits the pair both ways round, with the earlier dump, the later one, and the overlaps of the
+// one's end with the other's start. `first` and `second` are whatever stands for the two dumps.
+pub inline fn Fits.each_direction<T>(self, first: T, second: T, visit: fn(T, T, Lengths)) {
+  visit(first, second, @forward)
+  visit(second, first, @backward)
+}
+
 pub fn Fits.allows(self, offset: Int) -> Bool {
   if not (-@second_size <= offset <= @first_size) { return false }
   @forward.has(@first_size - offset) or @backward.has(@second_size + offset)

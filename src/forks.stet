@@ -16,7 +16,7 @@ fn Evidence.drop_forks(self, edit joins: Joins) {
   var forks = Set<(Int, Int)>()
   for dump, others in joins {
     for side in Side.all {
-      branches = @branches(dump, side, others, true) + @branches(dump, side, refused[dump], false)
+      branches = @branches(dump, side, joined: others, refused: refused[dump])
       for rival in @rivals(branches) { forks.add((dump, rival.at.dump)) }
     }
   }
@@ -40,11 +40,8 @@ fn Evidence.refused_fits(self, joins: Joins) -> Map<Int, List<Position>> {
 
   for (first, second), fits in @fits {
     if @join_offset(first, second, fits) is not none { continue }
-    for (earlier, later, summary) in [
-      (first, second, @possible_overlaps(first, second, fits.forward)),
-      (second, first, @possible_overlaps(second, first, fits.backward)),
-    ] {
-      shared = summary?.longest else continue
+    fits.each_direction(first, second, (earlier, later, lengths) => {
+      shared = @possible_overlaps(earlier, later, lengths)?.longest else return
       if shortest_join.get(earlier) is some(shortest) and shared >= shortest {
         found[earlier].push(Position { dump: later, offset: @pieces[earlier].size - shared })
       }
@@ -52,28 +49,33 @@ fn Evidence.refused_fits(self, joins: Joins) -> Map<Int, List<Position>> {
       if shortest_join.get(later) is some(shortest) and shared >= shortest {
         found[later].push(Position { dump: earlier, offset: shared - @pieces[earlier].size })
       }
-    }
+    })
   }
 
   found
 }
 
-// Returns those of `others` that go on from one side of `dump`.
+// Returns the dumps that go on from one side of `dump`, of those that it's joined to and of those
+// whose fits were refused.
 fn Evidence.branches(
   self,
   dump: Int,
   side: Side,
-  others: [Position],
-  is_join: Bool,
+  joined: [Position],
+  refused: [Position],
 ) -> List<Branch> {
-  others.filter_map(at => {
-    added = match side {
-      :before => -at.offset
-      :after => @end_of(at) - @pieces[dump].size
-    }
+  joined.filter_map(at => @branch(dump, side, at, is_join: true))
+    + refused.filter_map(at => @branch(dump, side, at, is_join: false))
+}
 
-    if added > 0 { Branch { at, shared: @shared(dump, at), added, is_join } } else { none }
-  })
+// Returns none unless the dump `at` adds some bytes on that side.
+fn Evidence.branch(self, dump: Int, side: Side, at: Position, is_join: Bool) -> Branch? {
+  added = match side {
+    :before => -at.offset
+    :after => @end_of(at) - @pieces[dump].size
+  }
+
+  if added > 0 { Branch { at, shared: @shared(dump, at), added, is_join } } else { none }
 }
 
 // Of the branches at one end of a dump, returns the joins that some other branch contradicts. There

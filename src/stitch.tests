@@ -179,8 +179,7 @@ test "a fork's rivals are the branches that comparing every pair finds" (seed: u
   refused = evidence.refused_fits(joins)
   for dump, others in joins {
     for side in Side.all {
-      branches = evidence.branches(dump, side, others, true)
-        + evidence.branches(dump, side, refused[dump], false)
+      branches = evidence.branches(dump, side, joined: others, refused: refused[dump])
       expected = branches.filter(
         a => a.is_join and branches.any(b => {
           offsets = plain_offsets(dumps[a.at.dump - 1], dumps[b.at.dump - 1], 3)
