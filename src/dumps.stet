@@ -65,23 +65,6 @@ fn describe_stored(number: Int, dump: Dump, roster: Roster) -> DumpJson {
 data Upload is http.Query { write_position: Int, wrapped: Bool = true }
 Upload is Names { names = ["write_position", "wrapped"] }
 
-// A dump that was cut short would unroll into bytes that were never next to each other.
-fn check_ring(truck: Truck, upload: Upload, size: Size) -> Ring {
-  if size != truck.recorder_bytes {
-    fail error.bad_request("a dump must be the size of the truck's recorder", code: "wrong_size")
-  }
-
-  if not (0 <= upload.write_position < size) {
-    fail error.bad_request("write_position must be inside the dump", code: "bad_position")
-  }
-
-  if not upload.wrapped and upload.write_position == 0 {
-    fail error.bad_request("the recorder has written nothing", code: "empty_dump")
-  }
-
-  Ring { size, write_position: upload.write_position, has_wrapped: upload.wrapped }
-}
-
 fn upload(
   _: Anyone<NoLimit>,
   _: Takes<Upload>,
@@ -115,55 +98,93 @@ fn upload(
   claim never uses store.read_state except [patient.read]
   claim never uses Request.compute except [patient.compute]
 
-  settings = patient.read(state => state.truck(truck))
-  ring = check_ring(settings, given, body.bytes.size)
-  digest = patient.compute(request, () => codec.hex(sha256.sha256(body.bytes)))
-  recorded = ring.unroll(body.bytes)
-  fingerprints = patient.compute(request, () => Fingerprints.of(recorded, settings.min_overlap))
-  dump = Dump { ring, sha256: digest, received_at: Clock.now() }
+  new = prepare(request, truck, given, body.bytes)
 
   // Comparing is too slow to do in a change. So if other dumps are saved meanwhile, this one is
-  // compared with those too before it's saved.
+  // checked again, and compared with those too, before it's saved.
   var comparison = Comparison.empty()
   loop {
-    match patient.read(state => next_step(state, truck, dump, comparison, recorded)) {
+    match check_and_compare(truck, new, comparison) {
       :repeat(same) => return http.json_of(200, same)
       :compared(so_far) => comparison = so_far
     }
 
-    // A change waits for other writes, so none is begun while there's more to compare.
-    if not comparison.candidates.is_empty() { continue }
-    saved_as = database.change(rules.no_caller(), (state, _) => {
-      if not comparison.is_complete(state, truck) { return none }
-      state.add_dump(truck, dump, body.bytes, fingerprints, comparison)
-      some(state.latest_version(truck))
-    })
-
-    if saved_as is some(version) {
-      return Created(describe(comparison.count + 1, dump, version, withdrawn: false)).respond()
+    if save_if_complete(truck, new, body.bytes, comparison) is some(saved) {
+      return Created(saved).respond()
     }
   }
+}
+
+// What can be worked out from an upload without its truck's other dumps. `recorded` is its body,
+// unrolled.
+data Prepared { dump: Dump, recorded: List<u8>, fingerprints: Fingerprints }
+
+// Fails with 404 if there's no such truck, and with 400 if its recorder can't have given this dump.
+fn prepare(request: Request, truck: Str, given: Upload, bytes: [u8]) -> Prepared {
+  settings = patient.read(state => state.truck(truck))
+  ring = check_ring(settings, given, bytes.size)
+  digest = patient.compute(request, () => codec.hex(sha256.sha256(bytes)))
+  recorded = ring.unroll(bytes)
+  fingerprints = patient.compute(request, () => Fingerprints.of(recorded, settings.min_overlap))
+  Prepared { dump: Dump { ring, sha256: digest, received_at: Clock.now() }, recorded, fingerprints }
+}
+
+// A dump that was cut short would unroll into bytes that were never next to each other.
+fn check_ring(truck: Truck, upload: Upload, size: Size) -> Ring {
+  if size != truck.recorder_bytes {
+    fail error.bad_request("a dump must be the size of the truck's recorder", code: "wrong_size")
+  }
+
+  if not (0 <= upload.write_position < size) {
+    fail error.bad_request("write_position must be inside the dump", code: "bad_position")
+  }
+
+  if not upload.wrapped and upload.write_position == 0 {
+    fail error.bad_request("the recorder has written nothing", code: "empty_dump")
+  }
+
+  Ring { size, write_position: upload.write_position, has_wrapped: upload.wrapped }
 }
 
 // The dump is one that the truck already has, or else its comparison has gone a step further.
 type Progress = repeat(DumpJson) | compared(Comparison)
 
-fn next_step(
-  state: State,
-  truck: Str,
-  dump: Dump,
-  comparison: Comparison,
-  recorded: [u8],
-) -> Progress {
-  if state.find_same_dump(truck, dump) is some((number, same)) {
-    return :repeat(describe_stored(number, same, state.roster(truck)))
-  }
+// Checks for a repeat and then the quota, and takes one step of the comparison. All three see the
+// same dumps, so a dump that's saved with a complete comparison has passed both checks.
+fn check_and_compare(truck: Str, new: Prepared, comparison: Comparison) -> Progress {
+  patient.read(state => {
+    if find_repeat(state, truck, new.dump) is some(same) { return Progress.repeat(same) }
+    check_quota(state, truck)
+    :compared(comparison.advanced(state, truck, new.recorded))
+  })
+}
 
+// Describes the earlier upload of the same dump, if the truck has one.
+fn find_repeat(state: State, truck: Str, dump: Dump) -> DumpJson? {
+  (number, same) = try state.find_same_dump(truck, dump)
+  describe_stored(number, same, state.roster(truck))
+}
+
+fn check_quota(state: State, truck: Str) {
   if state.dump_count(truck) >= max_dumps_per_truck {
     fail error.forbidden("the truck has too many dumps", code: "over_quota")
   }
+}
 
-  :compared(comparison.advanced(state, truck, recorded))
+// Returns none, and saves nothing, unless the dump has been compared with all of its truck's.
+fn save_if_complete(truck: Str, new: Prepared, bytes: [u8], comparison: Comparison) -> DumpJson? {
+  // A change waits for other writes, so none is begun while there's more to compare.
+  if not comparison.candidates.is_empty() { return none }
+
+  version = try database.change(rules.no_caller(), (state, _) => {
+    if not comparison.is_complete(state, truck) { return none }
+
+    // allow(slow-guard): its loop is one lookup of the truck by name, for each dump that's saved
+    state.add_dump(truck, new.dump, bytes, new.fingerprints, comparison)
+    some(state.latest_version(truck))
+  })
+
+  describe(comparison.count + 1, new.dump, version, withdrawn: false)
 }
 
 data DumpList is Json { dumps: List<DumpJson> }
