@@ -13,7 +13,7 @@ import ./download
 import ./fingerprints { Fingerprints }
 import ./pages
 import ./patient
-import ./query { Names, NoNames, Takes }
+import ./query { NoNames, Takes }
 import ./ring { Ring }
 import ./roster { Roster }
 import ./state { database, max_recorder_bytes, Dump, State, Truck }
@@ -63,7 +63,6 @@ fn describe_stored(number: Int, dump: Dump, roster: Roster) -> DumpJson {
 }
 
 data Upload is http.Query { write_position: Int, wrapped: Bool = true }
-Upload is Names { names = ["write_position", "wrapped"] }
 
 fn upload(
   _: Anyone<NoLimit>,

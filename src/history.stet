@@ -7,7 +7,7 @@ import server/http { Anyone, Request }
 import server/verbs { Verbs }
 import ./download
 import ./locate { Located, read_stretch, stretch_at, stretch_holding }
-import ./query { Names, NoNames, Takes }
+import ./query { NoNames, Takes }
 import ./report { HistoryJson, JoinList }
 import ./state { database }
 
@@ -34,7 +34,6 @@ fn show(_: Anyone, _: Takes<NoNames>, request: Request, truck: Str, version: Int
 
 type PageSize = Int where 1 <= it <= 10_000
 data Wanted is http.Query { stretch: Int?, skip: u32 = 0, limit: PageSize = 1000 }
-Wanted is Names { names = ["stretch", "skip", "limit"] }
 
 // This comes in pages, since every dump that ends in filler may fit every one that starts in it.
 fn list_uncertain_joins(

@@ -1,11 +1,12 @@
 // The routes that withdraw and restore dumps, and the log of what made each of a truck's versions.
 import error
+import format
 import json { Json }
 import server/http { Anyone, Created, NoLimit, Request }
 import server/rules
 import server/verbs { Verbs }
 import ./history
-import ./query { NoNames, Takes }
+import ./query { NoNames, Takes, unknown_name }
 import ./report { HistoryJson }
 import ./roster { Reason, Roster, Ruling }
 import ./state { database, State }
@@ -30,13 +31,14 @@ data Proposal is Json {
   if_version: Int?,
 }
 
+const proposal_names: List<Str> = format.names_of<Proposal, json.Format>()
+
 // The library reports whichever fault comes first in the body, so the names are checked before
 // that.
 fn read_proposal(fields: json.Doc, body: http.Later<Proposal>) -> Proposal {
   for field in fields.root().entries() {
-    if field.name is not ("withdraw" | "restore" | "reason" | "if_version") {
-      refusal = error.bad_request("a ruling doesn't take this name", code: "unknown_name")
-      fail error.with_field(refusal, field.name)
+    if not proposal_names.has(field.name) {
+      fail unknown_name(field.name, "a ruling doesn't take this name")
     }
   }
 
