@@ -6,7 +6,8 @@ import ./stretch { Place, Stretch }
 
 part proofs/breaks
 
-pub type Reason =
+// Why two dumps that fit weren't joined.
+pub type Doubt =
   | ambiguous  // The two dumps fit in several ways.
   | filler     // They fit in one way, and all that they share is a repeated pattern.
   | conflict   // They fit in one way, but other dumps contradict it or dispute one of them.
@@ -15,12 +16,13 @@ pub type Reason =
 pub data Spot { dump: Int, stretch: Int, offset: Int }
 
 // One dump's end overlaps another's start, and yet they're in different stretches.
-pub data UncertainJoin { earlier_end: Spot, later_start: Spot, reason: Reason, overlaps: Summary }
+pub data UncertainJoin { earlier_end: Spot, later_start: Spot, reason: Doubt, overlaps: Summary }
 
-// What lies beyond one end of a stretch.
+// What lies beyond one end of a stretch. A gap may be data that was lost or isn't yet uploaded, but
+// an overlap that's too short gives one too, and so does a dump that's damaged or mistyped.
 pub type Beyond =
   | uncertain       // Another stretch may go on from here.
-  | gap             // No other stretch does, so whatever was recorded next to it is missing.
+  | gap             // No other stretch is known to go on from here.
   | recorder_start  // The recorder hadn't wrapped, so nothing came before.
 
 pub data Ends { before: Beyond, after: Beyond }
@@ -218,7 +220,7 @@ fn is_reported(earlier: Home, later: Home) -> Bool {
   earlier.index != later.index and (earlier.is_at_end or later.place.start == 0)
 }
 
-fn reason_for(evidence: Evidence, first: Int, second: Int, fits: Fits) -> Reason {
+fn reason_for(evidence: Evidence, first: Int, second: Int, fits: Fits) -> Doubt {
   offset = fits.only_offset() else return :ambiguous
   if evidence.is_filler(first, second, fits, offset) { :filler } else { :conflict }
 }

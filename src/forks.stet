@@ -81,7 +81,7 @@ fn Evidence.branch(self, dump: Int, side: Side, at: Position, is_join: Bool) -> 
 // Of the branches at one end of a dump, returns the joins that some other branch contradicts. There
 // may be thousands at each end, so it doesn't compare every pair.
 fn Evidence.rivals(self, take branches: List<Branch>) -> List<Branch> {
-  // Two dumps never agree if one sticks out on both sides of the other. Set aside the joins which
+  // Two dumps never fit if one sticks out on both sides of the other. Set aside the joins which
   // that contradicts, and each one in `chain` adds at least as much as the one before it.
   branches.sort_by(branch => (-branch.shared, branch.added))
   var nested = List<Branch>(), chain = List<Branch>(), most_added = 0
@@ -106,6 +106,6 @@ fn Evidence.is_contradicted(self, join: Branch, others: [Branch]) -> Bool {
   others.any(other => {
     (other.is_join or other.shared >= join.shared)
       and other.at.dump != join.at.dump
-      and not @agree(join.at, other.at)
+      and not @fit_as_placed(join.at, other.at)
   })
 }

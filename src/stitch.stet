@@ -32,7 +32,12 @@ type Joins = Map<Int, List<Position>>
 
 // The two dumps fit in just one way, in which `second` starts `offset` bytes after `first`, and
 // what they share isn't filler.
-pub spec fn Evidence.is_only_fit(self, first: Int, second: Int, offset: Int) -> Bool {
+pub spec fn Evidence.is_only_fit_and_not_filler(
+  self,
+  first: Int,
+  second: Int,
+  offset: Int,
+) -> Bool {
   @fits.get((first, second)) is some(fits)
     and fits.only_offset() is some(only)
     and only == offset
@@ -42,7 +47,7 @@ pub spec fn Evidence.is_only_fit(self, first: Int, second: Int, offset: Int) -> 
 // The same for a pair that's either way round, and in which neither dump is disputed.
 pub spec fn Evidence.may_join(self, a: Int, b: Int, offset: Int) -> Bool {
   opaque
-  (@is_only_fit(a, b, offset) or @is_only_fit(b, a, -offset))
+  (@is_only_fit_and_not_filler(a, b, offset) or @is_only_fit_and_not_filler(b, a, -offset))
     and not @disputed.has(a)
     and not @disputed.has(b)
 }
@@ -199,7 +204,7 @@ fn Evidence.drop_joins(self, edit joins: Joins, is_dropped: fn(Int, Int) -> Bool
 fn Evidence.end_of(self, at: Position) -> Int { at.offset + @pieces[at.dump].size }
 
 // Whether two dumps at these positions overlap exactly, and by the required length.
-fn Evidence.agree(self, a: Position, b: Position) -> Bool {
+fn Evidence.fit_as_placed(self, a: Position, b: Position) -> Bool {
   claim if result { @is_fit(a.dump, b.dump, b.offset - a.offset) }
 
   (first, second) = if a.dump < b.dump { (a, b) } else { (b, a) }
@@ -213,13 +218,13 @@ fn Evidence.in_order(self, take positions: List<Position>) -> List<Position> {
   positions
 }
 
-// Returns the dumps in an ordered list that don't agree with a neighbor.
+// Returns the dumps in an ordered list that don't fit a neighbor as they're placed.
 fn Evidence.clashes(self, ordered: [Position]) -> List<Int> {
   claim if result.is_empty() { @neighbors_fit(ordered, ordered.size) }
 
   var dumps = List<Int>()
   for i in 1..ordered.size {
-    if not @agree(ordered[i - 1], ordered[i]) {
+    if not @fit_as_placed(ordered[i - 1], ordered[i]) {
       dumps.extend([ordered[i - 1].dump, ordered[i].dump])
     }
   }

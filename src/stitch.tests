@@ -224,7 +224,8 @@ type Fault =
   | said_unwrapped   // Some full dumps are said not to have wrapped.
   | idle_filler      // The truck stands idle now and then, so some pairs fit in several ways.
 
-// A dump can't be withdrawn, so a history that one makes too slow can never be read again.
+// A version that a bad dump makes too slow can never be read. Withdrawing the dump only helps later
+// versions, and it's the history that shows which dump is bad.
 test "whatever is wrong with the dumps, the work grows only with the pairs that fit" {
   set_time_limit(120s)
   var rng = random.new(1), dumps = frequent_dumps(edit rng)

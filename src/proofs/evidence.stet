@@ -52,7 +52,7 @@ pub proof fn finds_just_the_filler(
   spec first = state.recorded(truck, a)
   spec second = state.recorded(truck, b)
   spec required = state.min_overlap_of(truck)
-  claim evidence.is_only_fit(a, b, offset)
+  claim evidence.is_only_fit_and_not_filler(a, b, offset)
     == (fits_only_at(first, second, offset, required) and not share_filler(first, second, offset))
 
   fits = evidence.fits[(a, b)]
