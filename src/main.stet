@@ -1,5 +1,10 @@
 // A service that joins the dumps of trucks' circular recorders into stretches of history. Nobody
 // signs in. NOTES.md lists the rules that must always hold, and README.md says what checks each.
+//
+// The routes are in trucks.stet, dumps.stet, history.stet and rulings.stet, and what they store is
+// in state.stet. To follow a dump, start at `upload` in dumps.stet. It makes the dump's
+// fingerprints, and compare.stet finds its fits with earlier dumps. history.stet says how those
+// become stretches. The tests in scenes/ run the whole server, and the long proofs are in proofs/.
 
 import cores
 import settings

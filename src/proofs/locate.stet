@@ -38,7 +38,7 @@ proof fn agreement_carries(state: State, truck: Str, stretch: Stretch, i: Int, j
   if i < j { agreement_carries(state, truck, stretch, i, j - 1) }
 }
 
-proof fn chained_dumps_agree(
+pub proof fn chained_dumps_agree(
   state: State,
   truck: Str,
   roster: Roster,
