@@ -77,4 +77,4 @@ Time:
 - An upload that fits no stored dump takes at most about three times as long as one with no idle,
   wherever either dump idles, in any pattern up to half the required length.
 - Any request but an upload gets 503 at once if the store ends its read.
-- When the server is full, a request waits up to 10 minutes for its turn, and its own time starts then.
+- A request's time limit starts only when its turn comes.
