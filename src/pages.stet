@@ -46,7 +46,10 @@ pub fn save(edit pages: Pages, truck: Str, dump: Int, bytes: [u8]) {
   claim differ_only_in(pages, old pages, truck, dump)
 
   for index in 0..bytes.size.ceil_div(page_bytes) {
+    // No other dump's pages are touched.
     invariant differ_only_in(pages, old pages, truck, dump)
+
+    // Each page so far has its part of the bytes.
     invariant every i in 0..index {
       pages.row((truck, dump, i)) is some(page)
         and page == bytes[i * page_bytes..min((i + 1) * page_bytes, bytes.size)]
